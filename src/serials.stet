@@ -1,0 +1,97 @@
+// Serial numbers, the restrictions that name ranges of them, and splitting them where a restriction
+// begins or ends.
+
+pub type Serial = Int where it >= 0
+
+pub const last_serial: Serial = Int.max_value()
+
+// Both ends are included.
+pub data Range { first: Serial, last: Serial } where first <= last
+
+pub const every_serial = Range { first: 0, last: last_serial }
+
+// The serials that something is limited to. The ranges can overlap, and be in any order.
+pub data Restriction { ranges: List<Range> }
+
+pub fn Restriction.unlimited() -> Restriction { Restriction { ranges: [every_serial] } }
+
+pub fn Restriction.allows(self, serial: Int) -> Bool {
+  claim result == any range in @ranges { range.first <= serial and serial <= range.last }
+
+  @ranges.any(range => range.has(serial))
+}
+
+pub fn Restriction.overlaps(self, other: Restriction) -> Bool {
+  @ranges.any(mine => other.ranges.any(its => mine.first <= its.last and its.first <= mine.last))
+}
+
+pub fn Range.has(self, serial: Int) -> Bool { @first <= serial <= @last }
+
+pub fn Range.in_words(self) -> Text {
+  if self == every_serial { return "any" }
+  if @first == @last { return "{@first}" }
+  if @first == 0 { return "up to {@last}" }
+  if @last == last_serial { return "from {@first}" }
+
+  "{@first} to {@last}"
+}
+
+// Whether `range` holds either all of `piece` or none of it.
+spec fn is_uncut(piece: Range, range: Range) -> Bool {
+  range.last < piece.first
+    or piece.last < range.first
+    or (range.first <= piece.first and piece.last <= range.last)
+}
+
+// Returns the longest piece of `whole`, from its start, in which none of `ranges` begins or ends.
+fn first_piece(whole: Range, ranges: [Range]) -> Range {
+  claim result.first == whole.first and result.last <= whole.last
+  claim every range in ranges { is_uncut(result, range) }
+
+  var last = whole.last
+  for at, range in ranges {
+    invariant whole.first <= last <= whole.last
+    invariant every done in ranges[..at] { is_uncut(Range { first: whole.first, last }, done) }
+
+    if whole.first < range.first {
+      last = min(last, range.first - 1)
+    } else if whole.first <= range.last {
+      last = min(last, range.last)
+    }
+  }
+
+  Range { first: whole.first, last }
+}
+
+// Cuts `whole` wherever one of `ranges` begins or ends.
+pub fn split(whole: Range, ranges: [Range]) -> List<Range> {
+  // The pieces run from one end of `whole` to the other, with no gap and no overlap.
+  claim result.size > 0
+  claim result[0].first == whole.first and result[result.size - 1].last == whole.last
+  claim every at in 1..result.size { result[at].first == result[at - 1].last + 1 }
+
+  // No range tells two serials of the same piece apart.
+  claim every piece in result {
+    every range in ranges { is_uncut(piece, range) }
+  }
+
+  claim terminates
+
+  var piece = first_piece(whole, ranges)
+  var pieces: List<Range> = [piece]
+  while piece.last < whole.last {
+    invariant pieces.size > 0 and pieces[pieces.size - 1] == piece and piece.last <= whole.last
+    invariant pieces[0].first == whole.first
+    invariant every at in 1..pieces.size { pieces[at].first == pieces[at - 1].last + 1 }
+    invariant every done in pieces {
+      every range in ranges { is_uncut(done, range) }
+    }
+
+    decreases whole.last - piece.last
+
+    piece = first_piece(Range { first: piece.last + 1, last: whole.last }, ranges)
+    pieces.push(piece)
+  }
+
+  pieces
+}
