@@ -1,0 +1,143 @@
+// Reads a catalog file, which has one statement on each line. README.md describes the format.
+import ./catalog { Catalog, Conflict, Item, Items, Kind, PartNumber, Quantity, Rule }
+import ./serials { Range, Restriction }
+
+pub data Mistake { line: Int, message: Text }
+
+// Every mistake in a file, so that they can all be mended at once.
+pub data BadCatalog { mistakes: List<Mistake> }
+
+data BadSyntax { message: Text }
+
+pub fn parse(text: Str) -> Catalog {
+  var parsed = Catalog.new(), mistakes = List<Mistake>()
+  for index, statement in text.trim_prefix("\u{feff}").lines() {
+    line = index + 1
+    add_statement(edit parsed, statement, line) catch e {
+      message: Text = match e {
+        BadSyntax(syntax) => syntax.message
+        Conflict(conflict) => conflict.message
+      }
+
+      mistakes.push(Mistake { line, message })
+    }
+  }
+
+  if not mistakes.is_empty() { fail BadCatalog { mistakes } }
+  parsed
+}
+
+fn add_statement(edit parsed: Catalog, statement: Str, line: Int) {
+  all_words = statement.words().list()
+
+  // A description runs to the end of its line, so that it can mention a #8 screw.
+  if all_words is ["part", number, _, ..] {
+    return parsed.describe(part_number(number), all_words[2..].join(" "))
+  }
+
+  words = all_words[..all_words.find_where(word => word.starts_with("#")) else all_words.size]
+  match words {
+    [] => {}
+    ["part", ..] => fail expected("part NUMBER DESCRIPTION")
+    ["stock", number, count] => parsed.add_stock(part_number(number), whole_number(count))
+    ["stock", ..] => fail expected("stock NUMBER COUNT")
+    ["only", number, "for", ..] => parsed.restrict(part_number(number), restriction(words[3..]))
+    ["only", ..] => fail expected("only NUMBER for SERIALS")
+    ["replace", ..] => parsed.add_rule(rule(:replacement, words[1..], line))
+    ["kit", ..] => parsed.add_rule(rule(:kit_contents, words[1..], line))
+    ["pair", ..] => add_pair(edit parsed, rule(:interchange, words[1..], line))
+    [word, ..] => fail BadSyntax {
+      message: "a line begins with replace, pair, kit, only, stock or part, and not '{word}'",
+    }
+  }
+}
+
+fn add_pair(edit parsed: Catalog, forward: Rule) {
+  if not forward.is_one_for_one() { fail expected(syntax_of(:interchange).form) }
+  parsed.add_rule(forward)
+  parsed.add_rule(Rule {
+    ..forward,
+    old_part: forward.items[0].part,
+    items: [Item { part: forward.old_part }],
+  })
+}
+
+data Syntax { symbol: Str, form: Str }
+
+table syntax_of(kind: Kind) -> Syntax {
+  :replacement  => Syntax { symbol: "->", form: "replace OLD -> NEW" }
+  :interchange  => Syntax { symbol: "<->", form: "pair NUMBER <-> NUMBER" }
+  :kit_contents => Syntax { symbol: "=", form: "kit NUMBER = PART + 2 x PART" }
+}
+
+// Reads the words that follow a rule's keyword, such as `A -> 2 x B + C for 100..199`.
+fn rule(kind: Kind, words: [Str], line: Int) -> Rule {
+  end = words.find("for") else words.size
+  serials = if end < words.size { restriction(words[end + 1..]) } else { Restriction.unlimited() }
+
+  syntax = syntax_of(kind)
+  body = words[..end].join(" ")
+  (left, some(right)) = body.cut_text(syntax.symbol) else fail expected(syntax.form)
+  if left.is_blank() or left.ends_with("<") { fail expected(syntax.form) }
+
+  old_part = part_number(left.trim())
+  items = Items.of(right.split('+').map(item)) else panic("a split has at least one part")
+  Rule { kind, old_part, items, serials, line }
+}
+
+fn item(text: Str) -> Item {
+  match text.words().list() {
+    [number] => Item { part: part_number(number) }
+    [count, "x" | "X" | "×", number] => Item {
+      part: part_number(number),
+      quantity: quantity(count),
+    }
+    else => fail BadSyntax { message: "expected PART or COUNT x PART, but found '{text.trim()}'" }
+  }
+}
+
+// Ranges are joined by a word, since with commas, 1,000..2,000 would read as three of them.
+fn restriction(words: [Str]) -> Restriction {
+  ranges = words.split_where(word => word == "or").map(between => {
+    [text] = between else fail expected("for 100..199 or 500..")
+    range(text)
+  })
+
+  Restriction { ranges }
+}
+
+fn range(text: Str) -> Range {
+  (low, high) = text.cut_text("..")
+  high_text = high else low
+  first = if low.is_empty() { 0 } else { whole_number(low) }
+  last = if high_text.is_empty() { serials.last_serial } else { whole_number(high_text) }
+  if first > last {
+    fail BadSyntax { message: "the range {text} ends before it begins" }
+  }
+
+  Range { first, last }
+}
+
+const part_number_chars = ascii_set_where(c => c.is_letter() or c.is_digit() or "-._/".has(c))
+
+fn part_number(text: Str) -> PartNumber {
+  is_valid = text.bytes.first() is some(first)
+    and (first.is_letter() or first.is_digit())
+    and text.bytes.all(byte => part_number_chars.has(byte))
+  if not is_valid { fail BadSyntax { message: "'{text}' isn't a part number" } }
+
+  text.upper_ascii()
+}
+
+fn quantity(text: Str) -> Quantity {
+  Quantity.of(whole_number(text)) else fail BadSyntax { message: "a quantity is at least 1" }
+}
+
+fn whole_number(text: Str) -> Int {
+  claim if succeeds { result >= 0 }
+
+  text.parse_digits(10)
+    else fail BadSyntax { message: "'{text}' isn't a whole number from 0 to {Int.max_value()}" }
+}
+
+fn expected(form: Str) -> BadSyntax { BadSyntax { message: "expected the form '{form}'" } }

@@ -1,0 +1,85 @@
+fn mistakes_in(text: Str) -> List<Text> {
+  _ = parse(text) catch e { return e.mistakes.map(each => "{each.line}: {each.message}") }
+  []
+}
+
+test "each kind of statement is read" {
+  parsed = parse("""
+    \u{feff}# Drain pumps
+    part s-8   Screw,  #8
+    replace old->2 x new+S-8 for ..99 or 150 or 200..  # from the bulletin
+
+    kit K/1 = 4 × S-8\r
+    only NEW for 0010..20
+    stock s-8 12
+    """)
+
+  ranges: List<Range> = [
+    Range { first: 0, last: 99 },
+    Range { first: 150, last: 150 },
+    Range { first: 200, last: serials.last_serial },
+  ]
+  expect parsed.rules == [
+    Rule {
+      kind: :replacement,
+      old_part: "OLD",
+      items: [Item { part: "NEW", quantity: 2 }, Item { part: "S-8" }],
+      serials: Restriction { ranges },
+      line: 3,
+    },
+    Rule {
+      kind: :kit_contents,
+      old_part: "K/1",
+      items: [Item { part: "S-8", quantity: 4 }],
+      serials: Restriction.unlimited(),
+      line: 5,
+    },
+  ]
+  expect parsed.descriptions.get("S-8") == "Screw, #8" and parsed.stock_of("S-8") == 12
+  expect parsed.restrictions.get("NEW") == Restriction { ranges: [Range { first: 10, last: 20 }] }
+}
+
+test "a pair is a rule in each direction, for the same serials" {
+  rules = parse("pair A <-> B for 5..9").rules
+  expect rules.map(each => "{each.old_part}{each.items[0].part}") == ["AB", "BA"]
+  expect rules.all(each => each.serials.ranges == [Range { first: 5, last: 9 }])
+}
+
+test "every mistake is reported, with its line" {
+  expect mistakes_in("stock A 1\nstock a 2\n\nswap A B") == [
+    "2: this part already has a stock count",
+    "4: a line begins with replace, pair, kit, only, stock or part, and not 'swap'",
+  ]
+}
+
+fn mistake_in(statement: Str) -> Text { mistakes_in(statement).join("\n").trim_prefix("1: ") }
+
+test mistake_in {
+  "replace A B"             => "expected the form 'replace OLD -> NEW'"
+  "replace A <-> B"         => "expected the form 'replace OLD -> NEW'"
+  "replace -> B"            => "expected the form 'replace OLD -> NEW'"
+  "replace A -> B -> C"     => "expected PART or COUNT x PART, but found 'B -> C'"
+  "replace A -> B +"        => "expected PART or COUNT x PART, but found ''"
+  "replace A -> 0 x B"      => "a quantity is at least 1"
+  "replace A -> a"          => "a part can't replace itself"
+  "replace ../A -> B"       => "'../A' isn't a part number"
+  "replace A -> B#8"        => "'B#8' isn't a part number"
+  "replace A -> B for"      => "expected the form 'for 100..199 or 500..'"
+  "replace A -> B for 1 2"  => "expected the form 'for 100..199 or 500..'"
+  "replace A -> B for 9..5" => "the range 9..5 ends before it begins"
+  "only A for 1,000..2,000" => "'1,000' isn't a whole number from 0 to 9223372036854775807"
+  "only A 5"                => "expected the form 'only NUMBER for SERIALS'"
+  "pair A -> B"             => "expected the form 'pair NUMBER <-> NUMBER'"
+  "pair A <-> 2 x B"        => "expected the form 'pair NUMBER <-> NUMBER'"
+  "kit K A"                 => "expected the form 'kit NUMBER = PART + 2 x PART'"
+  "stock A"                 => "expected the form 'stock NUMBER COUNT'"
+  "stock A -1"              => "'-1' isn't a whole number from 0 to 9223372036854775807"
+  "part A"                  => "expected the form 'part NUMBER DESCRIPTION'"
+}
+
+test "a part is described and restricted only once" {
+  expect mistakes_in("part A Pump\npart A Motor\nonly A for 1\nonly A for 2") == [
+    "2: this part already has a description",
+    "4: this part already has an 'only' line (join its ranges with 'or')",
+  ]
+}
