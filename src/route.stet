@@ -1,0 +1,167 @@
+// A route from one old part to stock. The only way to make one is to follow its steps against the
+// catalog, so a mistake in the search can't put a wrong route on a card.
+import ./catalog { Catalog, PartNumber, Quantity, Rule }
+import ./serials { Restriction }
+
+// Exchanges `times` of a rule's old part for that many sets of its items.
+pub data Step { rule: Size, times: Quantity }
+
+pub type Route {
+  pub readonly steps: List<Step>,
+  // How many of each part to take from stock.
+  pub readonly picks: Map<PartNumber, Int>,
+}
+
+// How many of `part` are needed after `steps`, when one `start` was needed before them.
+pub spec fn needed(catalog: Catalog, start: Str, steps: [Step], part: Str) -> Int {
+  step = steps.last() else return if part == start { 1 } else { 0 }
+  before = needed(catalog, start, steps[..steps.size - 1], part)
+  rule = catalog.rules.get(step.rule) else return before
+  before
+    - (if rule.old_part == part { step.times } else { 0 })
+    + step.times * in_one_set(rule, part)
+}
+
+pub spec fn in_one_set(rule: Rule, part: Str) -> Int {
+  claim result >= 0
+  claim (result > 0) == any item in rule.items { item.part == part }
+
+  rule.items.sum(item => if item.part == part { item.quantity } else { 0 })
+}
+
+pub spec fn covers(serials: Restriction, serial: Int) -> Bool {
+  any range in serials.ranges { range.first <= serial and serial <= range.last }
+}
+
+pub spec fn suits(catalog: Catalog, part: Str, serial: Int) -> Bool {
+  if catalog.restrictions.get(part) is some(serials) { covers(serials, serial) } else { true }
+}
+
+// Whether each step uses a rule that holds at this serial, on parts that are needed by then.
+pub spec fn can_follow(catalog: Catalog, start: Str, serial: Int, steps: [Step]) -> Bool {
+  step = steps.last() else return true
+  earlier = steps[..steps.size - 1]
+  rule = catalog.rules.get(step.rule) else return false
+  can_follow(catalog, start, serial, earlier)
+    and covers(rule.serials, serial)
+    and suits(catalog, rule.old_part, serial)
+    and step.times <= needed(catalog, start, earlier, rule.old_part)
+}
+
+// Returns the route that `steps` make for one `start`, or none if they break a rule or end short of
+// stock.
+pub fn follow(catalog: Catalog, start: Str, serial: Int, steps: [Step]) -> Route? {
+  claim if result is some(route) {
+    route.steps == steps and can_follow(catalog, start, serial, steps)
+  }
+
+  // The picks are exactly what's needed at the end.
+  claim if result is some(route) {
+    every part: Text {
+      (route.picks.get(part) else 0) == needed(catalog, start, steps, part)
+    }
+  }
+
+  // Each pick fits the appliance, and there's enough of it.
+  claim if result is some(route) {
+    every part, count in route.picks {
+      suits(catalog, part, serial) and 0 < count <= (catalog.stock.get(part) else 0)
+    }
+  }
+
+  var needs = Map<PartNumber, Int>()
+  needs[start] = 1
+  for at, step in steps {
+    invariant can_follow(catalog, start, serial, steps[..at])
+    invariant every part: Text {
+      (needs.get(part) else 0) == needed(catalog, start, steps[..at], part)
+    }
+
+    rule = try catalog.rules.get(step.rule)
+    if not rule.serials.allows(serial) or not catalog.fits(rule.old_part, serial) { return none }
+    if (needs.get(rule.old_part) else 0) < step.times { return none }
+    exchange(edit needs, rule, step.times)
+  }
+
+  needs.retain((_, count) => count != 0)
+  for part, count in needs {
+    if not catalog.fits(part, serial) or not 0 < count <= catalog.stock_of(part) { return none }
+  }
+
+  Route { steps, picks: needs }
+}
+
+// Gives up `times` of the rule's old part, for that many sets of its items.
+pub fn exchange(edit needs: Map<PartNumber, Int>, rule: Rule, times: Int) {
+  claim every part: Text {
+    (needs.get(part) else 0)
+      == ((old needs).get(part) else 0)
+        - (if rule.old_part == part { times } else { 0 })
+        + times * in_one_set(rule, part)
+  }
+
+  needs.get_or_insert(rule.old_part, 0) -= times
+  spec before = needs
+  for at, item in rule.items {
+    invariant every part: Text {
+      (needs.get(part) else 0)
+        == (before.get(part) else 0)
+          + times * rule.items[..at].sum(each => if each.part == part { each.quantity } else { 0 })
+    }
+
+    needs.get_or_insert(item.part, 0) += times * item.quantity
+  }
+}
+
+// No route goes backward. Take any set of parts that holds `start`, and that no rule leads out of
+// at this serial. Then nothing outside that set is ever needed.
+pub proof fn never_goes_backward(
+  catalog: Catalog,
+  start: Str,
+  serial: Int,
+  steps: [Step],
+  ahead: Set<PartNumber>,
+  part: Str,
+) {
+  require can_follow(catalog, start, serial, steps), ahead.has(start), not ahead.has(part)
+  require every rule in catalog.rules {
+    if ahead.has(rule.old_part) and covers(rule.serials, serial) {
+      every item in rule.items { ahead.has(item.part) }
+    }
+  }
+
+  claim needed(catalog, start, steps, part) == 0
+
+  if steps.last() is some(step) and catalog.rules.get(step.rule) is some(rule) {
+    earlier = steps[..steps.size - 1]
+    never_goes_backward(catalog, start, serial, earlier, ahead, part)
+    if not ahead.has(rule.old_part) {
+      never_goes_backward(catalog, start, serial, earlier, ahead, rule.old_part)
+    }
+  }
+}
+
+// How many of `part` the steps exchange for something else.
+pub spec fn exchanged(catalog: Catalog, steps: [Step], part: Str) -> Int {
+  claim result >= 0
+
+  step = steps.last() else return 0
+  is_exchanged = catalog.rules.get(step.rule) is some(rule) and rule.old_part == part
+  exchanged(catalog, steps[..steps.size - 1], part) + if is_exchanged { step.times } else { 0 }
+}
+
+// No kit comes with a part missing. All that the step `at` calls for is either needed at the end,
+// and so picked, or is exchanged by a step of its own.
+pub proof fn no_kit_is_short(catalog: Catalog, start: Str, steps: [Step], at: Size, part: Str) {
+  require at < steps.size, steps[at].rule < catalog.rules.size
+  claim needed(catalog, start, steps, part) + exchanged(catalog, steps, part)
+    >= steps[at].times * in_one_set(catalog.rules[steps[at].rule], part)
+
+  earlier = steps[..steps.size - 1]
+  nothing_is_lost(catalog, start, earlier, part)
+  if at < earlier.size { no_kit_is_short(catalog, start, earlier, at, part) }
+}
+
+proof fn nothing_is_lost(catalog: Catalog, start: Str, steps: [Step], part: Str) {
+  claim needed(catalog, start, steps, part) + exchanged(catalog, steps, part) >= 0
+}
