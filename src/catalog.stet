@@ -15,6 +15,8 @@ pub type Kind = replacement | interchange | kit_contents
 // interchangeable pair is two rules.
 pub data Rule { kind: Kind, old_part: PartNumber, items: Items, serials: Restriction, line: Int }
 
+pub fn Rule.parts(self) -> List<PartNumber> { @items.map(item => item.part) }
+
 // Whether the rule gives one part for one, as a rule between true equivalents does.
 pub fn Rule.is_one_for_one(self) -> Bool {
   @kind is not :kit_contents and @items.size == 1 and @items[0].quantity == 1
@@ -32,7 +34,7 @@ pub type Catalog {
   // The parts that only fit some serials.
   pub readonly restrictions: Map<PartNumber, Restriction> = Map(),
   // The indexes of each old part's rules, in the order that they were given.
-  rules_by_part: Map<PartNumber, List<Int>> = Map(),
+  rules_by_part: Map<PartNumber, List<Size>> = Map(),
 }
 
 // The ways that a new fact can clash with those before it.
@@ -88,13 +90,13 @@ pub fn Catalog.add_rule(edit self, take rule: Rule) {
   }
 
   @parts.add(rule.old_part)
-  for item in rule.items { @parts.add(item.part) }
+  @parts.extend(rule.parts())
   @rules_by_part.get_or_insert(rule.old_part, []).push(@rules.size)
   @rules.push(rule)
 }
 
 // Returns the indexes of the rules that lead away from `part`, at any serial.
-pub fn Catalog.rules_of(self, part: Str) -> [Int] {
+pub fn Catalog.rules_of(self, part: Str) -> [Size] {
   if @rules_by_part.get(part) is some(indexes) { indexes } else { [] }
 }
 
