@@ -1,0 +1,68 @@
+import ./parser
+
+// Returns the lines of the exits that supply one A, in rising order, or none if nothing does.
+fn lines_taken(text: Str) -> List<Int>? {
+  parsed = parser.parse(text)
+  parts = Network(parsed, "A", 0)
+  var search = Search(parts)
+  decisions = try search.fill([Demand { group: parts.group_of("A"), count: 1 }], Set())
+  decisions.filter_map(decision => parsed.rules[try decision.rule].line).sorted()
+}
+
+test "a part's own stock comes first, and then the first line that can be filled" {
+  forks = "replace A -> B\nreplace A -> C\nreplace A -> D\nstock C 1\nstock D 1"
+  expect lines_taken(forks) == [2]
+  expect lines_taken(forks + "\nstock A 1") == []
+}
+
+test "a kit needs enough of every part" {
+  expect lines_taken("kit A = 2 x B + C\nstock B 2\nstock C 1") == [1]
+  expect lines_taken("kit A = 2 x B + C\nstock B 1\nstock C 1") is none
+  expect lines_taken("kit A = 2 x B + C\nstock B 2") is none
+}
+
+test "two branches can't both have the last one in stock" {
+  contested = "kit A = B + C\nreplace B -> S\nreplace C -> S\nstock S 1\nstock T 1"
+  expect lines_taken(contested) is none
+  expect lines_taken(contested + "\nreplace B -> T") == [1, 3, 6]
+  expect lines_taken(contested + "\nreplace C -> T") == [1, 2, 6]
+}
+
+test "a replacement only covers what's missing" {
+  expect lines_taken("kit A = 4 x B\nreplace B -> C\nstock B 1\nstock C 3") == [1, 2]
+  expect lines_taken("kit A = 4 x B\nreplace B -> C\nreplace B -> D\nstock C 2\nstock D 2") is none
+}
+
+test "a loop supplies nothing, but can be left at any point" {
+  expect lines_taken("replace A -> A + B\nstock B 9") is none
+
+  adapters = "kit A = B + C\nreplace B -> C + X\nreplace C -> B + X\nstock X 1"
+  expect lines_taken(adapters) is none
+  expect lines_taken(adapters + "\nstock B 2") == [1, 3]
+  expect lines_taken(adapters + "\nstock C 2") == [1, 2]
+}
+
+test "a need that's too large for an Int isn't met" {
+  huge = "kit A = 4294967296 x B\nkit B = 4294967296 x C\nstock C 9223372036854775806"
+  expect lines_taken(huge) is none
+  expect lines_taken("kit A = 9223372036854775806 x C + 2 x C\nstock C 9223372036854775806") is none
+}
+
+test "forks that have no part in a shortage aren't retried" {
+  var text = "kit A = Y + " + List.filled_by(60, n => "P{n}").join(" + ") + " + Z\n"
+  for n in 0..60 {
+    text.add("replace P{n} -> Q{n}\nreplace P{n} -> R{n}\nstock Q{n} 1\nstock R{n} 1\n")
+  }
+
+  expect lines_taken(text + "replace Z -> Y\nstock Y 1") is none
+}
+
+test "branches that meet again are only searched once from there" {
+  var text = "kit A = P0 + P60\nstock P60 1\n"
+  for n in 0..60 {
+    text.add("replace P{n} -> Q{n}\nreplace P{n} -> R{n}\n")
+    text.add("replace Q{n} -> P{n + 1}\nreplace R{n} -> P{n + 1}\n")
+  }
+
+  expect lines_taken(text) is none
+}
