@@ -87,11 +87,9 @@ fn Search.choices(self, demand: Demand) -> List<Exit?> {
 fn Search.attempt(edit self, demand: Demand, exit: Exit?) -> Shortage? {
   missing = demand.count - @network.groups[demand.group].stock
   further = if exit is some(taken) { demands_of(taken, missing) } else { [] }
-  if further.first_where(each => each.group == demand.group or @closed.has(each.group))
-      is some(back) {
-    return Shortage {
-      demands: Map.of_pairs([(demand.group, demand.count)]),
-      closed: Set.of([back.group]),
+  for each in further {
+    if each.group == demand.group or @closed.has(each.group) {
+      return Shortage { demands: Map.of_pairs([(each.group, 1)]), closed: Set.of([each.group]) }
     }
   }
 
