@@ -1,0 +1,144 @@
+// The tree of all that one part leads to at one serial, with each branch judged.
+import big { Integer }
+import ./catalog { Catalog, Item, Kind, PartNumber, Quantity, more_than_any_stock }
+import ./network { Exit, GroupId, Network }
+import ./planner
+import ./search { Decision, Demand, Search }
+import ./serials { Serial }
+
+// From best to worst. An open branch could be filled too, if it had the stock to itself.
+pub type Standing = chosen | open | dead
+
+// `picks` is in order of part numbers, and is empty if there's no route.
+pub data Trail { start: Stop, picks: List<Item> }
+
+// A part, with its true equivalents.
+pub data Stop {
+  part: PartNumber,
+  equivalents: List<PartNumber>,
+  quantity: Quantity,  // For each one of the part before it.
+  need: Integer,       // On a dead end, this can outgrow an Int.
+  route_total: Int?,   // What the chosen route needs in all, if it comes here more than once.
+  stock: Int,
+  standing: Standing,
+  is_lacking: Bool,  // Whether `need` can't be met, even with the stock to itself.
+  onward: Onward,
+}
+
+pub type Onward = branches(List<Branch>) | shown_above | loops_back | wrong_serial
+
+// All of `stops` are needed together.
+pub data Branch { kind: Kind, standing: Standing, stops: List<Stop> }
+
+pub fn Branch.is_kit(self) -> Bool { @kind is :kit_contents or @stops.size > 1 }
+
+pub fn Stop.branches(self) -> [Branch] {
+  if @onward is :branches(all) { all } else { [] }
+}
+
+pub fn Trail.new(catalog: Catalog, start: Str, serial: Serial) -> Trail {
+  parts = Network(catalog, start, serial)
+  var finder = Search(parts), decisions = Map<GroupId, Decision>(), picks = List<Item>()
+  if planner.plan(parts, edit finder) is some(plan) {
+    decisions = Map.of(plan.decisions, decision => (decision.group, decision))
+    picks = plan.route.picks.map((part, quantity) => Item { part, quantity })
+    picks.sort_by(pick => pick.part[..])
+  }
+
+  standing: Standing = if decisions.is_empty() { :dead } else { :chosen }
+  var tracer = Tracer { network: parts, search: finder, decisions }
+  Trail { start: tracer.stop(Item { part: start }, Integer.from_int(1), standing), picks }
+}
+
+type Tracer {
+  network: read Network,
+  search: Search,
+  decisions: Map<GroupId, Decision>,
+  ancestors: Set<GroupId> = Set(),
+  // The best standing at which each group's branches have been traced. Tracing them at every
+  // mention could double the tree with each level.
+  traced: Map<GroupId, Standing> = Map(),
+}
+
+fn Tracer.stop(edit self, item: Item, times: Integer, standing: Standing) -> Stop {
+  id = @network.group_of(item.part)
+  group = @network.groups[id]
+  need = times.mul_int(item.quantity)
+  total = if standing is :chosen { Integer.from_int(@decision(id).count) } else { need }
+
+  Stop {
+    part: item.part,
+    equivalents: group.members.filter(member => member != item.part),
+    quantity: item.quantity,
+    need,
+    route_total: if total == need { none } else { total.to_int() },
+    stock: group.stock,
+    standing,
+    is_lacking: standing is :dead and not @can_fill([Demand { group: id, count: as_count(need) }]),
+    onward: @onward(item.part, total, standing),
+  }
+}
+
+fn Tracer.onward(edit self, part: Str, need: Integer, standing: Standing) -> Onward {
+  id = @network.group_of(part)
+  if not @network.catalog.fits(part, @network.serial) { return :wrong_serial }
+  if @ancestors.has(id) { return :loops_back }
+  if @network.groups[id].exits.is_empty() { return :branches([]) }
+  if @traced.get(id) is some(best) and Int(best) <= Int(standing) { return :shown_above }
+
+  @traced[id] = standing
+  @ancestors.add(id)
+  branches = @branches(id, need, standing)
+  @ancestors.swap_remove(id)
+  :branches(branches)
+}
+
+fn Tracer.branches(edit self, id: GroupId, need: Integer, standing: Standing) -> List<Branch> {
+  // A branch supplies what's missing. If nothing is, it's judged as a way to supply the lot.
+  missing = need.sub_int(@network.groups[id].stock)
+  times = if missing.sign() > 0 { missing } else { need }
+
+  var ways = List<Way>()
+  for exit in @network.groups[id].exits {
+    rule = @network.catalog.rules[exit.rule]
+    ways.push(Way {
+      standing: @judge(id, exit, times, standing),
+      kind: rule.kind,
+      items: rule.items,
+    })
+  }
+
+  // The order doesn't depend on the catalog's lines, so that serials which behave alike get equal
+  // trails. Lines that say the same thing are one branch, at the better of their standings.
+  ways.sort_by(way => Int(way.standing))
+  var seen = Set<(Kind, List<Item>)>()
+  ways.retain(way => seen.add((way.kind, way.items)))
+  ways.sort_by(
+    way => (Int(way.standing), Int(way.kind), way.items.map(item => (item.part, item.quantity)))
+  )
+
+  ways.map(way => Branch {
+    kind: way.kind,
+    standing: way.standing,
+    stops: way.items.map(item => @stop(item, times, way.standing)),
+  })
+}
+
+// A branch that hasn't been traced yet.
+data Way { standing: Standing, kind: Kind, items: List<Item> }
+
+fn Tracer.judge(edit self, id: GroupId, exit: Exit, times: Integer, parent: Standing) -> Standing {
+  if parent is :dead { return :dead }
+  if parent is :chosen and @decision(id).rule == exit.rule { return :chosen }
+  if @can_fill(search.demands_of(exit, as_count(times))) { :open } else { :dead }
+}
+
+fn Tracer.can_fill(edit self, demands: [Demand]) -> Bool {
+  @search.fill(demands, @ancestors) is not none
+}
+
+fn Tracer.decision(self, id: GroupId) -> Decision {
+  @decisions.get(id) else panic("every group on the chosen route has a decision")
+}
+
+fn as_count(need: Integer) -> Int { need.to_int() else more_than_any_stock }
