@@ -1,0 +1,40 @@
+import random
+import ./model { World }
+import ./parser
+
+// Returns the serials of each of A's bands.
+fn bands_of(text: Str) -> Text {
+  Card(parser.parse(text), "A", serials.every_serial).bands
+    .map(band => band.ranges.map(range => range.in_words()).join(", "))
+    .join(" | ")
+}
+
+test "serials are split by restrictions anywhere along the trail" {
+  expect bands_of("replace A -> B") == "any"
+  expect bands_of("replace A -> B for ..9\nreplace B -> C for 5..") == "up to 4 | 5 to 9 | from 10"
+}
+
+test "ranges that behave alike are one band, even if they're apart" {
+  expect bands_of("replace A -> B\nonly B for 5..9") == "up to 4, from 10 | 5 to 9"
+  expect bands_of("replace A -> B for ..4\nreplace A -> C\nreplace A -> B for 5..") == "any"
+}
+
+test "a restriction that the trail doesn't meet splits nothing" {
+  expect bands_of("replace A -> B\nreplace Z -> A for 7") == "any"
+  expect bands_of("replace A -> B for ..9\nreplace B -> C for 20..29") == "up to 9 | from 10"
+}
+
+test "each serial is in one band, which shows that serial's own trail" (seed: u32) {
+  var rng = random.new(seed)
+  for _ in 0..5 {
+    world = World.random(edit rng)
+    parsed = parser.parse(world.written())
+    bands = Card(parsed, "P0", serials.every_serial).bands
+    for serial in [0, 1, 2, 3, 4, 5, serials.last_serial] {
+      holding = bands.filter(band => band.ranges.any(range => range.has(serial)))
+      expect holding.map(band => band.trail) == [Trail(parsed, "P0", serial)]
+      expect holding[0].trail.picks.is_empty()
+        != world.can_supply(0, 1, min(serial, model.serial_count - 1))
+    }
+  }
+}
