@@ -28,9 +28,16 @@ pub data Stop {
 pub type Onward = branches(List<Branch>) | shown_above | loops_back | wrong_serial
 
 // All of `stops` are needed together.
-pub data Branch { kind: Kind, standing: Standing, stops: List<Stop> }
+pub data Branch {
+  kind: Kind,
+  standing: Standing,
+  stops: List<Stop>,
+  is_contested: Bool,  // Whether each stop could be filled, but not all of them at once.
+}
 
 pub fn Branch.is_kit(self) -> Bool { @kind is :kit_contents or @stops.size > 1 }
+
+pub fn Stop.is_in_stock(self) -> Bool { (@route_total else as_count(@need)) <= @stock }
 
 pub fn Stop.branches(self) -> [Branch] {
   if @onward is :branches(all) { all } else { [] }
@@ -101,11 +108,11 @@ fn Tracer.branches(edit self, id: GroupId, need: Integer, standing: Standing) ->
   var ways = List<Way>()
   for exit in @network.groups[id].exits {
     rule = @network.catalog.rules[exit.rule]
-    ways.push(Way {
-      standing: @judge(id, exit, times, standing),
-      kind: rule.kind,
-      items: rule.items,
-    })
+    demands = search.demands_of(exit, as_count(times))
+    is_chosen = standing is :chosen and @decision(id).rule == exit.rule
+    is_open = standing is not :dead and not is_chosen and @can_fill(demands)
+    judged: Standing = if is_chosen { :chosen } else if is_open { :open } else { :dead }
+    ways.push(Way { standing: judged, kind: rule.kind, items: rule.items, demands })
   }
 
   // The order doesn't depend on the catalog's lines, so that serials which behave alike get equal
@@ -117,20 +124,19 @@ fn Tracer.branches(edit self, id: GroupId, need: Integer, standing: Standing) ->
     way => (Int(way.standing), Int(way.kind), way.items.map(item => (item.part, item.quantity)))
   )
 
-  ways.map(way => Branch {
-    kind: way.kind,
-    standing: way.standing,
-    stops: way.items.map(item => @stop(item, times, way.standing)),
-  })
+  ways.map(way => @branch(way, times))
 }
 
 // A branch that hasn't been traced yet.
-data Way { standing: Standing, kind: Kind, items: List<Item> }
+data Way { standing: Standing, kind: Kind, items: List<Item>, demands: List<Demand> }
 
-fn Tracer.judge(edit self, id: GroupId, exit: Exit, times: Integer, parent: Standing) -> Standing {
-  if parent is :dead { return :dead }
-  if parent is :chosen and @decision(id).rule == exit.rule { return :chosen }
-  if @can_fill(search.demands_of(exit, as_count(times))) { :open } else { :dead }
+fn Tracer.branch(edit self, way: Way, times: Integer) -> Branch {
+  stops = way.items.map(item => @stop(item, times, way.standing))
+  is_contested = way.standing is :dead
+    and stops.size > 1
+    and not stops.any(stop => stop.is_lacking)
+    and not @can_fill(way.demands)
+  Branch { kind: way.kind, standing: way.standing, stops, is_contested }
 }
 
 fn Tracer.can_fill(edit self, demands: [Demand]) -> Bool {

@@ -1,0 +1,53 @@
+// A card as plain text.
+import printf
+import ./card { Card }
+import ./catalog { Catalog }
+import ./trail { Standing, Stop }
+import ./wording
+
+pub fn outline(catalog: Catalog, card: Card) -> Text {
+  var text = "{described(catalog, card.part)}\n"
+  for band in card.bands {
+    text.add("\n{wording.serials_of(band)}\n")
+    if band.trail.picks.is_empty() { text.add("  {wording.no_route}\n") }
+    for pick in band.trail.picks {
+      text.add("  Pick {pick.quantity} x {described(catalog, pick.part)}\n")
+    }
+
+    add_stop(edit text, band.trail.start, "", 1)
+  }
+
+  text
+}
+
+fn described(catalog: Catalog, part: Str) -> Text {
+  description = catalog.descriptions.get(part) else return part
+  "{part}  {printf.replace_control_chars(description)}"
+}
+
+table mark(standing: Standing) -> Str {
+  :chosen => "*"
+  :open   => "o"
+  :dead   => "-"
+}
+
+fn add_line(edit text: Text, depth: Int, standing: Standing, words: Str) {
+  text.add("{"  ".repeat(depth)}{mark(standing)} {words}\n")
+}
+
+fn add_stop(edit text: Text, stop: Stop, lead: Str, depth: Int) {
+  quantity = if stop.quantity == 1 { "" } else { "{stop.quantity} x " }
+  parts = ([stop.part] + stop.equivalents).join(" = ")
+  add_line(edit text, depth, stop.standing, "{lead}{quantity}{parts}: {wording.status(stop)}")
+
+  for index, branch in stop.branches() {
+    link = "{if index == 0 { "" } else { "or " }}{wording.link(branch.kind)}"
+    if branch.stops is [only] {
+      add_stop(edit text, only, "{link} ", depth + 1)
+    } else {
+      note = if branch.is_contested { " ({wording.contested})" } else { "" }
+      add_line(edit text, depth + 1, branch.standing, "{link} all of{note}")
+      for next in branch.stops { add_stop(edit text, next, "", depth + 2) }
+    }
+  }
+}

@@ -1,0 +1,39 @@
+// The phrases that the picture and the text have in common.
+import ./card { Band }
+import ./catalog { Kind }
+import ./serials
+import ./trail { Stop }
+
+pub const no_route = "No route to stock"
+pub const contested = "not enough stock for all of these together"
+
+pub fn serials_of(band: Band) -> Text {
+  if band.ranges == [serials.every_serial] { return "All serials" }
+  if band.ranges is [only] and only.first == only.last { return "Serial {only.first}" }
+
+  "Serials {band.ranges.map(range => range.in_words()).join(", ")}"
+}
+
+pub table link(kind: Kind) -> Str {
+  :replacement  => "replaced by"
+  :interchange  => "swaps with"
+  :kit_contents => "contains"
+}
+
+// Returns a phrase such as "need 4, only 2 in stock".
+pub fn status(stop: Stop) -> Text {
+  total = if stop.route_total is some(count) { " ({count} in all)" } else { "" }
+  need = "need {stop.need}{total}"
+  stocked = if stop.stock == 0 { need } else { "{need}, {stock_of(stop)}" }
+  match stop.onward {
+    :wrong_serial => "doesn't fit these serials"
+    :loops_back => "{need}, loops back"
+    :shown_above => "{stocked}, see above"
+    :branches([]) if stop.stock == 0 => "{need}, none in stock"
+    :branches(_) => stocked
+  }
+}
+
+fn stock_of(stop: Stop) -> Text {
+  if stop.is_in_stock() { "{stop.stock} in stock" } else { "only {stop.stock} in stock" }
+}
