@@ -6,7 +6,7 @@ import ./trail { Branch, Stop }
 import ./wording
 
 pub const padding = 10
-pub const column_gap = 112
+pub const column_gap = 120
 
 // How far below the top of a box its links meet it.
 pub const link_drop = 19
@@ -23,7 +23,13 @@ pub fn Rect.bottom(self) -> Int { @top + @height }
 pub data PlacedStop { stop: read Stop, area: Rect, lines: List<Line> }
 
 // A branch, from the box that it leaves to the boxes of its stops.
-pub data PlacedBranch { branch: read Branch, source: Rect, targets: List<Rect> }
+pub data PlacedBranch {
+  branch: read Branch,
+  index: Int,
+  is_in_fork: Bool,
+  source: Rect,
+  targets: List<Rect>,
+}
 
 pub type Layout {
   pub readonly stops: List<PlacedStop> = [],
@@ -63,15 +69,16 @@ fn Layout.place(
   area = Rect { left, top, width: widths[0], height: lettering.height_of(lines) + 2 * padding - 4 }
   @stops.push(PlacedStop { stop, area, lines })
 
+  is_in_fork = stop.branches().size > 1
   var next_top = top
-  for branch in stop.branches() {
+  for index, branch in stop.branches() {
     var targets = List<Rect>()
     for next in branch.stops {
       targets.push(@place(catalog, next, widths[1..], area.right() + column_gap, next_top))
       next_top = @bottom + row_gap
     }
 
-    @branches.push(PlacedBranch { branch, source: area, targets })
+    @branches.push(PlacedBranch { branch, index, is_in_fork, source: area, targets })
     next_top = @bottom + branch_gap
   }
 
@@ -87,6 +94,11 @@ fn lines_of(catalog: Catalog, stop: Stop) -> List<Line> {
     lines.push(Line { font: :number, text: "{lead}{part}" })
     if catalog.descriptions.get(part) is some(description) {
       lines.append(lettering.wrap(:detail, description, description_width))
+    }
+
+    // The status only gives the group's total.
+    if not stop.equivalents.is_empty() and stop.stock > 0 {
+      lines.push(Line { font: :detail, text: "stock: {catalog.stock_of(part)}" })
     }
   }
 

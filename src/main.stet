@@ -5,6 +5,7 @@ import ./card { Card }
 import ./catalog { Catalog, PartNumber }
 import ./outline
 import ./parser { BadCatalog }
+import ./picture
 import ./serials { Range, Serial }
 
 // Shows how discontinued parts were replaced, and the routes that end in stock.
@@ -14,8 +15,8 @@ data Options {
 }
 
 type Command =
-  // print the trails of these parts, or of every old part
-  | show(catalog: cli.File, parts: List<Text>)
+  | show(catalog: cli.File, parts: List<Text>)  // print the trails of some or all old parts
+  | draw(catalog: cli.File, part: Text)         // print one part's card as SVG
 
 Options is cli.Cli { serial as "-s --serial NUMBER", command as "COMMAND" }
 
@@ -51,6 +52,7 @@ fn run(options: Options) {
 
   match options.command {
     :show(file, names) => show(load(file), names, wanted)
+    :draw(file, name) => draw(load(file), name, wanted)
   }
 }
 
@@ -75,4 +77,9 @@ fn show(catalog: Catalog, names: [Text], wanted: Range) {
       add(outline.outline(catalog, Card(catalog, part, wanted)))
     }
   })
+}
+
+fn draw(catalog: Catalog, name: Str, wanted: Range) {
+  svg = picture.picture(catalog, Card(catalog, known_part(catalog, name), wanted))
+  io.with_stdout(add => add(svg))
 }

@@ -104,6 +104,16 @@ test "with no part named, show covers every old part" with scenarios {
   })
 }
 
+test "draw prints a card" with scenarios {
+  with_tool(() => {
+    svg = run_command("draw washer 661600").stdout
+    expect svg.starts_with("<svg xmlns=") and svg.ends_with("</svg>\n")
+    expect svg.contains(">Serials up to 29999 and from 60000<")
+      and svg.contains(">Pick 4 × SCREW-8<")
+    expect not run_command("draw washer 661600 -s 30000").stdout.contains("Serials")
+  })
+}
+
 test "each kind of mistake has its message and exit code" with scenarios {
   with_tool(() => {
     expect run_command("show bad") == CommandResult {

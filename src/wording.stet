@@ -11,10 +11,13 @@ pub fn serials_of(band: Band) -> Text {
   if band.ranges == [serials.every_serial] { return "All serials" }
   if band.ranges is [only] and only.first == only.last { return "Serial {only.first}" }
 
-  "Serials {band.ranges.map(range => range.in_words()).join(", ")}"
+  "Serials {band.ranges.map(range => range.in_words()).join(" and ")}"
 }
 
-pub table link(kind: Kind) -> Str {
+// Names the branch at `index` among those that leave one stop.
+pub fn link(kind: Kind, index: Int) -> Text { "{if index == 0 { "" } else { "or " }}{verb(kind)}" }
+
+table verb(kind: Kind) -> Str {
   :replacement  => "replaced by"
   :interchange  => "swaps with"
   :kit_contents => "contains"
