@@ -17,8 +17,12 @@ data Options {
 type Command =
   | show(catalog: cli.File, parts: List<Text>)  // print the trails of some or all old parts
   | draw(catalog: cli.File, part: Text)         // print one part's card as SVG
+  | save(catalog: cli.File, Save)               // save a card for each old part, as PART.svg
+
+data Save { folder: cli.File }
 
 Options is cli.Cli { serial as "-s --serial NUMBER", command as "COMMAND" }
+Save is cli.Cli { folder as "-o --out FOLDER" }
 
 // A command that can't be carried out as it was given.
 data Refusal { message: Text }
@@ -53,6 +57,7 @@ fn run(options: Options) {
   match options.command {
     :show(file, names) => show(load(file), names, wanted)
     :draw(file, name) => draw(load(file), name, wanted)
+    :save(file, to) => save(load(file), file.path(), to.folder.path(), wanted)
   }
 }
 
@@ -83,3 +88,23 @@ fn draw(catalog: Catalog, name: Str, wanted: Range) {
   svg = picture.picture(catalog, Card(catalog, known_part(catalog, name), wanted))
   io.with_stdout(add => add(svg))
 }
+
+fn save(catalog: Catalog, source: Path, folder: Path, wanted: Range) {
+  parts = catalog.old_parts()
+  io.make_folders(folder)
+  for part in parts {
+    if io.is_same_file(card_path(folder, part), source) {
+      fail Refusal { message: "the card for {part} would overwrite the catalog" }
+    }
+  }
+
+  for part in parts {
+    svg = picture.picture(catalog, Card(catalog, part, wanted))
+    io.save(card_path(folder, part), svg, durable: false)  // A card can always be drawn again.
+  }
+
+  Console.print("saved {parts.size.with_noun("card", "cards")}")
+}
+
+// A part number can't contain a plus sign, so no two parts get the same file.
+fn card_path(folder: Path, part: Str) -> Path { "{folder}/{part.replace("/", "+")}.svg" }

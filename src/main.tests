@@ -1,5 +1,5 @@
 // These tests run the real main on a simulated machine.
-import server/scenarios { CommandResult, run_command, start_command }
+import server/scenarios { CommandResult, read_file, run_command, start_command, write_file }
 
 const washer: [u8] = embed "../examples/washer.txt"
 
@@ -111,6 +111,35 @@ test "draw prints a card" with scenarios {
     expect svg.contains(">Serials up to 29999 and from 60000<")
       and svg.contains(">Pick 4 × SCREW-8<")
     expect not run_command("draw washer 661600 -s 30000").stdout.contains("Serials")
+  })
+}
+
+test "save writes the card of each old part, and of no other" with scenarios {
+  with_tool(() => {
+    expect run_command("save washer --out out/cards") == CommandResult { stdout: "saved 5 cards\n" }
+    for part in ["3363394", "661600", "8054968", "HOSE-22", "W1013091"] {
+      expect read_file("out/cards/{part}.svg") == run_command("draw washer {part}").stdout
+    }
+  })
+}
+
+test "a slash in a part number stays inside the file's name" with scenarios {
+  with_tool(() => {
+    write_file("slashes", "replace A/../B -> C")
+    expect run_command("save slashes --out out") == CommandResult { stdout: "saved 1 card\n" }
+    expect read_file("out/A+..+B.svg") is not none
+  })
+}
+
+test "a card never overwrites the catalog" with scenarios {
+  with_tool(() => {
+    write_file("A.svg", "replace A -> B")
+    expect run_command("save A.svg --out .") == CommandResult {
+      exit_code: 2,
+      stderr: "trails: the card for A would overwrite the catalog\n",
+    }
+
+    expect read_file("A.svg") == "replace A -> B"
   })
 }
 

@@ -22,6 +22,11 @@ printf 'replace A -> 2 x K\nkit K = 3 x B\nstock B 6\n' > catalog
 expect_exit 0 "$PROGRAM" show catalog
 expect_text out 'Pick 6 x B'
 
+expect_exit 0 "$PROGRAM" save catalog -o cards
+expect_text cards/A.svg 'Pick 6 × B'
+expect_exit 0 "$PROGRAM" draw catalog a
+cmp out cards/A.svg
+
 echo 'replace A' > broken
 expect_exit 1 "$PROGRAM" show broken
 expect_text err 'line 1'
