@@ -18,6 +18,7 @@ data Shortage { demands: Map<GroupId, Int> = Map(), closed: Set<GroupId> = Set()
 
 pub type Search {
   network: read Network,
+  ceilings: List<Int>,
   // The demands that are still to be settled, by level and group.
   pending: SortedMap<(Int, GroupId), Int> = SortedMap.new(),
   // The groups that may not be asked for more.
@@ -27,15 +28,42 @@ pub type Search {
   shortages: Map<GroupId, List<Shortage>> = Map(),
 }
 
-pub fn Search.new(network: Network) -> Search { Search { network } }
+pub fn Search.new(network: Network) -> Search { Search { network, ceilings: ceilings(network) } }
+
+// Returns a number for each group that its supply can't exceed: what it would be if no branches had
+// to share their stock.
+fn ceilings(network: Network) -> List<Int> {
+  groups = network.groups
+  var most = groups.map(group => group.stock)
+  deepest_first = List.filled_by(groups.size, id => id).sorted_by(id => -groups[id].level)
+  for level in deepest_first.chunks_by(id => groups[id].level) {
+    // A route through a loop visits each of its groups at most once, so this many rounds will do.
+    for _ in 0..level.size {
+      var has_risen = false
+      for id in level {
+        for exit in groups[id].exits {
+          var sets = network.catalog.total_stock - groups[id].stock
+          for need in exit.needs { sets = min(sets, most[need.group] / need.quantity) }
+          if groups[id].stock + sets > most[id] {
+            (most[id], has_risen) = (groups[id].stock + sets, true)
+          }
+        }
+      }
+
+      if not has_risen { break }
+    }
+  }
+
+  most
+}
 
 // Returns a way to meet all of `demands` together that keeps out of the `avoided` groups, or none
 // if there isn't one. Each decision comes after all those that ask for its group.
 pub fn Search.fill(edit self, demands: [Demand], avoided: Set<GroupId>) -> List<Decision>? {
-  if demands.any(demand => avoided.has(demand.group)) { return none }
-
   @pending.clear()
   @closed = avoided
+  if @obstacle(demands) is not none { return none }
+
   _ = @add_demands(demands)
   if @settle() is not none { return none }
 
@@ -52,25 +80,31 @@ pub fn demands_of(exit: Exit, times: Int) -> List<Demand> {
 
 // Settles everything that's pending. If it can't, it changes no decision and returns the reason.
 fn Search.settle(edit self) -> Shortage? {
-  // Only a loop has several groups on one level, and then any of them may have to go first.
   (level, first) = (try @pending.first()).key
-  ready =
-    @pending.iter().less_than((level + 1, 0)).map(((_, group), count) => Demand { group, count })
-
   if @shortages.get(first) is some(known)
       and known.first_where(each => @is_facing(each)) is some(found) {
     return found
   }
 
-  var shortage = Shortage { demands: Map.of(ready, demand => (demand.group, demand.count)) }
-  for demand in ready {
-    for exit in @choices(demand) {
-      cause = try @attempt(demand, exit)
+  var shortage = Shortage {}, tried = Set<GroupId>(), next: GroupId? = first
+  while next is some(group) {
+    count = @pending_for(group)
+    shortage.demands[group] = count
+    for exit in @choices(group, count) {
+      missing = count - @network.groups[group].stock
+      further = if exit is some(taken) { demands_of(taken, missing) } else { [] }
+      cause = try @attempt(Decision { group, count, rule: exit?.rule }, further)
 
       // This choice had no part in the failure, so the others would fail in the same way.
       if @is_facing(cause) { return cause }
-      @absorb(edit shortage, cause)
+      @absorb(edit shortage, cause, further)
     }
+
+    // Only a loop has several groups on one level. Any of them that's involved may have to go
+    // first.
+    tried.add(group)
+    next = shortage.demands.keys()
+      .first_where(other => @network.groups[other].level == level and not tried.has(other))
   }
 
   @shortages.get_or_insert(first, []).push(shortage)
@@ -78,33 +112,44 @@ fn Search.settle(edit self) -> Shortage? {
 }
 
 // Returns the exits to try, where none means that the group's own stock is enough.
-fn Search.choices(self, demand: Demand) -> List<Exit?> {
-  group = @network.groups[demand.group]
-  if demand.count <= group.stock { [none] } else { group.exits.map(exit => some(exit)) }
+fn Search.choices(self, id: GroupId, count: Int) -> List<Exit?> {
+  group = @network.groups[id]
+  if count <= group.stock { [none] } else { group.exits.map(exit => some(exit)) }
 }
 
 // Makes one decision and settles the rest, or else undoes it and returns the reason.
-fn Search.attempt(edit self, demand: Demand, exit: Exit?) -> Shortage? {
-  missing = demand.count - @network.groups[demand.group].stock
-  further = if exit is some(taken) { demands_of(taken, missing) } else { [] }
-  for each in further {
-    if each.group == demand.group or @closed.has(each.group) {
-      return Shortage { demands: Map.of_pairs([(each.group, 1)]), closed: Set.of([each.group]) }
+fn Search.attempt(edit self, decision: Decision, further: [Demand]) -> Shortage? {
+  _ = @pending.remove(@key(decision.group))
+  @closed.add(decision.group)
+
+  var cause = @obstacle(further)
+  if cause is none {
+    @decisions.push(decision)
+    earlier = @add_demands(further)
+    cause = some(try @settle())
+    for each in reverse earlier { @set_pending(each) }
+    _ = @decisions.pop()
+  }
+
+  @closed.swap_remove(decision.group)
+  @set_pending(Demand { group: decision.group, count: decision.count })
+  cause
+}
+
+// Returns a reason that takes no search to see, why `demands` can't be added to what's pending.
+fn Search.obstacle(self, demands: [Demand]) -> Shortage? {
+  for demand in demands {
+    group = demand.group
+    if @closed.has(group) {
+      return Shortage { demands: Map.of_pairs([(group, 1)]), closed: Set.of([group]) }
+    }
+
+    if demand.count > @ceilings[group] - @pending_for(group) {
+      return Shortage { demands: Map.of_pairs([(group, @ceilings[group] + 1)]) }
     }
   }
 
-  _ = @pending.remove(@key(demand.group))
-  @closed.add(demand.group)
-  @decisions.push(Decision { group: demand.group, count: demand.count, rule: exit?.rule })
-  earlier = @add_demands(further)
-
-  cause = try @settle()
-
-  for each in reverse earlier { @set_pending(each) }
-  _ = @decisions.pop()
-  @closed.swap_remove(demand.group)
-  @set_pending(demand)
-  cause
+  none
 }
 
 // Returns what was pending for each of those groups, so that it can be put back.
@@ -128,11 +173,15 @@ fn Search.is_facing(self, shortage: Shortage) -> Bool {
     and @closed.has_all(shortage.closed)
 }
 
-// Adds the part of `cause` that was already there before the decision that ran into it.
-fn Search.absorb(self, edit shortage: Shortage, cause: Shortage) {
-  for group, _ in cause.demands {
-    count = @pending_for(group)
-    if count > 0 { shortage.demands[group] = count }
+// Adds the part of `cause` that was already there before a decision asked for `further`.
+fn Search.absorb(self, edit shortage: Shortage, cause: Shortage, further: [Demand]) {
+  var before = cause.demands
+  for demand in further {
+    if edit before.get(demand.group) is some(count) and count > 0 { count -= demand.count }
+  }
+
+  for group, count in before {
+    if count > (shortage.demands.get(group) else 0) { shortage.demands[group] = count }
   }
 
   for group in cause.closed {

@@ -66,3 +66,12 @@ test "branches that meet again are only searched once from there" {
 
   expect lines_taken(text) is none
 }
+
+test "a tangle of loops with no stock in it isn't explored" {
+  var text = "replace A -> P0\nstock X 1000\n"
+  for a in 0..25 {
+    for b in 0..25 { text.add("replace P{a} -> P{b} + X\n") }
+  }
+
+  expect lines_taken(text) is none
+}
