@@ -7,7 +7,6 @@ import ./serials { Restriction }
 pub data Step { rule: Size, times: Quantity }
 
 pub type Route {
-  pub readonly steps: List<Step>,
   // How many of each part to take from stock.
   pub readonly picks: Map<PartNumber, Int>,
 }
@@ -51,9 +50,7 @@ pub spec fn can_follow(catalog: Catalog, start: Str, serial: Int, steps: [Step])
 // Returns the route that `steps` make for one `start`, or none if they break a rule or end short of
 // stock.
 pub fn follow(catalog: Catalog, start: Str, serial: Int, steps: [Step]) -> Route? {
-  claim if result is some(route) {
-    route.steps == steps and can_follow(catalog, start, serial, steps)
-  }
+  claim if result is not none { can_follow(catalog, start, serial, steps) }
 
   // The picks are exactly what's needed at the end.
   claim if result is some(route) {
@@ -88,7 +85,7 @@ pub fn follow(catalog: Catalog, start: Str, serial: Int, steps: [Step]) -> Route
     if not catalog.fits(part, serial) or not 0 < count <= catalog.stock_of(part) { return none }
   }
 
-  Route { steps, picks: needs }
+  Route { picks: needs }
 }
 
 // Gives up `times` of the rule's old part, for that many sets of its items.
