@@ -17,3 +17,25 @@
 5. I'm never told to pick more than is in stock, even if several kits need the same part.
 6. If there's a route to stock, I'm shown one.
 7. My serial number is in exactly one of a card's branches, and that branch is right for it.
+
+## Other rules
+- A part is old, and gets a card, if it has a `replace` line, or if it's in a `pair` and has no stock.
+  `draw` and `show` also take any other part in the catalog.
+- Parts are true equivalents at a serial if one-for-one lines lead from each to the other there.
+  That includes a chain of pairs, and replacements that come full circle.
+- Equivalents pool their stock. The part that's asked for is used first, and then the nearest ones.
+- Stock on hand is used before any replacement, which only covers what's missing.
+- At a fork, the route takes the first line in the catalog that can be filled. Where two forks want
+  the same stock, or loop into each other, one of them gives way to a later line.
+- A branch off the route is faded unless it could be filled with the stock to itself. All that's
+  under a faded branch is faded too, and the part that's lacking is marked.
+- Each card is for one repair, so cards don't use up each other's stock.
+- A part that doesn't fit a serial is a dead end there, even if it has a replacement.
+- A branch that needs the very part that it replaces is a dead end.
+- Ranges with the same trail share a branch of the card, even if they aren't next to each other.
+- A part that comes up again says "see above" in place of its branches, unless they were drawn less
+  prominently there. If the route reaches it more than once, its branches are for the total.
+- A kit has one list of contents for each serial. A part has at most one `stock`, `only` and `part`
+  line, and can't replace itself. All the stock together has to be below 2^63 - 1.
+- `save` writes a `/` in a part number as `+`. It replaces a part's earlier card, but never removes
+  one, so a part that's no longer old keeps its last card.
