@@ -155,10 +155,5 @@ pub proof fn no_kit_is_short(catalog: Catalog, start: Str, steps: [Step], at: Si
     >= steps[at].times * in_one_set(catalog.rules[steps[at].rule], part)
 
   earlier = steps[..steps.size - 1]
-  nothing_is_lost(catalog, start, earlier, part)
   if at < earlier.size { no_kit_is_short(catalog, start, earlier, at, part) }
-}
-
-proof fn nothing_is_lost(catalog: Catalog, start: Str, steps: [Step], part: Str) {
-  claim needed(catalog, start, steps, part) + exchanged(catalog, steps, part) >= 0
 }

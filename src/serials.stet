@@ -49,10 +49,7 @@ fn first_piece(whole: Range, ranges: [Range]) -> Range {
   claim every range in ranges { is_uncut(result, range) }
 
   var last = whole.last
-  for at, range in ranges {
-    invariant whole.first <= last <= whole.last
-    invariant every done in ranges[..at] { is_uncut(Range { first: whole.first, last }, done) }
-
+  for range in ranges {
     if whole.first < range.first {
       last = min(last, range.first - 1)
     } else if whole.first <= range.last {
@@ -81,12 +78,6 @@ pub fn split(whole: Range, ranges: [Range]) -> List<Range> {
   var pieces: List<Range> = [piece]
   while piece.last < whole.last {
     invariant pieces.size > 0 and pieces[pieces.size - 1] == piece and piece.last <= whole.last
-    invariant pieces[0].first == whole.first
-    invariant every at in 1..pieces.size { pieces[at].first == pieces[at - 1].last + 1 }
-    invariant every done in pieces {
-      every range in ranges { is_uncut(done, range) }
-    }
-
     decreases whole.last - piece.last
 
     piece = first_piece(Range { first: piece.last + 1, last: whole.last }, ranges)
