@@ -53,7 +53,7 @@ they're cut by begins or ends inside a piece. A route is checked for its piece's
 **Only tested.** Reading the catalog, grouping equivalents, finding the restrictions to cut by,
 merging the pieces that behave alike, and all of the text and drawing, including the quantities in
 the boxes and which branches are highlighted or faded. That no route is missed is tested against a
-slow model on random catalogs.
+slow model on random catalogs, where a route covers each part's shortfall by a single branch.
 
 ## Size
 
