@@ -31,7 +31,7 @@
   under a faded branch is faded too, and the part that's lacking is marked.
 - Each card is for one repair, so cards don't use up each other's stock.
 - A part that doesn't fit a serial is a dead end there, even if it has a replacement.
-- A branch that needs the very part that it replaces is a dead end.
+- A branch that needs the very part that it replaces, or one before that on its trail, is a dead end.
 - Ranges with the same trail share a branch of the card, even if they aren't next to each other.
 - A part that comes up again says "see above" in place of its branches, unless they were drawn less
   prominently there. If the route reaches it more than once, its branches are for the total.

@@ -8,11 +8,13 @@ pub const part_count = 7
 pub const serial_count = 5
 
 data Span { first: Int, last: Int }
-type LineKind = replace | pair | kit
+pub type LineKind = replace | pair | kit
 data Line { kind: LineKind, left: Int, right: List<(Int, Int)>, span: Span }
 
 // One direction of a line. Each item is a part and its quantity.
-data Link { left: Int, right: List<(Int, Int)>, is_swap: Bool }
+pub data Link { kind: LineKind, left: Int, right: List<(Int, Int)> }
+
+fn Link.is_swap(self) -> Bool { @kind is not :kit and @right is [(_, 1)] }
 
 pub type World { lines: List<Line>, stock: List<Int>, fits: List<Span> }
 
@@ -78,26 +80,62 @@ pub fn World.written(self) -> Text {
   text
 }
 
-// Whether some way of giving one link to each set of equivalents supplies `count` of `part`.
-pub fn World.can_supply(self, part: Int, count: Int, serial: Int) -> Bool {
+pub fn number_of(part: Str) -> Int { part[1..].to_int() else panic("parts are P0, P1 and so on") }
+
+// A world at one serial. Each list but `links` has an entry for each part.
+pub data View {
+  links: List<Link>,
+  fits: List<Bool>,
+  stock: List<Int>,    // This is 0 for a part that doesn't fit.
+  leaders: List<Int>,  // The lowest of the part's equivalents.
+}
+
+pub fn World.at(self, serial: Int) -> View {
   var links = List<Link>()
   for line in @lines.filter(line => line.span.has(serial)) {
-    is_swap = line.kind is not :kit and line.right is [(_, 1)]
-    links.push(Link { left: line.left, right: line.right, is_swap })
+    links.push(Link { kind: line.kind, left: line.left, right: line.right })
     if line.kind is :pair {
-      links.push(Link { left: line.right[0].0, right: [(line.left, 1)], is_swap })
+      links.push(Link { kind: :pair, left: line.right[0].0, right: [(line.left, 1)] })
     }
   }
 
-  links.retain(link => @fits[link.left].has(serial))
-  leaders = lowest_equivalents(links)
+  fits = @fits.map(span => span.has(serial))
+  links.retain(link => fits[link.left])
+  stock = List.filled_by(part_count, part => if fits[part] { @stock[part] } else { 0 })
+  View { links, fits, stock, leaders: lowest_equivalents(links) }
+}
 
+pub fn World.can_supply(self, part: Int, count: Int, serial: Int) -> Bool {
+  @at(serial).can_supply([(part, count)], [])
+}
+
+// Returns `part` and its equivalents, in rising order.
+pub fn View.group(self, part: Int) -> List<Int> {
+  List.filled_by(part_count, each => each).filter(each => @leaders[each] == @leaders[part])
+}
+
+pub fn View.pooled(self, part: Int) -> Int { @group(part).sum(each => @stock[each]) }
+
+// Returns the links from `part` or an equivalent, but for those that only swap it for another.
+pub fn View.exits(self, part: Int) -> List<Link> {
+  group = @group(part)
+  @links.filter(
+    link => group.has(link.left) and not (link.is_swap() and group.has(link.right[0].0))
+  )
+}
+
+// Whether some way of giving one link to each set of equivalents supplies all of `items` together,
+// without asking for an `avoided` part or one of its equivalents.
+pub fn View.can_supply(self, items: [(Int, Int)], avoided: [Int]) -> Bool {
   var pooled = List.filled(part_count, 0), choices = List.filled(part_count, List<Link>())
+  is_allowed = @leaders.map(leader => not avoided.any(part => @leaders[part] == leader))
   for each in 0..part_count {
-    if @fits[each].has(serial) { pooled[leaders[each]] += @stock[each] }
+    if is_allowed[each] { pooled[@leaders[each]] += @stock[each] }
   }
 
-  for link in links { choices[leaders[link.left]].push(link) }
+  for link in @links {
+    if is_allowed[link.left] { choices[@leaders[link.left]].push(link) }
+  }
 
   var combinations = 1
   for each in choices { combinations *= max(each.size, 1) }
@@ -108,7 +146,9 @@ pub fn World.can_supply(self, part: Int, count: Int, serial: Int) -> Bool {
       rest /= max(each.size, 1)
     }
 
-    if supply(part, count, 0, leaders, chosen, edit left) { return true }
+    if items.all(((part, count)) => supply(part, count, 0, @leaders, chosen, edit left)) {
+      return true
+    }
   }
 
   false
@@ -117,7 +157,7 @@ pub fn World.can_supply(self, part: Int, count: Int, serial: Int) -> Bool {
 fn lowest_equivalents(links: [Link]) -> List<Int> {
   var leads = List.filled_by(part_count, a => List.filled_by(part_count, b => a == b))
   for _ in 0..part_count {
-    for link in links.filter(link => link.is_swap) {
+    for link in links.filter(link => link.is_swap()) {
       for a in 0..part_count {
         if leads[a][link.left] { leads[a][link.right[0].0] = true }
       }

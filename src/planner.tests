@@ -47,7 +47,7 @@ test "a route is found exactly when the model has one" (seed: u32) {
       // What the search has learned must stay true for other questions.
       for _ in 0..4 {
         group = rng.below(parts.groups.size)
-        part = parts.groups[group].members[0][1..].to_int() else panic("parts are P0, P1 and so on")
+        part = model.number_of(parts.groups[group].members[0])
         count = 1 + rng.below(6)
         expect (finder.fill([Demand { group, count }], Set()) is not none)
           == world.can_supply(part, count, serial)

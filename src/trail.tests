@@ -1,5 +1,5 @@
 import random
-import ./model { World }
+import ./model { LineKind, View, World, number_of }
 import ./parser
 
 // Writes a stop as its standing, need and part, with each of its branches in parentheses.
@@ -59,7 +59,7 @@ test "a need is exact even if it's too large for an Int" {
 
 // Checks that whatever isn't faded ends in stock, and adds up the stock that the highlight ends in.
 fn check_stop(stop: Stop, world: World, serial: Int, edit picked: Map<PartNumber, Int>) {
-  part = stop.part[1..].to_int() else panic("parts are P0, P1 and so on")
+  part = number_of(stop.part)
   need = stop.route_total else as_count(stop.need)
   if stop.standing is not :dead {
     expect world.can_supply(part, need, serial)
@@ -94,5 +94,85 @@ test "the highlight agrees with the picks, and the model can supply all that isn
     check_stop(trail.start, world, serial, edit picked)
     expect trail.picks.all(pick => picked.has(pick.part))
     expect trail.picks.sum(pick => pick.quantity) == picked.values().sum()
+  }
+}
+
+table line_kind(kind: Kind) -> LineKind {
+  :replacement  => :replace
+  :interchange  => :pair
+  :kit_contents => :kit
+}
+
+fn Branch.as_written(self) -> (LineKind, List<(Int, Int)>) {
+  (line_kind(@kind), @stops.map(stop => (number_of(stop.part), Int(stop.quantity))))
+}
+
+// Compares a trail with the model, stop by stop, in the order that it's read.
+type Judge {
+  view: View,
+  above: List<Int> = [],              // The parts that lead to the stop that's being judged.
+  drawn: List<(Int, Standing)> = [],  // The parts whose branches have come up so far.
+}
+
+fn Judge.stop(edit self, stop: Stop, need: Int) {
+  part = number_of(stop.part)
+  group = @view.group(part)
+  expect stop.equivalents.map(each => number_of(each)) == group.filter(each => each != part)
+  expect stop.need.to_int() == need and stop.stock == @view.pooled(part)
+  expect stop.is_lacking == not @view.can_supply([(part, need)], @above)
+  expect stop.standing is :chosen or stop.route_total is none
+
+  exits = @view.exits(part)
+  is_drawn =
+    @drawn.any(((each, standing)) => group.has(each) and Int(standing) <= Int(stop.standing))
+  if not @view.fits[part] {
+    expect stop.onward is :wrong_serial
+  } else if @above.any(each => group.has(each)) {
+    expect stop.onward is :loops_back
+  } else if is_drawn and not exits.is_empty() {
+    expect stop.onward is :shown_above
+  } else {
+    // Each line that leads on from here is one branch, and nothing else is.
+    written = stop.branches().map(branch => branch.as_written())
+    expect stop.onward is :branches(_) and Set.of(written).size == written.size
+    expect Set.of(written) == Set.of(exits.map(link => (link.kind, link.right)))
+
+    @drawn.push((part, stop.standing))
+    @above.push(part)
+    for branch in stop.branches() { @branch(branch, stop) }
+    _ = @above.pop()
+  }
+}
+
+fn Judge.branch(edit self, branch: Branch, source: Stop) {
+  total = source.route_total else as_count(source.need)
+  times = if total > source.stock { total - source.stock } else { total }
+  items = branch.stops.map(stop => (number_of(stop.part), times * stop.quantity))
+  can_fill = @view.can_supply(items, @above)
+
+  expect (branch.standing is :dead) == (source.standing is :dead or not can_fill)
+  expect Int(branch.standing) >= Int(source.standing)
+  expect branch.is_contested
+    == (not can_fill and items.all(item => @view.can_supply([item], @above)))
+
+  for at, stop in branch.stops {
+    expect stop.standing == branch.standing
+    @stop(stop, items[at].1)
+  }
+}
+
+test "a branch is faded, and a part marked as lacking, exactly when the model can't supply it" (
+  seed: u32,
+) {
+  var rng = random.new(seed)
+  for _ in 0..20 {
+    world = World.random(edit rng)
+    (start, serial) = (rng.below(2) * rng.below(model.part_count), rng.below(model.serial_count))
+    trail = Trail(parser.parse(world.written()), "P{start}", serial)
+    expect trail.start.part == "P{start}" and trail.start.quantity == 1
+    expect trail.start.standing == if world.can_supply(start, 1, serial) { :chosen } else { :dead }
+
+    var judge = Judge { view: world.at(serial) }
+    judge.stop(trail.start, 1)
   }
 }
