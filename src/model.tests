@@ -116,6 +116,18 @@ pub fn View.group(self, part: Int) -> List<Int> {
 
 pub fn View.pooled(self, part: Int) -> Int { @group(part).sum(each => @stock[each]) }
 
+// Returns the fewest swaps that lead from `part` to `other`, which is one of its equivalents.
+pub fn View.distance(self, part: Int, other: Int) -> Int {
+  var reached: List<Int> = [part], swaps = 0
+  while not reached.has(other) {
+    onward = @links.filter(link => link.is_swap() and reached.has(link.left))
+    reached += onward.map(link => link.right[0].0)
+    swaps += 1
+  }
+
+  swaps
+}
+
 // Returns the links from `part` or an equivalent, but for those that only swap it for another.
 pub fn View.exits(self, part: Int) -> List<Link> {
   group = @group(part)

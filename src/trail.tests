@@ -176,3 +176,57 @@ test "a branch is faded, and a part marked as lacking, exactly when the model ca
     judge.stop(trail.start, 1)
   }
 }
+
+fn highlighted(stop: Stop) -> List<Stop> {
+  if stop.standing is not :chosen { return [] }
+  [stop] + stop.branches().flat_map(branch => branch.stops.flat_map(next => highlighted(next)))
+}
+
+// Checks one highlighted stop, given how many of each part the highlight asks for and are picked.
+fn check_supply(stop: Stop, view: View, asked: [Int], picked: [Int]) {
+  group = view.group(number_of(stop.part))
+  total = group.sum(part => asked[part])
+  expect stop.route_total == if stop.need.to_int() == total { none } else { some(total) }
+
+  // Stock on hand comes first, and one branch covers the rest.
+  expect group.sum(part => picked[part]) == min(total, stop.stock)
+  if stop.onward is not :shown_above {
+    expect stop.branches().count(branch => branch.standing is :chosen)
+      == if total > stop.stock { 1 } else { 0 }
+  }
+
+  // A part is only picked in place of one that has run out, and that has no nearer one to use.
+  for part in group {
+    expect min(asked[part], view.stock[part]) <= picked[part] <= view.stock[part]
+    expect picked[part] <= asked[part] or group.any(short => {
+      nearer = group.filter(other => view.distance(short, other) < view.distance(short, part))
+      asked[short] > view.stock[short] and nearer.all(other => picked[other] == view.stock[other])
+    })
+  }
+}
+
+test "each part is picked in the quantity that the highlight asks for" (seed: u32) {
+  var rng = random.new(seed)
+  for _ in 0..40 {
+    world = World.random(edit rng)
+    serial = rng.below(model.serial_count)
+    (trail, view) = (Trail(parser.parse(world.written()), "P0", serial), world.at(serial))
+    stops = highlighted(trail.start)
+
+    var asked = List.filled(model.part_count, 0), picked = List.filled(model.part_count, 0)
+    for stop in stops { asked[number_of(stop.part)] += as_count(stop.need) }
+    for pick in trail.picks { picked[number_of(pick.part)] = pick.quantity }
+    for stop in stops { check_supply(stop, view, asked, picked) }
+
+    // Nothing else is picked, and each part is listed once, in order.
+    on_route = stops.flat_map(stop => [stop.part] + stop.equivalents)
+    expect trail.picks.map(pick => pick.part)
+      == Set.of(on_route).keys().filter(part => picked[number_of(part)] > 0).sorted()
+  }
+}
+
+test "the nearest equivalent is picked first" {
+  chain = "kit A = 3 x D\npair D <-> C\npair C <-> B\nstock B 5\nstock C 1\nstock D 1"
+  expect Trail(parser.parse(chain + "\npair D <-> E\nstock E 5"), "A", 0).picks
+    == [Item { part: "C" }, Item { part: "D" }, Item { part: "E" }]
+}
