@@ -4,18 +4,15 @@ import ./network { Network }
 import ./route { Route, Step }
 import ./search { Decision, Demand, Search }
 
-pub data Plan { decisions: List<Decision>, route: Route }
-
 // Returns the way to supply one of the network's start, or none if there's no route to stock.
-pub fn plan(network: Network, edit search: Search) -> Plan? {
+pub fn plan(network: Network, edit search: Search) -> Route? {
   decisions = try search.fill([Demand { group: network.group_of(network.start), count: 1 }], Set())
 
   var walk = Walk { network, needs: Map.of_pairs([(network.start, 1)]) }
   for decision in decisions { walk.carry_out(decision) }
 
-  checked = route.follow(network.catalog, network.start, network.serial, walk.steps)
+  route.follow(network.catalog, network.start, network.serial, walk.steps)
     else panic("the search chose a route that the catalog doesn't allow")
-  Plan { decisions, route: checked }
 }
 
 type Walk { network: read Network, needs: Map<PartNumber, Int>, steps: List<Step> = [] }

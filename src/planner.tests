@@ -6,7 +6,7 @@ fn picks_for_a(text: Str) -> List<Text>? {
   parsed = parser.parse(text)
   parts = Network(parsed, "A", 0)
   var finder = Search(parts)
-  (try plan(parts, edit finder)).route.picks.map((part, count) => "{count} {part}").sorted()
+  (try plan(parts, edit finder)).picks.map((part, count) => "{count} {part}").sorted()
 }
 
 test "quantities multiply through nested kits" {

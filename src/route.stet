@@ -9,6 +9,16 @@ pub data Step { rule: Size, times: Quantity }
 pub type Route {
   // How many of each part to take from stock.
   pub readonly picks: Map<PartNumber, Int>,
+  // How many times the steps take each rule, by its index.
+  pub readonly taken: Map<Size, Int>,
+}
+
+pub fn Route.picked(self, part: Str) -> Int { @picks.get(part) else 0 }
+
+pub fn Route.times_taken(self, rule: Size) -> Int { @taken.get(rule) else 0 }
+
+pub spec fn times_in(steps: [Step], rule: Int) -> Int {
+  steps.sum(step => if step.rule == rule { step.times } else { 0 })
 }
 
 // How many of `part` are needed after `steps`, when one `start` was needed before them.
@@ -66,7 +76,11 @@ pub fn follow(catalog: Catalog, start: Str, serial: Int, steps: [Step]) -> Route
     }
   }
 
-  var needs = Map<PartNumber, Int>()
+  claim if result is some(route) {
+    every rule: Size { (route.taken.get(rule) else 0) == times_in(steps, rule) }
+  }
+
+  var needs = Map<PartNumber, Int>(), taken = Map<Size, Int>()
   needs[start] = 1
   for at, step in steps {
     invariant can_follow(catalog, start, serial, steps[..at])
@@ -74,10 +88,13 @@ pub fn follow(catalog: Catalog, start: Str, serial: Int, steps: [Step]) -> Route
       (needs.get(part) else 0) == needed(catalog, start, steps[..at], part)
     }
 
+    invariant every index: Size { (taken.get(index) else 0) == times_in(steps[..at], index) }
+
     rule = try catalog.rules.get(step.rule)
     if not rule.serials.allows(serial) or not catalog.fits(rule.old_part, serial) { return none }
     if (needs.get(rule.old_part) else 0) < step.times { return none }
     exchange(edit needs, rule, step.times)
+    taken.get_or_insert(step.rule, 0) += step.times
   }
 
   needs.retain((_, count) => count != 0)
@@ -85,7 +102,7 @@ pub fn follow(catalog: Catalog, start: Str, serial: Int, steps: [Step]) -> Route
     if not catalog.fits(part, serial) or not 0 < count <= catalog.stock_of(part) { return none }
   }
 
-  Route { picks: needs }
+  Route { picks: needs, taken }
 }
 
 // Gives up `times` of the rule's old part, for that many sets of its items.

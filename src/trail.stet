@@ -1,9 +1,10 @@
 // The tree of all that one part leads to at one serial, with each branch judged.
 import big { Integer }
 import ./catalog { Catalog, Item, Kind, PartNumber, Quantity, more_than_any_stock }
-import ./network { Exit, GroupId, Network }
+import ./network { Group, GroupId, Network }
 import ./planner
-import ./search { Decision, Demand, Search }
+import ./route { Route }
+import ./search { Demand, Search }
 import ./serials { Serial }
 
 // From best to worst. An open branch could be filled too, if it had the stock to itself.
@@ -45,22 +46,30 @@ pub fn Stop.branches(self) -> [Branch] {
 
 pub fn Trail.new(catalog: Catalog, start: Str, serial: Serial) -> Trail {
   parts = Network(catalog, start, serial)
-  var finder = Search(parts), decisions = Map<GroupId, Decision>(), picks = List<Item>()
-  if planner.plan(parts, edit finder) is some(plan) {
-    decisions = Map.of(plan.decisions, decision => (decision.group, decision))
-    picks = plan.route.picks.map((part, quantity) => Item { part, quantity })
+  var finder = Search(parts), picks = List<Item>(), totals = List<Int>()
+  found = planner.plan(parts, edit finder)
+  if found is some(checked) {
+    picks = checked.picks.map((part, quantity) => Item { part, quantity })
     picks.sort_by(pick => pick.part[..])
+    totals = parts.groups.map(group => total_supplied(checked, group))
   }
 
-  standing: Standing = if decisions.is_empty() { :dead } else { :chosen }
-  var tracer = Tracer { network: parts, search: finder, decisions }
+  standing: Standing = if found is none { :dead } else { :chosen }
+  var tracer = Tracer { network: parts, search: finder, route: found, totals }
   Trail { start: tracer.stop(Item { part: start }, Integer.from_int(1), standing), picks }
 }
 
+fn total_supplied(checked: Route, group: Group) -> Int {
+  group.members.sum(member => checked.picked(member))
+    + group.exits.sum(exit => checked.times_taken(exit.rule))
+}
+
+// The highlight comes from the checked route. The search only judges the other branches.
 type Tracer {
   network: read Network,
   search: Search,
-  decisions: Map<GroupId, Decision>,
+  route: Route?,
+  totals: List<Int>,  // What the route needs of each group, if there's a route.
   ancestors: Set<GroupId> = Set(),
   // The best standing at which each group's branches have been traced. Tracing them at every
   // mention could double the tree with each level.
@@ -71,7 +80,7 @@ fn Tracer.stop(edit self, item: Item, times: Integer, standing: Standing) -> Sto
   id = @network.group_of(item.part)
   group = @network.groups[id]
   need = times.mul_int(item.quantity)
-  total = if standing is :chosen { Integer.from_int(@decision(id).count) } else { need }
+  total = if standing is :chosen { Integer.from_int(@totals[id]) } else { need }
 
   Stop {
     part: item.part,
@@ -109,10 +118,16 @@ fn Tracer.branches(edit self, id: GroupId, need: Integer, standing: Standing) ->
   for exit in @network.groups[id].exits {
     rule = @network.catalog.rules[exit.rule]
     demands = search.demands_of(exit, as_count(times))
-    is_chosen = standing is :chosen and @decision(id).rule == exit.rule
-    is_open = standing is not :dead and not is_chosen and @can_fill(demands)
-    judged: Standing = if is_chosen { :chosen } else if is_open { :open } else { :dead }
-    ways.push(Way { standing: judged, kind: rule.kind, items: rule.items, demands })
+    taken = if standing is :chosen and @route is some(checked) {
+      checked.times_taken(exit.rule)
+    } else {
+      0
+    }
+
+    is_open = standing is not :dead and taken == 0 and @can_fill(demands)
+    judged: Standing = if taken > 0 { :chosen } else if is_open { :open } else { :dead }
+    sets = if taken > 0 { Integer.from_int(taken) } else { times }
+    ways.push(Way { standing: judged, kind: rule.kind, items: rule.items, times: sets, demands })
   }
 
   // The order doesn't depend on the catalog's lines, so that serials which behave alike get equal
@@ -124,14 +139,20 @@ fn Tracer.branches(edit self, id: GroupId, need: Integer, standing: Standing) ->
     way => (Int(way.standing), Int(way.kind), way.items.map(item => (item.part, item.quantity)))
   )
 
-  ways.map(way => @branch(way, times))
+  ways.map(way => @branch(way))
 }
 
 // A branch that hasn't been traced yet.
-data Way { standing: Standing, kind: Kind, items: List<Item>, demands: List<Demand> }
+data Way {
+  standing: Standing,
+  kind: Kind,
+  items: List<Item>,
+  times: Integer,
+  demands: List<Demand>,
+}
 
-fn Tracer.branch(edit self, way: Way, times: Integer) -> Branch {
-  stops = way.items.map(item => @stop(item, times, way.standing))
+fn Tracer.branch(edit self, way: Way) -> Branch {
+  stops = way.items.map(item => @stop(item, way.times, way.standing))
   is_contested = way.standing is :dead
     and stops.size > 1
     and not stops.any(stop => stop.is_lacking)
@@ -141,10 +162,6 @@ fn Tracer.branch(edit self, way: Way, times: Integer) -> Branch {
 
 fn Tracer.can_fill(edit self, demands: [Demand]) -> Bool {
   @search.fill(demands, @ancestors) is not none
-}
-
-fn Tracer.decision(self, id: GroupId) -> Decision {
-  @decisions.get(id) else panic("every group on the chosen route has a decision")
 }
 
 fn as_count(need: Integer) -> Int { need.to_int() else more_than_any_stock }
