@@ -1,5 +1,5 @@
 // What the warranty staff have said about each part.
-import ./serials { Restriction }
+import ./serials { Restriction, covers }
 
 // In upper case, so that two spellings can't be taken for two parts.
 pub type PartNumber = Text
@@ -35,6 +35,36 @@ pub type Catalog {
   pub readonly restrictions: Map<PartNumber, Restriction> = Map(),
   // The indexes of each old part's rules, in the order that they were given.
   rules_by_part: Map<PartNumber, List<Size>> = Map(),
+}
+  // Each rule is filed under its old part, and under no other.
+  claim every part, indexes in @rules_by_part {
+    every index in indexes { index < @rules.size and @rules[index].old_part == part }
+  }
+
+  claim every index, rule in @rules {
+    @rules_by_part.get(rule.old_part) is some(indexes) and indexes.has(index)
+  }
+
+  claim @total_stock == @stock.values().sum() and @total_stock < more_than_any_stock
+  claim every _, count in @stock { count >= 0 }
+
+  // Stock of a kit's own number, or a second list of contents, would supply it with a part missing.
+  claim every rule in @rules {
+    if rule.kind is :kit_contents { not @stock.has(rule.old_part) }
+  }
+
+  claim every later, rule in @rules {
+    every earlier in 0..later { not are_rival_lists(@rules[earlier], rule) }
+  }
+
+// Whether both rules give the contents of the same kit, for some serial that they share.
+spec fn are_rival_lists(a: Rule, b: Rule) -> Bool {
+  a.kind is :kit_contents
+    and b.kind is :kit_contents
+    and a.old_part == b.old_part
+    and any serial: Int {
+      covers(a.serials.ranges, serial) and covers(b.serials.ranges, serial)
+    }
 }
 
 // The ways that a new fact can clash with those before it.
@@ -97,6 +127,11 @@ pub fn Catalog.add_rule(edit self, take rule: Rule) {
 
 // Returns the indexes of the rules that lead away from `part`, at any serial.
 pub fn Catalog.rules_of(self, part: Str) -> [Size] {
+  claim every index in result { index < @rules.size and @rules[index].old_part == part }
+  claim every index, rule in @rules {
+    if rule.old_part == part { result.has(index) }
+  }
+
   if @rules_by_part.get(part) is some(indexes) { indexes } else { [] }
 }
 

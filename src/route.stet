@@ -1,7 +1,7 @@
 // A route from one old part to stock. The only way to make one is to follow its steps against the
 // catalog, so a mistake in the search can't put a wrong route on a card.
 import ./catalog { Catalog, PartNumber, Quantity, Rule }
-import ./serials { Restriction }
+import ./serials { covers }
 
 // Exchanges `times` of a rule's old part for that many sets of its items.
 pub data Step { rule: Size, times: Quantity }
@@ -38,12 +38,12 @@ pub spec fn in_one_set(rule: Rule, part: Str) -> Int {
   rule.items.sum(item => if item.part == part { item.quantity } else { 0 })
 }
 
-pub spec fn covers(serials: Restriction, serial: Int) -> Bool {
-  any range in serials.ranges { range.first <= serial and serial <= range.last }
-}
-
 pub spec fn suits(catalog: Catalog, part: Str, serial: Int) -> Bool {
-  if catalog.restrictions.get(part) is some(serials) { covers(serials, serial) } else { true }
+  if catalog.restrictions.get(part) is some(serials) {
+    covers(serials.ranges, serial)
+  } else {
+    true
+  }
 }
 
 // Whether each step uses a rule that holds at this serial, on parts that are needed by then.
@@ -52,7 +52,7 @@ pub spec fn can_follow(catalog: Catalog, start: Str, serial: Int, steps: [Step])
   earlier = steps[..steps.size - 1]
   rule = catalog.rules.get(step.rule) else return false
   can_follow(catalog, start, serial, earlier)
-    and covers(rule.serials, serial)
+    and covers(rule.serials.ranges, serial)
     and suits(catalog, rule.old_part, serial)
     and step.times <= needed(catalog, start, earlier, rule.old_part)
 }
@@ -139,7 +139,7 @@ pub proof fn never_goes_backward(
 ) {
   require can_follow(catalog, start, serial, steps), ahead.has(start), not ahead.has(part)
   require every rule in catalog.rules {
-    if ahead.has(rule.old_part) and covers(rule.serials, serial) {
+    if ahead.has(rule.old_part) and covers(rule.serials.ranges, serial) {
       every item in rule.items { ahead.has(item.part) }
     }
   }

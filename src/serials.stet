@@ -15,13 +15,21 @@ pub data Restriction { ranges: List<Range> }
 
 pub fn Restriction.unlimited() -> Restriction { Restriction { ranges: [every_serial] } }
 
+pub spec fn covers(ranges: [Range], serial: Int) -> Bool {
+  any range in ranges { range.first <= serial and serial <= range.last }
+}
+
 pub fn Restriction.allows(self, serial: Int) -> Bool {
-  claim result == any range in @ranges { range.first <= serial and serial <= range.last }
+  claim result == covers(@ranges, serial)
 
   @ranges.any(range => range.has(serial))
 }
 
 pub fn Restriction.overlaps(self, other: Restriction) -> Bool {
+  claim every serial: Int {
+    if covers(@ranges, serial) and covers(other.ranges, serial) { result }
+  }
+
   @ranges.any(mine => other.ranges.any(its => mine.first <= its.last and its.first <= mine.last))
 }
 
