@@ -25,8 +25,18 @@ pub type Network {
   pub readonly groups: List<Group>,
   group_ids: Map<PartNumber, GroupId>,
 }
+  claim every group in @groups { has_own_exits(@catalog, group) }
+
+// Whether each of the group's exits is a rule for one of its members.
+pub spec fn has_own_exits(catalog: Catalog, group: Group) -> Bool {
+  every exit in group.exits {
+    exit.rule < catalog.rules.size and group.members.has(catalog.rules[exit.rule].old_part)
+  }
+}
 
 pub fn Network.new(catalog: Catalog, start: Str, serial: Serial) -> Network {
+  claim identical(result.catalog, catalog) and result.start == start and result.serial == serial
+
   classes = equivalents(catalog, start, serial)
   var group_ids = Map<PartNumber, GroupId>()
   for id, members in classes {
@@ -98,6 +108,8 @@ fn new_group(
   members: [PartNumber],
   group_ids: Map<PartNumber, GroupId>,
 ) -> Group {
+  claim has_own_exits(catalog, result)
+
   var exits = List<Exit>()
   for index in members.flat_map(member => rules_at(catalog, member, serial)).sorted() {
     rule = catalog.rules[index]
@@ -113,6 +125,8 @@ fn new_group(
 }
 
 fn assign_levels(edit groups: [Group]) {
+  claim every id, group in groups { group == Group { ..(old groups)[id], level: group.level } }
+
   components = graph.Graph
     .of(groups, (edges, group) => {
       for exit in group.exits {

@@ -6,6 +6,10 @@ import ./search { Decision, Demand, Search }
 
 // Returns the way to supply one of the network's start, or none if there's no route to stock.
 pub fn plan(network: Network, edit search: Search) -> Route? {
+  claim if result is some(checked) {
+    route.is_valid(network.catalog, network.start, network.serial, checked)
+  }
+
   decisions = try search.fill([Demand { group: network.group_of(network.start), count: 1 }], Set())
 
   var walk = Walk { network, needs: Map.of_pairs([(network.start, 1)]) }

@@ -11,6 +11,7 @@ pub type Route {
   pub readonly picks: Map<PartNumber, Int>,
   // How many times the steps take each rule, by its index.
   pub readonly taken: Map<Size, Int>,
+  pub readonly steps: ProofOnly<List<Step>>,
 }
 
 pub fn Route.picked(self, part: Str) -> Int { @picks.get(part) else 0 }
@@ -57,27 +58,27 @@ pub spec fn can_follow(catalog: Catalog, start: Str, serial: Int, steps: [Step])
     and step.times <= needed(catalog, start, earlier, rule.old_part)
 }
 
+// Whether the route's steps can be followed from one `start`, and end in stock.
+pub spec fn is_valid(catalog: Catalog, start: Str, serial: Int, route: Route) -> Bool {
+  can_follow(catalog, start, serial, route.steps)
+    and (every rule: Size {
+      (route.taken.get(rule) else 0) == times_in(route.steps, rule)
+    })
+    // The picks are exactly what's needed at the end.
+    and (every part: Text {
+      (route.picks.get(part) else 0) == needed(catalog, start, route.steps, part)
+    })
+    // Each pick fits the appliance, and there's enough of it.
+    and every part, count in route.picks {
+      suits(catalog, part, serial) and 0 < count <= (catalog.stock.get(part) else 0)
+    }
+}
+
 // Returns the route that `steps` make for one `start`, or none if they break a rule or end short of
 // stock.
 pub fn follow(catalog: Catalog, start: Str, serial: Int, steps: [Step]) -> Route? {
-  claim if result is not none { can_follow(catalog, start, serial, steps) }
-
-  // The picks are exactly what's needed at the end.
   claim if result is some(route) {
-    every part: Text {
-      (route.picks.get(part) else 0) == needed(catalog, start, steps, part)
-    }
-  }
-
-  // Each pick fits the appliance, and there's enough of it.
-  claim if result is some(route) {
-    every part, count in route.picks {
-      suits(catalog, part, serial) and 0 < count <= (catalog.stock.get(part) else 0)
-    }
-  }
-
-  claim if result is some(route) {
-    every rule: Size { (route.taken.get(rule) else 0) == times_in(steps, rule) }
+    route.steps == steps and is_valid(catalog, start, serial, route)
   }
 
   var needs = Map<PartNumber, Int>(), taken = Map<Size, Int>()
@@ -102,7 +103,7 @@ pub fn follow(catalog: Catalog, start: Str, serial: Int, steps: [Step]) -> Route
     if not catalog.fits(part, serial) or not 0 < count <= catalog.stock_of(part) { return none }
   }
 
-  Route { picks: needs, taken }
+  Route { picks: needs, taken, steps: proof_only(steps) }
 }
 
 // Gives up `times` of the rule's old part, for that many sets of its items.

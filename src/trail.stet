@@ -6,6 +6,7 @@ import ./planner
 import ./route { Route }
 import ./search { Demand, Search }
 import ./serials { Serial }
+import ./soundness { is_in_step, is_sound, is_traced, shows }
 
 // From best to worst. An open branch could be filled too, if it had the stock to itself.
 pub type Standing = chosen | open | dead
@@ -45,17 +46,20 @@ pub fn Stop.branches(self) -> [Branch] {
 }
 
 pub fn Trail.new(catalog: Catalog, start: Str, serial: Serial) -> Trail {
+  claim is_sound(catalog, start, serial, result)
+
   parts = Network(catalog, start, serial)
-  var finder = Search(parts), picks = List<Item>(), totals = List<Int>()
+  var finder = Search(parts), picks = List<Item>(), taken = Map<Size, Int>(), totals = List<Int>()
   found = planner.plan(parts, edit finder)
   if found is some(checked) {
     picks = checked.picks.map((part, quantity) => Item { part, quantity })
     picks.sort_by(pick => pick.part[..])
+    taken = checked.taken
     totals = parts.groups.map(group => total_supplied(checked, group))
   }
 
   standing: Standing = if found is none { :dead } else { :chosen }
-  var tracer = Tracer { network: parts, search: finder, route: found, totals }
+  var tracer = Tracer { network: parts, search: finder, taken, totals }
   Trail { start: tracer.stop(Item { part: start }, Integer.from_int(1), standing), picks }
 }
 
@@ -68,15 +72,39 @@ fn total_supplied(checked: Route, group: Group) -> Int {
 type Tracer {
   network: read Network,
   search: Search,
-  route: Route?,
-  totals: List<Int>,  // What the route needs of each group, if there's a route.
+  taken: Map<Size, Int>,  // How many times the route takes each rule.
+  totals: List<Int>,      // What the route needs of each group, if there's a route.
   ancestors: Set<GroupId> = Set(),
   // The best standing at which each group's branches have been traced. Tracing them at every
   // mention could double the tree with each level.
   traced: Map<GroupId, Standing> = Map(),
 }
 
+spec fn Tracer.has_route_of(self, before: Tracer) -> Bool {
+  identical(@network, before.network) and identical(@taken, before.taken)
+}
+
+spec fn Tracer.are_traced(self, branches: [Branch], id: Int, standing: Standing) -> Bool {
+  group = @network.groups.get(id) else return false
+  every branch in branches {
+    (branch.standing is not :chosen or standing is :chosen)
+      and (any index, rule in @network.catalog.rules {
+        group.members.has(rule.old_part)
+          and shows(branch, rule)
+          and is_in_step(branch, @taken.get(index) else 0)
+      })
+      and every next in branch.stops {
+        next.standing == branch.standing and is_traced(@network.catalog, @taken, next)
+      }
+  }
+}
+
 fn Tracer.stop(edit self, item: Item, times: Integer, standing: Standing) -> Stop {
+  claim @has_route_of(old self)
+  claim result.part == item.part and result.quantity == item.quantity
+  claim result.need.value() == times.value() * item.quantity and result.standing == standing
+  claim is_traced(@network.catalog, @taken, result)
+
   id = @network.group_of(item.part)
   group = @network.groups[id]
   need = times.mul_int(item.quantity)
@@ -96,6 +124,9 @@ fn Tracer.stop(edit self, item: Item, times: Integer, standing: Standing) -> Sto
 }
 
 fn Tracer.onward(edit self, part: Str, need: Integer, standing: Standing) -> Onward {
+  claim @has_route_of(old self)
+  claim if result is :branches(all) { @are_traced(all, @network.group_of(part), standing) }
+
   id = @network.group_of(part)
   if not @network.catalog.fits(part, @network.serial) { return :wrong_serial }
   if @ancestors.has(id) { return :loops_back }
@@ -110,28 +141,53 @@ fn Tracer.onward(edit self, part: Str, need: Integer, standing: Standing) -> Onw
 }
 
 fn Tracer.branches(edit self, id: GroupId, need: Integer, standing: Standing) -> List<Branch> {
+  claim @has_route_of(old self)
+  claim @are_traced(result, id, standing)
+
   // A branch supplies what's missing. If nothing is, it's judged as a way to supply the lot.
   missing = need.sub_int(@network.groups[id].stock)
   times = if missing.sign() > 0 { missing } else { need }
 
   var ways = List<Way>()
   for exit in @network.groups[id].exits {
+    invariant @has_route_of(old self)
+    invariant every way in ways { @is_way_from(way, id, standing) }
+
     rule = @network.catalog.rules[exit.rule]
     demands = search.demands_of(exit, as_count(times))
-    taken = if standing is :chosen and @route is some(checked) {
-      checked.times_taken(exit.rule)
-    } else {
-      0
-    }
-
+    taken = if standing is :chosen { @taken.get(exit.rule) else 0 } else { 0 }
     is_open = standing is not :dead and taken == 0 and @can_fill(demands)
     judged: Standing = if taken > 0 { :chosen } else if is_open { :open } else { :dead }
     sets = if taken > 0 { Integer.from_int(taken) } else { times }
-    ways.push(Way { standing: judged, kind: rule.kind, items: rule.items, times: sets, demands })
+    ways.push(Way {
+      rule: exit.rule,
+      standing: judged,
+      kind: rule.kind,
+      items: rule.items,
+      times: sets,
+      demands,
+    })
   }
 
-  // The order doesn't depend on the catalog's lines, so that serials which behave alike get equal
-  // trails. Lines that say the same thing are one branch, at the better of their standings.
+  var branches = List<Branch>()
+  for way in arranged(ways) {
+    invariant @has_route_of(old self) and @are_traced(branches, id, standing)
+
+    prove @is_way_from(way, id, standing)
+    branch = @branch(way)
+    prove shows(branch, @network.catalog.rules[way.rule])
+    prove is_in_step(branch, @taken.get(way.rule) else 0)
+    branches.push(branch)
+  }
+
+  branches
+}
+
+// The order doesn't depend on the catalog's lines, so that serials which behave alike get equal
+// trails. Lines that say the same thing are one branch, at the better of their standings.
+fn arranged(take ways: List<Way>) -> List<Way> {
+  claim every way in result { (old ways).has(way) }
+
   ways.sort_by(way => Int(way.standing))
   var seen = Set<(Kind, List<Item>)>()
   ways.retain(way => seen.add((way.kind, way.items)))
@@ -139,11 +195,12 @@ fn Tracer.branches(edit self, id: GroupId, need: Integer, standing: Standing) ->
     way => (Int(way.standing), Int(way.kind), way.items.map(item => (item.part, item.quantity)))
   )
 
-  ways.map(way => @branch(way))
+  ways
 }
 
 // A branch that hasn't been traced yet.
 data Way {
+  rule: Size,
   standing: Standing,
   kind: Kind,
   items: List<Item>,
@@ -151,7 +208,29 @@ data Way {
   demands: List<Demand>,
 }
 
+spec fn Tracer.is_way_from(self, way: Way, id: Int, standing: Standing) -> Bool {
+  group = @network.groups.get(id) else return false
+  rule = @network.catalog.rules.get(way.rule) else return false
+  taken = @taken.get(way.rule) else 0
+  group.members.has(rule.old_part)
+    and way.kind == rule.kind
+    and way.items == rule.items
+    and (way.standing is not :chosen
+      or (standing is :chosen and 0 < taken and taken == way.times.value()))
+}
+
 fn Tracer.branch(edit self, way: Way) -> Branch {
+  claim @has_route_of(old self)
+  claim result.kind == way.kind and result.standing == way.standing
+  claim result.stops.size == way.items.size
+  claim every at, next in result.stops {
+    next.part == way.items[at].part
+      and next.quantity == way.items[at].quantity
+      and next.need.value() == way.times.value() * next.quantity
+      and next.standing == way.standing
+      and is_traced(@network.catalog, @taken, next)
+  }
+
   stops = way.items.map(item => @stop(item, way.times, way.standing))
   is_contested = way.standing is :dead
     and stops.size > 1

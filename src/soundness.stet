@@ -1,0 +1,61 @@
+// What it means for a trail to be right at a serial. Only claims use this module.
+import ./catalog { Catalog, Item, Rule }
+import ./route { Route }
+import ./trail { Branch, Stop, Trail }
+
+// Whether the trail starts from one `start`, and either highlights nothing and picks nothing, or
+// has the highlight and the picks of a route that's valid at this serial.
+pub spec fn is_sound(catalog: Catalog, start: Str, serial: Int, trail: Trail) -> Bool {
+  if trail.start.part != start or trail.start.need.value() != 1 { return false }
+  if trail.start.standing is not :chosen {
+    return trail.picks.size == 0 and is_traced(catalog, Map(), trail.start)
+  }
+
+  any checked: Route {
+    route.is_valid(catalog, start, serial, checked)
+      and lists_picks(trail.picks, checked)
+      and is_traced(catalog, checked.taken, trail.start)
+  }
+}
+
+// Whether `picks` has each of the route's picks once, and nothing else.
+pub spec fn lists_picks(picks: [Item], checked: Route) -> Bool {
+  picks.size == checked.picks.size
+    and (every pick in picks { checked.picks.get(pick.part) == pick.quantity })
+    and every part, _ in checked.picks {
+      any pick in picks { pick.part == part }
+    }
+}
+
+// Whether each branch from `stop` on shows a rule, and the highlight has no gap and leaves out no
+// part of a kit. `taken` is how many times the route takes each rule.
+pub spec fn is_traced(catalog: Catalog, taken: Map<Size, Int>, stop: Stop) -> Bool {
+  :branches(all) = stop.onward else return true
+  every branch in all {
+    (branch.standing is not :chosen or stop.standing is :chosen)
+      and (any index, rule in catalog.rules {
+        leaves(rule, stop) and shows(branch, rule) and is_in_step(branch, taken.get(index) else 0)
+      })
+      and every next in branch.stops {
+        next.standing == branch.standing and is_traced(catalog, taken, next)
+      }
+  }
+}
+
+pub spec fn leaves(rule: Rule, stop: Stop) -> Bool {
+  rule.old_part == stop.part or stop.equivalents.has(rule.old_part)
+}
+
+pub spec fn shows(branch: Branch, rule: Rule) -> Bool {
+  branch.kind == rule.kind
+    and branch.stops.size == rule.items.size
+    and every at, item in rule.items {
+      branch.stops[at].part == item.part and branch.stops[at].quantity == item.quantity
+    }
+}
+
+// A branch is only highlighted if the route takes it, and then its needs are exact.
+pub spec fn is_in_step(branch: Branch, times: Int) -> Bool {
+  branch.standing is not :chosen
+    or times > 0 and every next in branch.stops { next.need.value() == times * next.quantity }
+}
