@@ -175,3 +175,58 @@ pub proof fn no_kit_is_short(catalog: Catalog, start: Str, steps: [Step], at: Si
   earlier = steps[..steps.size - 1]
   if at < earlier.size { no_kit_is_short(catalog, start, earlier, at, part) }
 }
+
+// A rule that a route takes holds at its serial, and its old part and all its items fit there.
+pub proof fn takes_only_what_suits(
+  catalog: Catalog,
+  start: Str,
+  serial: Int,
+  route: Route,
+  index: Size,
+) {
+  require is_valid(catalog, start, serial, route), index < catalog.rules.size
+  require (route.taken.get(index) else 0) > 0
+  claim covers(catalog.rules[index].serials.ranges, serial)
+  claim suits(catalog, catalog.rules[index].old_part, serial)
+  claim every item in catalog.rules[index].items { suits(catalog, item.part, serial) } by {
+    unsuited_part_stays(catalog, start, serial, route.steps, item.part)
+  }
+
+  step_suits(catalog, start, serial, route.steps, index)
+}
+
+pub proof fn start_suits(catalog: Catalog, start: Str, serial: Int, route: Route) {
+  require is_valid(catalog, start, serial, route)
+  claim suits(catalog, start, serial)
+
+  unsuited_part_stays(catalog, start, serial, route.steps, start)
+}
+
+proof fn step_suits(catalog: Catalog, start: Str, serial: Int, steps: [Step], index: Size) {
+  require can_follow(catalog, start, serial, steps)
+  claim if times_in(steps, index) > 0 {
+    catalog.rules.get(index) is some(rule)
+      and covers(rule.serials.ranges, serial)
+      and suits(catalog, rule.old_part, serial)
+  }
+
+  if steps.size > 0 {
+    step_suits(catalog, start, serial, steps[..steps.size - 1], index)
+  }
+}
+
+// A part that doesn't fit can't be exchanged, so once it's called for, it's needed to the end.
+proof fn unsuited_part_stays(catalog: Catalog, start: Str, serial: Int, steps: [Step], part: Str) {
+  require can_follow(catalog, start, serial, steps)
+  claim suits(catalog, part, serial)
+    or needed(catalog, start, steps, part) >= if part == start { 1 } else { 0 }
+  claim every index, rule in catalog.rules {
+    if times_in(steps, index) > 0 and in_one_set(rule, part) > 0 {
+      suits(catalog, part, serial) or needed(catalog, start, steps, part) > 0
+    }
+  }
+
+  if steps.size > 0 {
+    unsuited_part_stays(catalog, start, serial, steps[..steps.size - 1], part)
+  }
+}

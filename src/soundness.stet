@@ -1,6 +1,7 @@
 // What it means for a trail to be right at a serial. Only claims use this module.
 import ./catalog { Catalog, Item, Rule }
-import ./route { Route }
+import ./route { Route, suits }
+import ./serials { covers }
 import ./trail { Branch, Stop, Trail }
 
 // Whether the trail starts from one `start`, and either highlights nothing and picks nothing, or
@@ -58,4 +59,68 @@ pub spec fn shows(branch: Branch, rule: Rule) -> Bool {
 pub spec fn is_in_step(branch: Branch, times: Int) -> Bool {
   branch.standing is not :chosen
     or times > 0 and every next in branch.stops { next.need.value() == times * next.quantity }
+}
+
+// Whether every highlighted part from `stop` on fits this serial, and every highlighted branch
+// shows a rule that holds there. This doesn't mention routes, so it can't share their mistakes.
+pub spec fn highlight_suits(catalog: Catalog, serial: Int, stop: Stop) -> Bool {
+  if stop.standing is :chosen and not suits(catalog, stop.part, serial) { return false }
+  :branches(all) = stop.onward else return true
+  every branch in all {
+    (branch.standing is not :chosen or any rule in catalog.rules {
+      leaves(rule, stop)
+        and shows(branch, rule)
+        and covers(rule.serials.ranges, serial)
+        and suits(catalog, rule.old_part, serial)
+    }) and every next in branch.stops { highlight_suits(catalog, serial, next) }
+  }
+}
+
+pub proof fn sound_trail_suits(catalog: Catalog, start: Str, serial: Int, trail: Trail) {
+  require is_sound(catalog, start, serial, trail)
+  claim highlight_suits(catalog, serial, trail.start)
+
+  if trail.start.standing is :chosen {
+    prove every checked: Route {
+      if route.is_valid(catalog, start, serial, checked)
+          and is_traced(catalog, checked.taken, trail.start) {
+        highlight_suits(catalog, serial, trail.start)
+      }
+    } by {
+      route.start_suits(catalog, start, serial, checked)
+      prove every index, rule in catalog.rules {
+        if (checked.taken.get(index) else 0) > 0 { rule_suits(catalog, serial, rule) }
+      } by {
+        route.takes_only_what_suits(catalog, start, serial, checked, index)
+      }
+
+      traced_stop_suits(catalog, serial, checked.taken, trail.start)
+    }
+  } else {
+    traced_stop_suits(catalog, serial, Map(), trail.start)
+  }
+}
+
+spec fn rule_suits(catalog: Catalog, serial: Int, rule: Rule) -> Bool {
+  covers(rule.serials.ranges, serial)
+    and suits(catalog, rule.old_part, serial)
+    and every item in rule.items { suits(catalog, item.part, serial) }
+}
+
+proof fn traced_stop_suits(catalog: Catalog, serial: Int, taken: Map<Size, Int>, stop: Stop) {
+  require is_traced(catalog, taken, stop)
+  require stop.standing is not :chosen or suits(catalog, stop.part, serial)
+  require every index, rule in catalog.rules {
+    if (taken.get(index) else 0) > 0 { rule_suits(catalog, serial, rule) }
+  }
+
+  claim highlight_suits(catalog, serial, stop)
+
+  if stop.onward is :branches(all) {
+    prove every branch in all {
+      every next in branch.stops { highlight_suits(catalog, serial, next) }
+    } by {
+      traced_stop_suits(catalog, serial, taken, next)
+    }
+  }
 }
