@@ -38,3 +38,22 @@ test "each serial is in one band, which shows that serial's own trail" (seed: u3
     }
   }
 }
+
+test "bands and their ranges are in order, and are merged as far as they can be" (seed: u32) {
+  var rng = random.new(seed)
+  for _ in 0..5 {
+    parsed = parser.parse(World.random(edit rng).written())
+    bands = Card(parsed, "P0", serials.every_serial).bands
+    expect Set.of(bands.map(band => band.trail)).size == bands.size
+    expect bands.map(band => band.ranges[0].first).is_sorted()
+    for band in bands {
+      for at in 1..band.ranges.size { expect band.ranges[at - 1].last + 1 < band.ranges[at].first }
+    }
+
+    // Asking for one serial gives the trail that the whole card has for it.
+    serial = rng.below(model.serial_count)
+    only = Range { first: serial, last: serial }
+    holding = bands.filter(band => band.ranges.any(range => range.has(serial)))
+    expect Card(parsed, "P0", only).bands == holding.map(band => Band { ..band, ranges: [only] })
+  }
+}

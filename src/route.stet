@@ -230,3 +230,64 @@ proof fn unsuited_part_stays(catalog: Catalog, start: Str, serial: Int, steps: [
     unsuited_part_stays(catalog, start, serial, steps[..steps.size - 1], part)
   }
 }
+
+// Whether no rule leads out of `parts`, at any serial.
+pub spec fn is_closed(catalog: Catalog, parts: Set<PartNumber>) -> Bool {
+  every rule in catalog.rules {
+    if parts.has(rule.old_part) {
+      every item in rule.items { parts.has(item.part) }
+    }
+  }
+}
+
+// Whether no restriction on `parts` or on their rules tells the serials `a` and `b` apart.
+pub spec fn are_alike(catalog: Catalog, parts: Set<PartNumber>, a: Int, b: Int) -> Bool {
+  (every part in parts { suits(catalog, part, a) == suits(catalog, part, b) })
+    and every rule in catalog.rules {
+      if parts.has(rule.old_part) {
+        covers(rule.serials.ranges, a) == covers(rule.serials.ranges, b)
+      }
+    }
+}
+
+// A route that's valid at one serial is valid at any other that's alike for all the parts ahead.
+pub proof fn stays_valid(
+  catalog: Catalog,
+  start: Str,
+  ahead: Set<PartNumber>,
+  a: Int,
+  b: Int,
+  route: Route,
+) {
+  require ahead.has(start), is_closed(catalog, ahead), are_alike(catalog, ahead, a, b)
+  require is_valid(catalog, start, a, route)
+  claim is_valid(catalog, start, b, route)
+
+  can_still_follow(catalog, start, ahead, a, b, route.steps)
+  prove every part, _ in route.picks { ahead.has(part) } by {
+    if not ahead.has(part) {
+      never_goes_backward(catalog, start, a, route.steps, ahead, part)
+    }
+  }
+}
+
+proof fn can_still_follow(
+  catalog: Catalog,
+  start: Str,
+  ahead: Set<PartNumber>,
+  a: Int,
+  b: Int,
+  steps: [Step],
+) {
+  require ahead.has(start), is_closed(catalog, ahead), are_alike(catalog, ahead, a, b)
+  require can_follow(catalog, start, a, steps)
+  claim can_follow(catalog, start, b, steps)
+
+  if steps.last() is some(step) and catalog.rules.get(step.rule) is some(rule) {
+    earlier = steps[..steps.size - 1]
+    can_still_follow(catalog, start, ahead, a, b, earlier)
+    if not ahead.has(rule.old_part) {
+      never_goes_backward(catalog, start, a, earlier, ahead, rule.old_part)
+    }
+  }
+}

@@ -45,7 +45,7 @@ pub fn Range.in_words(self) -> Text {
 }
 
 // Whether `range` holds either all of `piece` or none of it.
-spec fn is_uncut(piece: Range, range: Range) -> Bool {
+pub spec fn is_uncut(piece: Range, range: Range) -> Bool {
   range.last < piece.first
     or piece.last < range.first
     or (range.first <= piece.first and piece.last <= range.last)

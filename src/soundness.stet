@@ -1,5 +1,5 @@
 // What it means for a trail to be right at a serial. Only claims use this module.
-import ./catalog { Catalog, Item, Rule }
+import ./catalog { Catalog, Item, PartNumber, Rule }
 import ./route { Route, suits }
 import ./serials { covers }
 import ./trail { Branch, Stop, Trail }
@@ -122,5 +122,24 @@ proof fn traced_stop_suits(catalog: Catalog, serial: Int, taken: Map<Size, Int>,
     } by {
       traced_stop_suits(catalog, serial, taken, next)
     }
+  }
+}
+
+pub proof fn stays_sound(
+  catalog: Catalog,
+  start: Str,
+  ahead: Set<PartNumber>,
+  a: Int,
+  b: Int,
+  trail: Trail,
+) {
+  require ahead.has(start), route.is_closed(catalog, ahead), route.are_alike(catalog, ahead, a, b)
+  require is_sound(catalog, start, a, trail)
+  claim is_sound(catalog, start, b, trail)
+
+  prove every checked: Route {
+    if route.is_valid(catalog, start, a, checked) { route.is_valid(catalog, start, b, checked) }
+  } by {
+    route.stays_valid(catalog, start, ahead, a, b, checked)
   }
 }
