@@ -1,0 +1,75 @@
+import random
+import ./card { Band }
+import ./reader
+import ./serials { Range }
+
+// The lines of a band that haven't been read yet, last first.
+type Page { lines: List<Text> }
+
+fn Page.next(edit self) -> Text { @lines.pop() else panic("the text ends too soon") }
+
+// Checks the next line's depth and mark, and returns its words.
+fn Page.marked(edit self, depth: Int, standing: Standing) -> Text {
+  line = @next()
+  lead = "{"  ".repeat(depth)}{["*", "o", "-"][Int(standing)]} "
+  expect line.first_bytes(lead.size) == lead
+  line[lead.size..]
+}
+
+fn Page.check_stop(edit self, stop: Stop, link: Str, depth: Int) {
+  line = @marked(depth, stop.standing)
+  expect line.starts_with(link)
+
+  (title, status) = line[link.size..].cut_text(": ")
+  (before, after) = title.cut_text(" x ")
+  expect stop.quantity == if after is none { 1 } else { reader.number(before) }
+  expect (after else before).split_text(" = ").map(part => Text(part))
+    == [stop.part] + stop.equivalents
+  reader.check_status(status else "", stop)
+
+  for index, branch in stop.branches() {
+    words = reader.link_words(branch.kind, index)
+    if branch.stops.size == 1 {
+      @check_stop(branch.stops[0], "{words} ", depth + 1)
+      continue
+    }
+
+    heading = @marked(depth + 1, branch.standing)
+    expect heading.strip_prefix("{words} all of")
+      == if branch.is_contested { " (not enough stock for all of these together)" } else { "" }
+    for next in branch.stops { @check_stop(next, "", depth + 2) }
+  }
+}
+
+fn check_name(text: Str, catalog: Catalog, part: Str) {
+  (number, description) = text.cut_text("  ")
+  expect number == part and (description else "") == (catalog.descriptions.get(part) else "")
+}
+
+fn check_band(text: Str, catalog: Catalog, band: Band) {
+  var page = Page { lines: text.lines().map(line => Text(line)).reversed() }
+  expect reader.ranges_named(page.next()) == band.ranges
+  if band.trail.picks.is_empty() { expect page.next() == "  No route to stock" }
+  for pick in band.trail.picks {
+    line = page.next()
+    (count, name) = line.cut_text(" x ")
+    expect count == "  Pick {pick.quantity}"
+    check_name(name else "", catalog, pick.part)
+  }
+
+  page.check_stop(band.trail.start, "", 1)
+  expect page.lines.is_empty()
+}
+
+test "the text reads back as the card's serials, picks and trails" (seed: u32) {
+  var rng = random.new(seed)
+  for _ in 0..5 {
+    parsed = reader.random_catalog(edit rng)
+    drawn = Card(parsed, "P0", serials.every_serial)
+    text = outline(parsed, drawn)
+    paragraphs = text.split_text("\n\n")
+    expect paragraphs.size == 1 + drawn.bands.size
+    check_name(paragraphs[0], parsed, "P0")
+    for index, band in drawn.bands { check_band(paragraphs[index + 1], parsed, band) }
+  }
+}

@@ -1,0 +1,67 @@
+// Reads a card's phrases back, for the tests of the text and the picture. It shares no code with
+// the modules that write them.
+import random
+import scan
+import ./catalog { Catalog, Kind }
+import ./model { World }
+import ./parser
+import ./serials { Range }
+import ./trail { Stop }
+
+// Some of its parts have descriptions, which a careless writer would take for markup.
+pub fn random_catalog(edit rng: random.Rng) -> Catalog {
+  descriptions = "part P0 Pump\npart P2 Hose <19 mm> & its clip, for the cold side\npart P5 #8\n"
+  parser.parse(descriptions + World.random(edit rng).written())
+}
+
+pub fn number(text: Str) -> Int { text.to_int() else panic("'{text}' isn't a number") }
+
+pub fn ranges_named(heading: Str) -> List<Range> {
+  if heading == "All serials" { return [serials.every_serial] }
+  if heading.strip_prefix("Serial ") is some(only) { return [range_named(only)] }
+
+  list = heading.strip_prefix("Serials ") else panic("'{heading}' names no serials")
+  list.split_text(" and ").map(range_named)
+}
+
+fn range_named(phrase: Str) -> Range {
+  match phrase.words().list() {
+    ["up", "to", last] => Range { first: 0, last: number(last) }
+    ["from", first] => Range { first: number(first), last: Int.max_value() }
+    [first, "to", last] => Range { first: number(first), last: number(last) }
+    else => Range { first: number(phrase), last: number(phrase) }
+  }
+}
+
+// Returns the words that should lead to the branch at `index` of a fork.
+pub fn link_words(kind: Kind, index: Int) -> Text {
+  verb = ["replaced by", "swaps with", "contains"][Int(kind)]
+  if index == 0 { verb } else { "or {verb}" }
+}
+
+pub fn has_enough(stop: Stop) -> Bool {
+  (stop.route_total else stop.need.to_int()) is some(need) and need <= stop.stock
+}
+
+// Checks each number and note in a phrase such as "need 4 (6 in all), only 2 in stock, see above".
+pub fn check_status(status: Str, stop: Stop) {
+  expect (status == "doesn't fit these serials") == (stop.onward is :wrong_serial)
+  if stop.onward is :wrong_serial { return }
+
+  var words = scan.new(status)
+  expect words.eat("need {stop.need}")
+  if stop.route_total is some(total) { expect words.eat(" ({total} in all)") }
+  if stop.onward is :loops_back {
+    expect words.rest == ", loops back"
+    return
+  }
+
+  if stop.stock > 0 {
+    expect words.eat(", ") and words.eat("only ") == not has_enough(stop)
+    expect words.eat("{stop.stock} in stock")
+  }
+
+  expect words.eat(", none in stock") == (stop.stock == 0 and stop.onward is :branches([]))
+  expect words.eat(", see above") == (stop.onward is :shown_above)
+  expect words.is_at_end()
+}
