@@ -30,8 +30,9 @@ pub fn picture(catalog: Catalog, card: Card) -> Text {
   }
 
   trails_width = columns.sum() + layout.column_gap * (columns.size - 1)
+  picks_width = card.bands.flat_map(band => pick_lines(band).map(chip_width)).max() else 0
 
-  var sheet = Sheet { width: max(min_width, band_left + trails_width + margin) }
+  var sheet = Sheet { width: max(min_width, band_left + max(trails_width, picks_width) + margin) }
   sheet.add_heading(catalog, card.part)
 
   var trunk_top = sheet.bottom
@@ -97,17 +98,25 @@ fn Sheet.add_serials(edit self, band: Band, trunk_top: Int) -> Int {
   bend
 }
 
+fn pick_lines(band: Band) -> List<Line> {
+  band.trail.picks.map(pick => Line { font: :number, text: "Pick {pick.quantity} × {pick.part}" })
+}
+
+fn chip_width(line: Line) -> Int { line.width() + 2 * chip_padding }
+
 fn Sheet.add_picks(edit self, band: Band) {
-  if band.trail.picks.is_empty() { return @add_chips("no-route", [wording.no_route]) }
-  @add_chips("pick", band.trail.picks.map(pick => "Pick {pick.quantity} × {pick.part}"))
+  if band.trail.picks.is_empty() {
+    @add_chips("no-route", [Line { font: :number, text: wording.no_route }])
+  } else {
+    @add_chips("pick", pick_lines(band))
+  }
 }
 
 // Fills as many rows as the chips need.
-fn Sheet.add_chips(edit self, class: Str, texts: [Text]) {
+fn Sheet.add_chips(edit self, class: Str, lines: [Line]) {
   var left = band_left, top = @bottom + 8
-  for text in texts {
-    line = Line { font: :number, text }
-    width = line.width() + 2 * chip_padding
+  for line in lines {
+    width = chip_width(line)
     if left > band_left and left + width > @width - margin {
       (left, top) = (band_left, top + chip_height + chip_gap)
     }

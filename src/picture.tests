@@ -1,5 +1,9 @@
+import random
+import ./drawing { Group, Point, Shape }
 import ./parser
+import ./reader
 import ./serials
+import ./trail { Branch, Stop }
 
 fn picture_of(text: Str) -> Text {
   parsed = parser.parse(text)
@@ -37,4 +41,180 @@ test "nothing is highlighted where there's no route" {
 test "a description can't add markup" {
   svg = picture_of("part A <script>\u{1}&\nreplace A -> B")
   expect svg.contains("&lt;script&gt;\u{fffd}&amp;") and not svg.contains("<script")
+}
+
+// The boxes and links of one band that haven't been reached yet.
+type Unread { catalog: read Catalog, boxes: List<Group>, links: List<Group> }
+
+fn Unread.check_stop(edit self, stop: Stop, index: Int) {
+  drawn = @boxes.remove(index)
+  frame = drawn.all("box")[0]
+  check_box(drawn, @catalog, stop)
+
+  // The first link leaves the box's right side, and the others leave a dot on that link.
+  var fork: Point? = none, branches = List<Group>()
+  if @links.find_where(link => frame.has(link.shapes[0].start())) is some(at) {
+    branches.push(@links.remove(at))
+    if branches[0].shapes.first_where(shape => shape.tag == "circle") is some(dot) {
+      expect branches[0].shapes[0].holds(dot)
+      fork = dot.start()
+    }
+  }
+
+  branches += @links.filter(link => fork == link.shapes[0].start())
+  @links.retain(link => fork != link.shapes[0].start())
+  expect branches.size == stop.branches().size and (fork is not none) == (branches.size > 1)
+
+  branches.sort_by(link => link.shapes[0].end().y)
+  for at, branch in stop.branches() { @check_branch(branch, at, branches[at]) }
+}
+
+fn check_box(drawn: Group, catalog: Catalog, stop: Stop) {
+  is_blocked = stop.is_lacking and stop.branches().is_empty()
+  expect drawn.classes[0] == stop.standing.name
+  expect drawn.classes.has("lacking") == is_blocked and drawn.all("end").is_empty() != is_blocked
+  expect drawn.classes.has("stocked") == (reader.has_enough(stop) and not is_blocked)
+
+  var words = List<Text>()
+  for at, part in [stop.part] + stop.equivalents {
+    if at > 0 { words.push("=") } else if stop.quantity > 1 { words.push("{stop.quantity} ×") }
+    words.push(part)
+    if catalog.descriptions.get(part) is some(description) { words.push(description) }
+    if stop.stock > 0 and stop.equivalents.size > 0 {
+      words.push("stock: {catalog.stock.get(part) else 0}")
+    }
+  }
+
+  texts = drawn.shapes.filter(shape => shape.tag == "text")
+  expect texts.all(text => drawn.all("box")[0].holds(text))
+  expect texts[..texts.size - 1].map(shape => shape.text).join(" ") == words.join(" ")
+  reader.check_status(texts[texts.size - 1].text, stop)
+}
+
+fn Unread.check_branch(edit self, branch: Branch, index: Int, link: Group) {
+  expect link.classes == [branch.standing.name]
+  expect link.texts("label").join(", ")
+    == reader.link_words(branch.kind, index)
+      + if branch.stops.size > 1 { ", all of these" } else { "" }
+  expect link.texts("label warning").join(" ")
+    == if branch.is_contested { "not enough stock for all" } else { "" }
+
+  // After the line from the fork come the arrows' shafts, which are straight, and any bracket.
+  lines = link.all("link")
+  (shafts, brackets) = (
+    lines[1..].filter(line => line.points.size == 2),
+    lines[1..].filter(line => line.points.size > 2),
+  )
+  tips = link.all("tip").filter(shape => shape.tag == "path")
+  expect shafts.size == branch.stops.size and tips.size == shafts.size
+  expect brackets.size == if branch.kind is :kit_contents or shafts.size > 1 { 1 } else { 0 }
+  expect shafts[0].start() == lines[0].end()
+
+  var frames = List<Shape>()
+  for at, stop in branch.stops {
+    tip = tips[at]
+    expect shafts[at].end().y == tip.start().y and tip.points[1].x <= shafts[at].end().x
+    target = @boxes.find_where(drawn => drawn.all("box")[0].has(tip.start()))
+      else panic("an arrow points at no box")
+    frames.push(@boxes[target].all("box")[0])
+    @check_stop(stop, target)
+  }
+
+  // A bracket spans its own boxes, and joins their arrows.
+  for bracket in brackets {
+    upright = Shape { ..bracket, points: copy bracket.points[1..3] }
+    expect upright.start().y == frames[0].start().y
+    expect upright.end().y == frames[frames.size - 1].end().y
+    expect shafts[0].has(Point { ..shafts[0].start(), x: upright.start().x })
+    expect shafts[1..].all(shaft => upright.has(shaft.start()))
+  }
+}
+
+fn check_band(groups: [Group], catalog: Catalog, band: Band) {
+  loose = Group {
+    classes: [],
+    shapes: groups.filter(group => group.classes.is_empty()).flat_map(group => group.shapes),
+  }
+
+  expect reader.ranges_named(loose.texts("serials").join(" ")) == band.ranges
+
+  picks = band.trail.picks.map(pick => "Pick {pick.quantity} × {pick.part}")
+  expect loose.texts("number") == if picks.is_empty() { ["No route to stock"] } else { picks }
+  chips = loose.all(if picks.is_empty() { "no-route" } else { "pick" })
+  for at, text in loose.all("number") {
+    expect chips.filter(chip => chip.holds(text)) == [chips[at]]
+  }
+
+  drawn = groups.filter(group => not group.classes.is_empty())
+  var unread = Unread {
+    catalog,
+    boxes: drawn.filter(group => not group.all("box").is_empty()),
+    links: drawn.filter(group => group.all("box").is_empty()),
+  }
+
+  // The links of a fork overlap, so a faded one mustn't be painted over the highlight.
+  expect unread.links
+    .map(link => ["dead", "open", "chosen"].find(link.classes[0]) else 0)
+    .is_sorted()
+
+  leftmost = unread.boxes.find_min_by(group => group.all("box")[0].start().x) else panic("no boxes")
+  expect chips.all(chip => chip.end().y < unread.boxes[leftmost].all("box")[0].start().y)
+  unread.check_stop(band.trail.start, leftmost)
+  expect unread.boxes.is_empty() and unread.links.is_empty()
+}
+
+fn check_picture(catalog: Catalog, part: Str) {
+  drawn = Card(catalog, part, serials.every_serial)
+  groups = drawing.groups_in(picture(catalog, drawn))
+  paper = groups[0].all("paper")[0]
+  for group in groups {
+    expect group.shapes.filter(shape => not paper.holds(shape)) == []
+  }
+
+  expect groups.flat_map(group => group.texts("heading")) == [part]
+
+  // Each band lies between two dividers, so nothing is read as belonging to other serials.
+  dividers = groups.flat_map(group => group.all("divider")).map(line => line.start().y)
+  sections = groups.split_where(group => not group.all("divider").is_empty())
+  expect dividers.size == drawn.bands.size and sections[dividers.size].is_empty()
+  for at, band in drawn.bands {
+    for shape in sections[at].flat_map(group => group.shapes) {
+      expect ["paper", "trunk"].has(shape.class)
+        or shape.points.all(point => (dividers.get(at - 1) else 0) <= point.y < dividers[at])
+    }
+
+    check_band(sections[at], catalog, band)
+  }
+}
+
+test "a picture's lines, boxes and words read back as the card" (seed: u32) {
+  var rng = random.new(seed)
+  for _ in 0..3 { check_picture(reader.random_catalog(edit rng), "P0") }
+}
+
+test "picks and serials that need several rows are all on the card" {
+  parts = List.filled_by(20, n => "LONG-PART-{n}")
+  ranges = List.filled_by(20, n => "{n}10000..{n}19999").join(" or ")
+  stock = parts.map(part => "stock {part} 9\n").join("")
+  check_picture(parser.parse("{stock}kit A = {parts.join(" + 3 x ")} for {ranges}"), "A")
+}
+
+test "a pick that's wider than the trail is on the card" {
+  long = "B".repeat(100)
+  check_picture(parser.parse("pair A <-> {long}\nstock {long} 1"), "A")
+}
+
+// Returns a number from the style's rule for `selector`.
+fn style_value(selector: Str, property: Str) -> F64 {
+  rule = style.xml()
+    .lines()
+    .filter_map(line => line.strip_prefix("{selector} \{").map(rest => Text(rest)))[0]
+  (rule.cut_text("{property}: ").1 else "").words().get(0)?.trim_chars(";").to_float()
+    else panic("{selector} has no {property}")
+}
+
+test "the style draws the route heavier, and fades the dead ends" {
+  expect style_value(".chosen .link", "stroke-width") > style_value(".link", "stroke-width")
+  expect style_value(".chosen .box", "stroke-width") > style_value(".box", "stroke-width")
+  expect 0.0 < style_value(".dead", "opacity") < 1.0
 }
