@@ -1,5 +1,7 @@
 // These tests run the real main on a simulated machine.
+import random
 import server/scenarios { CommandResult, read_file, run_command, start_command, write_file }
+import ./model { World }
 
 const washer: [u8] = embed "../examples/washer.txt"
 
@@ -164,5 +166,38 @@ test "a reader that goes away ends the tool with 141" with scenarios {
     process = start_command("show washer")
     process.close_output()
     expect process.wait_for_exit(1m) == 141
+  })
+}
+
+test "every command gives the cards of the old parts, for the serials that were asked for" (
+  seed: u32,
+) with scenarios {
+  var rng = random.new(seed)
+  world = World.random(edit rng)
+  serial = rng.below(model.serial_count)
+  (option, wanted) = if rng.below(3) == 0 {
+    ("", serials.every_serial)
+  } else {
+    (" --serial {serial}", Range { first: serial, last: serial })
+  }
+
+  parsed = parser.parse(world.written())
+  with_tool(() => {
+    write_file("world", world.written())
+    expect run_command("save world --out out{option}").exit_code == 0
+
+    var texts = List<Text>()
+    for number in 0..model.part_count {
+      saved = read_file("out/P{number}.svg")
+      expect (saved is not none) == world.is_old(number)
+      if saved is none { continue }
+
+      expected = Card(parsed, "P{number}", wanted)
+      expect saved == picture.picture(parsed, expected)
+      expect saved == run_command("draw world P{number}{option}").stdout
+      texts.push(outline.outline(parsed, expected))
+    }
+
+    expect run_command("show world{option}") == CommandResult { stdout: texts.join("\n\n") }
   })
 }

@@ -8,20 +8,25 @@ pub const part_count = 7
 pub const serial_count = 5
 
 data Span { first: Int, last: Int }
+data Spans { any_of: List<Span> }  // With none, there's no restriction.
 pub type LineKind = replace | pair | kit
-data Line { kind: LineKind, left: Int, right: List<(Int, Int)>, span: Span }
+data Line { kind: LineKind, left: Int, right: List<(Int, Int)>, spans: Spans }
 
 // One direction of a line. Each item is a part and its quantity.
 pub data Link { kind: LineKind, left: Int, right: List<(Int, Int)> }
 
 fn Link.is_swap(self) -> Bool { @kind is not :kit and @right is [(_, 1)] }
 
-pub type World { lines: List<Line>, stock: List<Int>, fits: List<Span> }
+pub type World { lines: List<Line>, stock: List<Int>, fits: List<Spans>, is_stock_first: Bool }
 
-fn random_span(edit rng: random.Rng, one_in: Int) -> Span {
-  if rng.below(one_in) > 0 { return Span { first: 0, last: serial_count - 1 } }
-  (a, b) = (rng.below(serial_count), rng.below(serial_count))
-  Span { first: min(a, b), last: max(a, b) }
+fn random_spans(edit rng: random.Rng, one_in: Int) -> Spans {
+  count = if rng.below(one_in) > 0 { 0 } else { 1 + rng.below(3) / 2 }
+  Spans {
+    any_of: List.filled_by(count, _ => {
+      (a, b) = (rng.below(serial_count), rng.below(serial_count))
+      Span { first: min(a, b), last: max(a, b) }
+    }),
+  }
 }
 
 pub fn World.random(edit rng: random.Rng) -> World {
@@ -31,14 +36,16 @@ pub fn World.random(edit rng: random.Rng) -> World {
   for _ in 0..3 + rng.below(10) {
     left = min(rng.below(part_count), rng.below(part_count))
     var kind = [LineKind.replace, :replace, :replace, :replace, :pair, :kit][rng.below(6)]
-    if kind is :kit and lines.any(line => line.kind is :kit and line.left == left) {
-      kind = :replace
-    }
+    spans = random_spans(edit rng, if kind is :kit { 2 } else { 4 })
+    is_listed =
+      lines.any(line => line.kind is :kit and line.left == left and line.spans.meets(spans))
+    if kind is :kit and is_listed { kind = :replace }
 
     if kind is :kit { stock[left] = 0 }
 
     right: List<(Int, Int)> = if kind is :pair or rng.below(3) == 0 {
-      [((left + 1 + rng.below(part_count - 1)) % part_count, 1)]
+      quantity = if kind is not :pair and rng.below(5) == 0 { 2 } else { 1 }
+      [((left + 1 + rng.below(part_count - 1)) % part_count, quantity)]
     } else {
       List.filled_by(
         2 + rng.below(2),
@@ -46,21 +53,34 @@ pub fn World.random(edit rng: random.Rng) -> World {
       )
     }
 
-    lines.push(Line { kind, left, right, span: random_span(edit rng, 4) })
+    lines.push(Line { kind, left, right, spans })
   }
 
-  World { lines, stock, fits: List.filled_by(part_count, _ => random_span(edit rng, 10)) }
+  fits = List.filled_by(part_count, _ => random_spans(edit rng, 10))
+  World { lines, stock, fits, is_stock_first: rng.below(2) == 0 }
 }
 
-fn Span.has(self, serial: Int) -> Bool { @first <= serial <= @last }
+fn Spans.has(self, serial: Int) -> Bool {
+  @any_of.is_empty() or @any_of.any(span => span.first <= serial <= span.last)
+}
+
+fn Spans.meets(self, other: Spans) -> Bool {
+  any serial in 0..serial_count { @has(serial) and other.has(serial) }
+}
 
 fn Span.written(self) -> Text {
-  if @last == serial_count - 1 { "{@first}.." } else { "{@first}..{@last}" }
+  if @last == serial_count - 1 { return "{@first}.." }
+  if @first == @last { return "{@first}" }
+  if @first == 0 { "..{@last}" } else { "{@first}..{@last}" }
 }
 
-// Returns the catalog file, whose parts are P0, P1 and so on.
-pub fn World.written(self) -> Text {
-  var text = ""
+fn Spans.written(self) -> Text {
+  if @any_of.is_empty() { "" } else { " for {@any_of.map(span => span.written()).join(" or ")}" }
+}
+
+// Returns the catalog file, whose parts are P0, P1 and so on. Its stock is multiplied by `scale`.
+pub fn World.written(self, scale: Int = 1) -> Text {
+  var rules = "", counts = ""
   for line in @lines {
     symbol = match line.kind {
       :replace => "->"
@@ -69,15 +89,24 @@ pub fn World.written(self) -> Text {
     }
 
     right = line.right.map(((part, quantity)) => "{quantity} x P{part}").join(" + ")
-    text.add("{line.kind.name} P{line.left} {symbol} {right} for {line.span.written()}\n")
+    rules.add("{line.kind.name} p{line.left} {symbol} {right}{line.spans.written()}\n")
   }
 
   for part, count in @stock {
-    if count > 0 { text.add("stock P{part} {count}\n") }
-    text.add("only P{part} for {@fits[part].written()}\n")
+    if count > 0 { counts.add("stock P{part} {count * scale}\n") }
+    if not @fits[part].any_of.is_empty() { counts.add("only P{part}{@fits[part].written()}\n") }
   }
 
-  text
+  if @is_stock_first { counts + rules } else { rules + counts }
+}
+
+// Whether `part` gets a card.
+pub fn World.is_old(self, part: Int) -> Bool {
+  @lines.any(line => match line.kind {
+    :replace => line.left == part
+    :pair => @stock[part] == 0 and (line.left == part or line.right[0].0 == part)
+    :kit => false
+  })
 }
 
 pub fn number_of(part: Str) -> Int { part[1..].to_int() else panic("parts are P0, P1 and so on") }
@@ -92,14 +121,14 @@ pub data View {
 
 pub fn World.at(self, serial: Int) -> View {
   var links = List<Link>()
-  for line in @lines.filter(line => line.span.has(serial)) {
+  for line in @lines.filter(line => line.spans.has(serial)) {
     links.push(Link { kind: line.kind, left: line.left, right: line.right })
     if line.kind is :pair {
       links.push(Link { kind: :pair, left: line.right[0].0, right: [(line.left, 1)] })
     }
   }
 
-  fits = @fits.map(span => span.has(serial))
+  fits = @fits.map(spans => spans.has(serial))
   links.retain(link => fits[link.left])
   stock = List.filled_by(part_count, part => if fits[part] { @stock[part] } else { 0 })
   View { links, fits, stock, leaders: lowest_equivalents(links) }
@@ -128,7 +157,8 @@ pub fn View.distance(self, part: Int, other: Int) -> Int {
   swaps
 }
 
-// Returns the links from `part` or an equivalent, but for those that only swap it for another.
+// Returns the links from `part` or an equivalent, in the catalog's order, but for those that only
+// swap it for another.
 pub fn View.exits(self, part: Int) -> List<Link> {
   group = @group(part)
   @links.filter(

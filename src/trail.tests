@@ -230,3 +230,31 @@ test "the nearest equivalent is picked first" {
   expect Trail(parser.parse(chain + "\npair D <-> E\nstock E 5"), "A", 0).picks
     == [Item { part: "C" }, Item { part: "D" }, Item { part: "E" }]
 }
+
+test "the route leaves its start by the first line that can be filled" (seed: u32) {
+  var rng = random.new(seed)
+  for _ in 0..20 {
+    world = World.random(edit rng)
+    serial = rng.below(model.serial_count)
+    view = world.at(serial)
+    if view.pooled(0) > 0 { continue }
+
+    start = Trail(parser.parse(world.written()), "P0", serial).start
+    chosen = start.branches().first_where(branch => branch.standing is :chosen)
+    first = view.exits(0).filter(link => view.can_supply(link.right, [0])).first()
+    expect chosen.map(branch => branch.as_written()) == first.map(link => (link.kind, link.right))
+  }
+}
+
+test "picks stay exact when the stock is close to the largest Int" (seed: u32) {
+  // A world has at most 30 in stock, and many of its needs overflow at this scale.
+  scale = (more_than_any_stock - 1) / 30
+  var rng = random.new(seed)
+  for _ in 0..20 {
+    world = World.random(edit rng)
+    serial = rng.below(model.serial_count)
+    small = Trail(parser.parse(world.written()), "P0", serial)
+    large = Trail(parser.parse("kit ALL = {scale} x P0\n{world.written(scale)}"), "ALL", serial)
+    expect large.picks == small.picks.map(pick => Item { ..pick, quantity: pick.quantity * scale })
+  }
+}
