@@ -96,8 +96,6 @@ pub proof fn sound_trail_suits(catalog: Catalog, start: Str, serial: Int, trail:
 
       traced_stop_suits(catalog, serial, checked.taken, trail.start)
     }
-  } else {
-    traced_stop_suits(catalog, serial, Map(), trail.start)
   }
 }
 

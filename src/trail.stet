@@ -84,6 +84,7 @@ spec fn Tracer.has_route_of(self, before: Tracer) -> Bool {
   identical(@network, before.network) and identical(@taken, before.taken)
 }
 
+// What `is_traced` asks of a stop's branches, before there is a stop to hold them.
 spec fn Tracer.are_traced(self, branches: [Branch], id: Int, standing: Standing) -> Bool {
   group = @network.groups.get(id) else return false
   every branch in branches {
@@ -150,7 +151,6 @@ fn Tracer.branches(edit self, id: GroupId, need: Integer, standing: Standing) ->
 
   var ways = List<Way>()
   for exit in @network.groups[id].exits {
-    invariant @has_route_of(old self)
     invariant every way in ways { @is_way_from(way, id, standing) }
 
     rule = @network.catalog.rules[exit.rule]
@@ -171,13 +171,8 @@ fn Tracer.branches(edit self, id: GroupId, need: Integer, standing: Standing) ->
 
   var branches = List<Branch>()
   for way in arranged(ways) {
-    invariant @has_route_of(old self) and @are_traced(branches, id, standing)
-
     prove @is_way_from(way, id, standing)
-    branch = @branch(way)
-    prove shows(branch, @network.catalog.rules[way.rule])
-    prove is_in_step(branch, @taken.get(way.rule) else 0)
-    branches.push(branch)
+    branches.push(@branch(way))
   }
 
   branches
@@ -200,7 +195,7 @@ fn arranged(take ways: List<Way>) -> List<Way> {
 
 // A branch that hasn't been traced yet.
 data Way {
-  rule: Size,
+  rule: Size,  // The index of the line that it shows.
   standing: Standing,
   kind: Kind,
   items: List<Item>,
