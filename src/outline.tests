@@ -63,13 +63,13 @@ fn check_band(text: Str, catalog: Catalog, band: Band) {
 
 test "the text reads back as the card's serials, picks and trails" (seed: u32) {
   var rng = random.new(seed)
-  for _ in 0..5 {
-    parsed = reader.random_catalog(edit rng)
-    drawn = Card(parsed, "P0", serials.every_serial)
+  for _ in 0..10 {
+    (parsed, part) = reader.random_catalog(edit rng)
+    drawn = Card(parsed, part, serials.every_serial)
     text = outline(parsed, drawn)
     paragraphs = text.split_text("\n\n")
     expect paragraphs.size == 1 + drawn.bands.size
-    check_name(paragraphs[0], parsed, "P0")
+    check_name(paragraphs[0], parsed, part)
     for index, band in drawn.bands { check_band(paragraphs[index + 1], parsed, band) }
   }
 }

@@ -189,7 +189,10 @@ fn check_picture(catalog: Catalog, part: Str) {
 
 test "a picture's lines, boxes and words read back as the card" (seed: u32) {
   var rng = random.new(seed)
-  for _ in 0..3 { check_picture(reader.random_catalog(edit rng), "P0") }
+  for _ in 0..6 {
+    (parsed, part) = reader.random_catalog(edit rng)
+    check_picture(parsed, part)
+  }
 }
 
 test "picks and serials that need several rows are all on the card" {

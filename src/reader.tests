@@ -8,10 +8,13 @@ import ./parser
 import ./serials { Range }
 import ./trail { Stop }
 
-// Some of its parts have descriptions, which a careless writer would take for markup.
-pub fn random_catalog(edit rng: random.Rng) -> Catalog {
+// Returns a catalog and the part to make a card for. Some descriptions look like markup, and half
+// of the catalogs have large quantities, up to ones that are too large for an Int.
+pub fn random_catalog(edit rng: random.Rng) -> (Catalog, Text) {
   descriptions = "part P0 Pump\npart P2 Hose <19 mm> & its clip, for the cold side\npart P5 #8\n"
-  parser.parse(descriptions + World.random(edit rng).written())
+  scale = [1, 1, 1_003, Int.max_value() / 31][rng.below(4)]
+  text = "{descriptions}replace ALL -> {scale} x P0\n{World.random(edit rng).written(scale)}"
+  (parser.parse(text), if scale == 1 { "P0" } else { "ALL" })
 }
 
 pub fn number(text: Str) -> Int { text.to_int() else panic("'{text}' isn't a number") }
