@@ -37,23 +37,46 @@ starts a comment.
 
 ## What's proved, and what's tested
 
+The proofs begin with the catalog as it was read, and end with the card before it's written as text
+or SVG. A *band* is a part of a card: some serial ranges, with their trail and their picks.
+
 **Checked on every run.** The search for a route isn't proved. Each route that it finds is followed
-against the catalog, and the program stops if the route fails that check. The list of parts to pick
-comes from the check, and these are proved of any route that passes it:
+against the catalog, and the program stops if the route fails that check. These are proved of any
+route that passes it:
 
 - It only follows rules forward, so it never reaches a part that they don't lead to.
-- Every rule that it uses, and every part that it passes or picks, suits the serial that it was
-  checked for.
+- Every rule that it uses, and every part that it passes or picks, suits the serial.
 - Every part of a kit is picked, or is itself replaced, in the full quantity.
 - The quantities to pick are exact, and none is more than the stock.
 
-**Proved.** Serials are cut into pieces with no gap or overlap, and none of the restrictions that
-they're cut by begins or ends inside a piece. A route is checked for its piece's first serial.
+**Proved** of every card:
 
-**Only tested.** Reading the catalog, grouping equivalents, finding the restrictions to cut by,
-merging the pieces that behave alike, and all of the text and drawing, including the quantities in
-the boxes and which branches are highlighted or faded. That no route is missed is tested against a
-slow model on random catalogs, where a route covers each part's shortfall by a single branch.
+- Each serial that was asked for is in exactly one band.
+- A band's picks are exactly those of a route that keeps the rules above at *every* serial in the
+  band. A band with no route picks nothing and highlights nothing.
+- A highlighted branch is one that this route takes, and each part on it needs exactly what the
+  route asks of that branch. The highlight has no gap, and covers all of a kit or none of it.
+- Each highlighted branch, and the first part in each highlighted box, suits every serial in the band.
+- Every branch, even a faded one, is a catalog rule read forward from a part in its box, with all of
+  that rule's parts and quantities.
+
+It's also proved that no catalog holds stock of a kit's own number, or two lists of a kit's contents
+for one serial.
+
+**Only tested.** The proofs would allow a card that found no routes, or whose highlight stopped
+early. So these are compared with a slow model, on random catalogs of seven parts:
+
+- No route is missed, where a route covers each part's shortfall by a single branch.
+- The highlight goes all the way to stock, and asks for each part in the quantity that's picked.
+- The parts in a box are true equivalents, its stock and totals are right, and no branch is left out.
+- A branch is faded, and a part is marked as lacking, exactly when NOTES.md says so.
+- The route leaves its first box by the first line that can be filled. Later forks only have examples.
+
+Other random tests check that the rest of a band's trail is right for each of its serials, that
+serials which behave alike share a band, and that the commands give the right cards. They also read
+the text and the SVG back, following the picture's lines and brackets, and compare them with the
+card. Reading the catalog is tested by all of those and by examples. No test renders the SVG, so the
+widths of its text are estimates.
 
 ## Size
 
