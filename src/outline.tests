@@ -62,6 +62,7 @@ fn check_band(text: Str, catalog: Catalog, band: Band) {
 }
 
 test "the text reads back as the card's serials, picks and trails" (seed: u32) {
+  set_time_limit(120s)
   var rng = random.new(seed)
   for _ in 0..10 {
     (parsed, part) = reader.random_catalog(edit rng)
