@@ -258,3 +258,17 @@ test "picks stay exact when the stock is close to the largest Int" (seed: u32) {
     expect large.picks == small.picks.map(pick => Item { ..pick, quantity: pick.quantity * scale })
   }
 }
+
+test "a card is drawn for a family of models that each replace all the others, with an adapter" {
+  var text = "stock ADAPTER 500\nstock P0 3\n"
+  for a in 0..20 {
+    for b in 0..20 {
+      if a != b { text.add("replace P{a} -> P{b} + ADAPTER\n") }
+    }
+  }
+
+  // Every branch from P0 is a dead end, since the only stock that it leads to is P0's own.
+  trail = Trail(parser.parse(text), "P0", 0)
+  expect trail.picks == [Item { part: "P0" }]
+  expect trail.start.branches().map(branch => branch.standing) == List.filled(19, Standing.dead)
+}
