@@ -1,3 +1,4 @@
+import random
 import ./parser
 
 // Returns the lines of the exits that supply one A, in rising order, or none if nothing does.
@@ -74,4 +75,77 @@ test "a tangle of loops with no stock in it isn't explored" {
   }
 
   expect lines_taken(text) is none
+}
+
+// Whether one search can meet `count` of `part`, without using the `avoided` parts.
+fn can_fill(text: Str, part: Int, count: Int, avoided: [Int]) -> Bool {
+  parsed = parser.parse(text)
+  parts = Network(parsed, "P0", 0)
+  var search = Search(parts)
+  demand = Demand { group: parts.group_of("P{part}"), count }
+  search.fill([demand], Set.of(avoided.map(each => parts.group_of("P{each}")))) is not none
+}
+
+// These tangles have far too many paths to try them all within a test's limit.
+const tangle_size = 24
+
+// Returns a part's replacements, which lead to each other part, and some to two parts together.
+fn random_exits(edit rng: random.Rng, part: Int, one_in: Int) -> List<List<Int>> {
+  var exits = List<List<Int>>()
+  for other in 0..tangle_size {
+    if other == part { continue }
+    exits.push(if rng.below(one_in) == 0 { [other, rng.below(tangle_size)] } else { [other] })
+  }
+
+  rng.shuffle(edit exits)
+  exits
+}
+
+fn tangle(exits: [List<List<Int>>], stock: [Int]) -> Text {
+  var text = "stock ADAPTER {ample}\n"
+  for part, count in stock {
+    text.add("stock P{part} {count}\n")
+    for exit in exits[part] {
+      text.add("replace P{part} -> ADAPTER{exit.map(each => " + P{each}").join("")}\n")
+    }
+  }
+
+  text
+}
+
+// More than any route through a tangle can use.
+const ample = 1_000_000_000
+
+test "where no stock is scarce, a tangle supplies just the parts that lead to stock" (seed: u32) {
+  var rng = random.new(seed)
+  exits = List.filled_by(tangle_size, part => random_exits(edit rng, part, 1 + rng.below(3)))
+  stocked = List.filled_by(1 + rng.below(3), _ => rng.below(tangle_size))
+  avoided = stocked.filter(_ => rng.below(3) > 0) + [rng.below(tangle_size)]
+
+  var supplied = Set.of(stocked.filter(part => not avoided.has(part)))
+  for _ in 0..tangle_size {
+    for part, own in exits {
+      is_replaced = own.any(exit => exit.all(each => supplied.has(each)))
+      if is_replaced and not avoided.has(part) { supplied.add(part) }
+    }
+  }
+
+  stock = List.filled_by(tangle_size, part => if stocked.has(part) { ample } else { 0 })
+  wanted = rng.below(tangle_size)
+  expect can_fill(tangle(exits, stock), wanted, 1 + rng.below(4), avoided) == supplied.has(wanted)
+}
+
+test "models that each replace all the others supply as many as they have between them" (
+  seed: u32,
+) {
+  var rng = random.new(seed)
+  parts = List.filled_by(tangle_size, part => part)
+  exits =
+    parts.map(part => parts.filter(other => other != part).map(other => List.filled(1, other)))
+  stock = parts.map(_ => max(rng.below(12) - 8, 0))
+  avoided = List.filled_by(rng.below(3), _ => 1 + rng.below(tangle_size - 1))
+
+  total = parts.sum(part => if avoided.has(part) { 0 } else { stock[part] })
+  expect total == 0 or can_fill(tangle(exits, stock), 0, total, avoided)
+  expect not can_fill(tangle(exits, stock), 0, total + 1, avoided)
 }
