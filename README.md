@@ -80,8 +80,12 @@ widths of its text are estimates.
 
 ## Size
 
-A catalog of 100,000 lines gives its 63,000 cards in about 8 seconds. Sharing scarce stock between
-branches is a hard problem, and the search never guesses, so a contrived catalog can take far
-longer: a kit of 15 parts that all compete for the same 14 single spares takes 9 seconds, and each
-further one multiplies that. A trail can be 20,000 replacements long, but one of 100,000 runs out of
-stack.
+A catalog of 100,000 lines gives its 63,000 cards in about 8 seconds. A trail can be 20,000
+replacements long, but one of 100,000 runs out of stack.
+
+Sharing scarce stock between branches is a hard problem, and the search never guesses, so these take
+several seconds, and each further part multiplies that:
+
+- a kit of 15 parts that all compete for the same 14 single spares
+- a kit that needs two of 15 models, which each replace all the others with an adapter, when there's
+  only one in stock between them

@@ -3,6 +3,7 @@
 // Branches can't be judged apart, since two of them may want the same few screws. So this is a
 // backtracking search. It settles a group only after all that could still ask for more of it, and
 // it remembers why each attempt failed, so that it doesn't retry choices that had no part in that.
+import graph
 import sorted { SortedMap }
 import ./catalog { more_than_any_stock }
 import ./network { Exit, GroupId, Network }
@@ -34,27 +35,48 @@ pub fn Search.new(network: Network) -> Search { Search { network, ceilings: ceil
 // to share their stock.
 fn ceilings(network: Network) -> List<Int> {
   groups = network.groups
-  var most = groups.map(group => group.stock)
-  deepest_first = List.filled_by(groups.size, id => id).sorted_by(id => -groups[id].level)
+  var most = List.filled(groups.size, 0)
+  deepest_first = List.filled_by(groups.size, id => GroupId(id)).sorted_by(id => -groups[id].level)
   for level in deepest_first.chunks_by(id => groups[id].level) {
-    // A route through a loop visits each of its groups at most once, so this many rounds will do.
-    for _ in 0..level.size {
-      var has_risen = false
-      for id in level {
-        for exit in groups[id].exits {
-          var sets = network.catalog.total_stock - groups[id].stock
-          for need in exit.needs { sets = min(sets, most[need.group] / need.quantity) }
-          if groups[id].stock + sets > most[id] {
-            (most[id], has_risen) = (groups[id].stock + sets, true)
-          }
-        }
-      }
-
-      if not has_risen { break }
-    }
+    set_ceilings(edit most, network, level)
   }
 
   most
+}
+
+// Works out the ceilings of `ids`, which are on one level, from those of the other groups.
+fn set_ceilings(edit most: [Int], network: Network, ids: [GroupId]) {
+  groups = network.groups
+  for id in ids { most[id] = 0 }
+
+  // However often a loop is gone round, it has only its own stock and its best way out.
+  stock = ids.sum(id => groups[id].stock)
+  way_out = ids.map(id => most_sets(groups[id].exits, most)).max() else 0
+  limit = stock + min(way_out, network.catalog.total_stock - stock)
+
+  // A route through a loop visits each of its groups at most once, so this many rounds will do.
+  for _ in 0..ids.size {
+    var has_risen = false
+    for id in ids {
+      group = groups[id]
+      supply = group.stock + min(most_sets(group.exits, most), limit - group.stock)
+      if supply > most[id] { (most[id], has_risen) = (supply, true) }
+    }
+
+    if not has_risen { break }
+  }
+}
+
+// Returns how many times the best of `exits` could be taken, given each group's ceiling.
+fn most_sets(exits: [Exit], most: [Int]) -> Int {
+  var best = 0
+  for exit in exits {
+    var sets = more_than_any_stock
+    for need in exit.needs { sets = min(sets, most[need.group] / need.quantity) }
+    best = max(best, sets)
+  }
+
+  best
 }
 
 // Returns a way to meet all of `demands` together that keeps out of the `avoided` groups, or none
@@ -87,12 +109,20 @@ fn Search.settle(edit self) -> Shortage? {
   }
 
   var shortage = Shortage {}, tried = Set<GroupId>(), next: GroupId? = first
+  var searches = 0
   while next is some(group) {
     count = @pending_for(group)
     shortage.demands[group] = count
     for exit in @choices(group, count) {
       missing = count - @network.groups[group].stock
       further = if exit is some(taken) { demands_of(taken, missing) } else { [] }
+
+      // `cut_off` takes a while, so it waits until a second choice needs a search.
+      if @obstacle(further) is none {
+        if searches == 1 and @cut_off(level) is some(found) { return @learn(first, found) }
+        searches += 1
+      }
+
       cause = try @attempt(Decision { group, count, rule: exit?.rule }, further)
 
       // This choice had no part in the failure, so the others would fail in the same way.
@@ -107,8 +137,47 @@ fn Search.settle(edit self) -> Shortage? {
       .first_where(other => @network.groups[other].level == level and not tried.has(other))
   }
 
+  @learn(first, shortage)
+}
+
+fn Search.learn(edit self, first: GroupId, take shortage: Shortage) -> Shortage {
   @shortages.get_or_insert(first, []).push(shortage)
   shortage
+}
+
+// Returns a demand on this level that the closed groups have cut off from the stock that it needs.
+// Without this, the search would only find that out by trying every path through a loop.
+fn Search.cut_off(self, level: Int) -> Shortage? {
+  for ((its_level, id), count) in @pending.pairs() {
+    if its_level != level { break }
+
+    ahead = graph.reachable([id], each => @next_in_loop(each)).keys()
+    closed = Set.of(ahead.filter(each => @closed.has(each)))
+    var most = copy @ceilings
+    for each in closed { most[each] = 0 }
+    set_ceilings(edit most, @network, ahead.filter(each => not closed.has(each)).reversed())
+    if count > most[id] {
+      return Shortage { demands: Map.of_pairs([(id, most[id] + 1)]), closed }
+    }
+  }
+
+  none
+}
+
+// Returns the groups on its own level that `id` could still ask for.
+fn Search.next_in_loop(self, id: GroupId) -> List<GroupId> {
+  var next = List<GroupId>()
+  if @closed.has(id) { return next }
+
+  groups = @network.groups
+  for exit in groups[id].exits {
+    if exit.needs.any(need => need.quantity > @ceilings[need.group]) { continue }
+    for need in exit.needs {
+      if groups[need.group].level == groups[id].level { next.push(need.group) }
+    }
+  }
+
+  next
 }
 
 // Returns the exits to try, where none means that the group's own stock is enough.
