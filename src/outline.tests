@@ -1,5 +1,6 @@
 import random
 import ./card { Band }
+import ./parser
 import ./reader
 import ./serials { Range }
 
@@ -73,4 +74,22 @@ test "the text reads back as the card's serials, picks and trails" (seed: u32) {
     check_name(paragraphs[0], parsed, part)
     for index, band in drawn.bands { check_band(paragraphs[index + 1], parsed, band) }
   }
+}
+
+test "a part that's lacking is marked, even if its branches above could be filled" {
+  parsed =
+    parser.parse("replace A -> B\nreplace A -> 5 x B + Z\nreplace B -> C\nstock C 2\nstock Z 1")
+  expect outline(parsed, Card(parsed, "A", serials.every_serial)) == """
+    A
+
+    All serials
+      Pick 1 x C
+      * A: need 1
+        * replaced by B: need 1
+          * replaced by C: need 1, 2 in stock
+        - or replaced by all of
+          - 5 x B: need 5, can't be supplied, see above
+          - Z: need 1, 1 in stock
+
+    """
 }
