@@ -93,3 +93,35 @@ test "a part that's lacking is marked, even if its branches above could be fille
 
     """
 }
+
+fn indent_of(line: Str) -> Int { line.size - line.trim_start().size }
+
+// Whether the first of `lines`, or one that's under it, tells a reader why it can't be filled.
+fn gives_reason(lines: [Str]) -> Bool {
+  end = lines[1..].find_where(line => indent_of(line) <= indent_of(lines[0])) else lines.size - 1
+  for at, line in lines[..end + 1] {
+    is_last = at == end or indent_of(lines[at + 1]) <= indent_of(line)
+    is_short = is_last and line.contains(", only ") and line.ends_with(" in stock")
+    reasons: [Str] = ["none in stock", "doesn't fit", "loops back", "not enough", "can't be"]
+    if is_short or reasons.any(reason => line.contains(reason)) { return true }
+  }
+
+  false
+}
+
+test "wherever the text begins to fade, it shows a reason" (seed: u32) {
+  set_time_limit(120s)
+  var rng = random.new(seed)
+  for _ in 0..10 {
+    (parsed, part) = reader.random_catalog(edit rng)
+    text = outline(parsed, Card(parsed, part, serials.every_serial))
+    lines = text.lines()
+    for at, line in lines {
+      if not line.trim_start().starts_with("- ") { continue }
+
+      source = lines[..at].last_where(above => indent_of(above) < indent_of(line))
+        else panic("every trail is under its serials")
+      expect source.trim_start().starts_with("- ") or gives_reason(lines[at..])
+    }
+  }
+}

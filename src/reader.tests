@@ -65,6 +65,7 @@ pub fn check_status(status: Str, stop: Stop) {
   }
 
   expect words.eat(", none in stock") == (stop.stock == 0 and stop.onward is :branches([]))
+  expect words.eat(", can't be supplied") == (stop.is_lacking and stop.onward is :shown_above)
   expect words.eat(", see above") == (stop.onward is :shown_above)
   expect words.is_at_end()
 }
