@@ -34,7 +34,8 @@
 - A branch that needs the very part that it replaces, or one before that on its trail, is a dead end.
 - Ranges with the same trail share a branch of the card, even if they aren't next to each other.
 - A part that comes up again says "see above" in place of its branches, unless they were drawn less
-  prominently there. If the route reaches it more than once, its branches are for the total.
+  prominently there. If it's lacking, it also says "can't be supplied". If the route reaches it more
+  than once, its branches are for the total.
 - A kit has one list of contents for each serial. A part has at most one `stock`, `only` and `part`
   line, and can't replace itself. All the stock together has to be below 2^63 - 1.
 - `save` writes a `/` in a part number as `+`. It replaces a part's earlier card, but never removes

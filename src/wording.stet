@@ -31,6 +31,7 @@ pub fn status(stop: Stop) -> Text {
   match stop.onward {
     :wrong_serial => "doesn't fit these serials"
     :loops_back => "{need}, loops back"
+    :shown_above if stop.is_lacking => "{stocked}, can't be supplied, see above"
     :shown_above => "{stocked}, see above"
     :branches([]) if stop.stock == 0 => "{need}, none in stock"
     :branches(_) => stocked
