@@ -57,3 +57,13 @@ test "bands and their ranges are in order, and are merged as far as they can be"
     expect Card(parsed, "P0", only).bands == holding.map(band => Band { ..band, ranges: [only] })
   }
 }
+
+test "lines that list the same parts in another order don't split the serials" {
+  expect bands_of("replace A -> B + C for ..4\nreplace A -> C + B for 5..") == "any"
+  expect bands_of("kit A = 2 x B + C for ..4\nkit A = B + C + B for 5..") == "any"
+}
+
+test "lines that list the same parts in another order aren't a choice" {
+  parsed = parser.parse("pair A <-> B\nreplace A -> C + D\nreplace B -> D + C")
+  expect Trail(parsed, "A", 0).start.branches().size == 1
+}
