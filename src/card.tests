@@ -67,3 +67,13 @@ test "lines that list the same parts in another order aren't a choice" {
   parsed = parser.parse("pair A <-> B\nreplace A -> C + D\nreplace B -> D + C")
   expect Trail(parsed, "A", 0).start.branches().size == 1
 }
+
+test "a card doesn't change when the catalog says the same in other words" (seed: u32) {
+  var rng = random.new(seed)
+  for _ in 0..5 {
+    world = World.random(edit rng)
+    restated = world.restated(edit rng)
+    expect Card(parser.parse(restated.written()), "P0", serials.every_serial)
+      == Card(parser.parse(world.written()), "P0", serials.every_serial)
+  }
+}

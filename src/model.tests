@@ -100,6 +100,31 @@ pub fn World.written(self, scale: Int = 1) -> Text {
   if @is_stock_first { counts + rules } else { rules + counts }
 }
 
+// Returns a world that means the same. Each line with no restriction becomes two, for low and high
+// serials, and the second lists its parts in another way.
+pub fn World.restated(self, edit rng: random.Rng) -> World {
+  var lines = List<Line>()
+  for line in @lines {
+    if not line.spans.any_of.is_empty() {
+      lines.push(line)
+      continue
+    }
+
+    var right = line.right.flat_map(((part, quantity)) => {
+      if rng.below(2) == 0 { List.filled(quantity, (part, 1)) } else { [(part, quantity)] }
+    })
+
+    rng.shuffle(edit right)
+
+    cut = 1 + rng.below(serial_count - 1)
+    (low, high) = (Span { first: 0, last: cut - 1 }, Span { first: cut, last: serial_count - 1 })
+    lines.push(Line { ..line, spans: Spans { any_of: [low] } })
+    lines.push(Line { ..line, right, spans: Spans { any_of: [high] } })
+  }
+
+  World { ..self, lines }
+}
+
 // Whether `part` gets a card.
 pub fn World.is_old(self, part: Int) -> Bool {
   @lines.any(line => match line.kind {
