@@ -33,6 +33,8 @@
 - A part that doesn't fit a serial is a dead end there, even if it has a replacement.
 - A branch that needs the very part that it replaces, or one before that on its trail, is a dead end.
 - Ranges with the same trail share a branch of the card, even if they aren't next to each other.
+- Lines that call for the same parts are all drawn as the first of them lists its parts, so
+  `B + 2 x C` and `C + B + C` are alike.
 - A part that comes up again says "see above" in place of its branches, unless they were drawn less
   prominently there. If it's lacking, it also says "can't be supplied". If the route reaches it more
   than once, its branches are for the total.

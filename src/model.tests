@@ -144,10 +144,23 @@ pub data View {
   leaders: List<Int>,  // The lowest of the part's equivalents.
 }
 
+fn count_in(items: [(Int, Int)], part: Int) -> Int {
+  items.sum(((each, quantity)) => if each == part { quantity } else { 0 })
+}
+
+// Returns `items` as they're written by the first line that has just as many of each part.
+fn World.as_first_listed(self, items: [(Int, Int)]) -> List<(Int, Int)> {
+  first = @lines.first_where(line => {
+    every part in 0..part_count { count_in(line.right, part) == count_in(items, part) }
+  }) else panic("the items are from a line")
+
+  first.right
+}
+
 pub fn World.at(self, serial: Int) -> View {
   var links = List<Link>()
   for line in @lines.filter(line => line.spans.has(serial)) {
-    links.push(Link { kind: line.kind, left: line.left, right: line.right })
+    links.push(Link { kind: line.kind, left: line.left, right: @as_first_listed(line.right) })
     if line.kind is :pair {
       links.push(Link { kind: :pair, left: line.right[0].0, right: [(line.left, 1)] })
     }

@@ -9,11 +9,23 @@ pub data BadCatalog { mistakes: List<Mistake> }
 
 data BadSyntax { message: Text }
 
+// The first way that each list of parts was written, by how many it has of each part.
+type Spellings { first: Map<List<(PartNumber, i128)>, Items> = Map() }
+
+// Lines that call for the same parts get equal items, so that a card can tell that they're alike.
+fn Spellings.unify(edit self, take rule: Rule) -> Rule {
+  var counts = Map<PartNumber, i128>()
+  for item in rule.items { counts.get_or_insert(item.part, 0) += item.quantity }
+
+  contents = counts.map((part, count) => (part, count)).sorted()
+  Rule { ..rule, items: @first.get_or_insert(contents, rule.items) }
+}
+
 pub fn parse(text: Str) -> Catalog {
-  var parsed = Catalog.new(), mistakes = List<Mistake>()
+  var parsed = Catalog.new(), spellings = Spellings {}, mistakes = List<Mistake>()
   for index, statement in text.trim_prefix("\u{feff}").lines() {
     line = index + 1
-    add_statement(edit parsed, statement, line) catch e {
+    add_statement(edit parsed, edit spellings, statement, line) catch e {
       message: Text = match e {
         BadSyntax(syntax) => syntax.message
         Conflict(conflict) => conflict.message
@@ -27,7 +39,7 @@ pub fn parse(text: Str) -> Catalog {
   parsed
 }
 
-fn add_statement(edit parsed: Catalog, statement: Str, line: Int) {
+fn add_statement(edit parsed: Catalog, edit spellings: Spellings, statement: Str, line: Int) {
   all_words = statement.words().list()
 
   // A description runs to the end of its line, so that it can mention a #8 screw.
@@ -43,8 +55,8 @@ fn add_statement(edit parsed: Catalog, statement: Str, line: Int) {
     ["stock", ..] => fail expected("stock NUMBER COUNT")
     ["only", number, "for", ..] => parsed.restrict(part_number(number), restriction(words[3..]))
     ["only", ..] => fail expected("only NUMBER for SERIALS")
-    ["replace", ..] => parsed.add_rule(rule(:replacement, words[1..], line))
-    ["kit", ..] => parsed.add_rule(rule(:kit_contents, words[1..], line))
+    ["replace", ..] => parsed.add_rule(spellings.unify(rule(:replacement, words[1..], line)))
+    ["kit", ..] => parsed.add_rule(spellings.unify(rule(:kit_contents, words[1..], line)))
     ["pair", ..] => add_pair(edit parsed, rule(:interchange, words[1..], line))
     [word, ..] => fail BadSyntax {
       message: "a line begins with replace, pair, kit, only, stock or part, and not '{word}'",
