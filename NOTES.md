@@ -1,13 +1,28 @@
 # Notes
 
 ## Open questions
+- **May one shortfall be shared between two replacements?** Here it may not. A route uses what's in
+  stock of a part and its true equivalents, and covers the rest by one branch. So if 4 rollers are
+  missing, and each of two unrelated replacements has 2, the card says "No route to stock". That's so
+  even if a left and a right hinge both lead to one part, whose two replacements have one each. The
+  card then says that there's not enough stock for both hinges, though one of each would do.
+- **Should `save` remove or redraw the card of a part that's no longer old?** It leaves it, since it
+  can't tell that the file is its own. So after a paired part is restocked, its old card can still
+  say to pick a partner that has sold out. Saving to an empty folder avoids that.
+- **Should these slips in a catalog be refused?** Each can highlight a wrong route with no warning.
+  An `only` line with a mistyped part number restricts nothing. In `kit K = SCREW #8 + NUT`, the `#8`
+  starts a comment, so the nut is dropped, and so is any `for` after it.
+- **Should a branch off the route be judged with the rest of its kit?** It's judged with the stock to
+  itself, so one that's "also possible" may need the last of a part that the route picks elsewhere.
+- **Should a part's branches be drawn again if its need differs?** They're drawn once, so "see above"
+  can point to branches that are faded there but would do here, or the other way round.
+- **Is the order of lines a strict preference?** Not where two parts can replace each other with an
+  adapter, and a kit needs both. One of them may then pass over a line that could be filled, and
+  which one depends on the order of the kit's parts. The route is still valid.
 - **Are serial numbers always whole numbers?** The spec doesn't say, and each maker orders its
   lettered serials differently. They're whole numbers here, and a serial with letters is refused.
 - **Can a boxed kit be in stock by itself?** The spec says that a kit is available only when all its
   parts are, so a stock count for a kit's own number is refused.
-- **May one shortfall be shared between two replacements?** Here it may not. A route uses what's in
-  stock of a part and its true equivalents, and covers the rest by one branch. So if 4 rollers are
-  missing, and each of two unrelated replacements has 2, that's a dead end.
 
 ## Rules that must always hold
 1. I'm never sent backward along a one-way replacement.
@@ -15,7 +30,7 @@
 3. A kit is only offered when I can have all of its parts.
 4. The quantities that I'm told to pick are exact, however deeply the kits nest.
 5. I'm never told to pick more than is in stock, even if several kits need the same part.
-6. If there's a route to stock, I'm shown one.
+6. If there's a route to stock that covers each part's shortfall by one branch, I'm shown one.
 7. My serial number is in exactly one of a card's branches, and that branch is right for it.
 
 ## Other rules

@@ -38,7 +38,10 @@ starts a comment.
 ## What's proved, and what's tested
 
 The proofs begin with the catalog as it was read, and end with the card before it's written as text
-or SVG. A *band* is a part of a card: some serial ranges, with their trail and their picks.
+or SVG. So it's only tested that each line is read with the right direction, serials and counts, and
+that a good catalog is accepted.
+
+A *band* is a part of a card: some serial ranges, with their trail and their picks.
 
 **Checked on every run.** The search for a route isn't proved. Each route that it finds is followed
 against the catalog, and the program stops if the route fails that check. These are proved of any
@@ -63,18 +66,20 @@ route that passes it:
 It's also proved that no catalog holds stock of a kit's own number, or two lists of a kit's contents
 for one serial.
 
-**Only tested.** The proofs would allow a card that found no routes, or whose highlight stopped
-early. So these are compared with a slow model, on random catalogs of seven parts:
+**Only tested.** The proofs would allow a card that found no routes, whose highlight stopped early,
+that left a dead end unfaded, or that put an older part in a box as an equivalent. So these are
+compared with a slow model, on random catalogs of seven parts:
 
 - No route is missed, where a route covers each part's shortfall by a single branch.
 - The highlight goes all the way to stock, and asks for each part in the quantity that's picked.
-- The parts in a box are true equivalents, its stock and totals are right, and no branch is left out.
+- The parts in a box are true equivalents, its stock and needs are right, and no branch is left out.
 - A branch is faded, and a part is marked as lacking, exactly when NOTES.md says so.
 - The route leaves its first box by the first line that can be filled. Later forks only have examples.
 
 Other random tests check that the rest of a band's trail is right for each of its serials, that
-serials which behave alike share a band, and that the commands give the right cards. They also read
-the text and the SVG back, following the picture's lines and brackets, and compare them with the
+serials which behave alike share a band however their lines are worded, that loops of 24 parts are
+searched in good time when no branches compete, and that the commands give the right cards. They also
+read the text and the SVG back, following the picture's lines and brackets, and compare them with the
 card. Reading the catalog is tested by all of those and by examples. No test renders the SVG, so the
 widths of its text are estimates.
 
