@@ -83,3 +83,8 @@ test "a part is described and restricted only once" {
     "4: this part already has an 'only' line (join its ranges with 'or')",
   ]
 }
+
+test "a size such as #8 doesn't hide the rest of a kit" {
+  expect mistakes_in("replace A -> K\nkit K = SCREW #8 + NUT\nstock SCREW 1")
+    == ["2: '#8' isn't a part number or a comment (a comment has a space after its #)"]
+}
