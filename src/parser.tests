@@ -1,3 +1,6 @@
+import random
+import ./model { World }
+
 fn mistakes_in(text: Str) -> List<Text> {
   _ = parse(text) catch e { return e.mistakes.map(each => "{each.line}: {each.message}") }
   []
@@ -87,4 +90,31 @@ test "a part is described and restricted only once" {
 test "a size such as #8 doesn't hide the rest of a kit" {
   expect mistakes_in("replace A -> K\nkit K = SCREW #8 + NUT\nstock SCREW 1")
     == ["2: '#8' isn't a part number or a comment (a comment has a space after its #)"]
+}
+
+// Returns the catalog that `text` gives, if any, and its mistakes.
+fn reading_of(text: Str) -> (Catalog?, List<Text>) {
+  parsed = parse(text) catch _ { return (none, mistakes_in(text)) }
+  (parsed, [])
+}
+
+test "no word of a line is passed over, unless it's in a comment" (seed: u32) {
+  var rng = random.new(seed)
+  lines = World.random(edit rng).written().lines().map(line => Text(line))
+  at = rng.below(lines.size)
+  words = lines[at].words().map(word => Text(word))
+  others = (lines[..at] + lines[at + 1..]).join("\n")
+  for cut in 0..=words.size {
+    for mark in ["#", "#8", "##", "#note"] {
+      (before, after) = (words[..cut].join(" "), words[cut..].join(" "))
+      blank = [" ", "\t", "  "][rng.below(3)]
+      marked = "{before}{blank}{mark}{blank}{after}\n{others}"
+      if cut == 0 or mark == "#" {
+        expect reading_of(marked) == reading_of("{before}\n{others}")
+      } else {
+        expect mistakes_in(marked)
+          .any(each => each.starts_with("1: ") and each.contains("'{mark}'"))
+      }
+    }
+  }
 }
