@@ -9,9 +9,8 @@
 - **Should `save` remove or redraw the card of a part that's no longer old?** It leaves it, since it
   can't tell that the file is its own. So after a paired part is restocked, its old card can still
   say to pick a partner that has sold out. Saving to an empty folder avoids that.
-- **Should these slips in a catalog be refused?** Each can highlight a wrong route with no warning.
-  An `only` line with a mistyped part number restricts nothing. In `kit K = SCREW #8 + NUT`, the `#8`
-  starts a comment, so the nut is dropped, and so is any `for` after it.
+- **Should this slip in a catalog be refused?** It can highlight a wrong route with no warning.
+  An `only` line with a mistyped part number restricts nothing.
 - **Should a branch off the route be judged with the rest of its kit?** It's judged with the stock to
   itself, so one that's "also possible" may need the last of a part that the route picks elsewhere.
 - **Should a part's branches be drawn again if its need differs?** They're drawn once, so "see above"

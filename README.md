@@ -32,8 +32,8 @@ A catalog is a text file with one statement on each line, in any order.
 
 `replace`, `pair` and `kit` lines can end in `for` and some serials, where a range includes both of
 its ends. A part number has letters, digits and `-._/`, and its case doesn't matter. A `part` line
-is optional, and its description runs to the end of the line. Elsewhere, a word that begins with `#`
-starts a comment.
+is optional, and its description runs to the end of the line. Elsewhere, a comment starts at a `#`
+that begins the line or stands alone. Any other word that begins with `#`, such as `#8`, is a mistake.
 
 ## What's proved, and what's tested
 

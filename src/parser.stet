@@ -47,7 +47,13 @@ fn add_statement(edit parsed: Catalog, edit spellings: Spellings, statement: Str
     return parsed.describe(part_number(number), all_words[2..].join(" "))
   }
 
-  words = all_words[..all_words.find_where(word => word.starts_with("#")) else all_words.size]
+  words = before_comment(all_words)
+  if words.first_where(word => word.starts_with("#")) is some(word) {
+    fail BadSyntax {
+      message: "'{word}' isn't a part number or a comment (a comment has a space after its #)",
+    }
+  }
+
   match words {
     [] => {}
     ["part", ..] => fail expected("part NUMBER DESCRIPTION")
@@ -62,6 +68,12 @@ fn add_statement(edit parsed: Catalog, edit spellings: Spellings, statement: Str
       message: "a line begins with replace, pair, kit, only, stock or part, and not '{word}'",
     }
   }
+}
+
+// A comment starts at a # that begins the line or stands alone.
+fn before_comment(words: [Str]) -> [Str] {
+  if words is [first, ..] and first.starts_with("#") { return words[..0] }
+  words[..words.find("#") else words.size]
 }
 
 fn add_pair(edit parsed: Catalog, forward: Rule) {
