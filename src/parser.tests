@@ -118,3 +118,12 @@ test "no word of a line is passed over, unless it's in a comment" (seed: u32) {
     }
   }
 }
+
+test "a mistyped part on an 'only' line is reported in line order" {
+  expect mistakes_in("stock A\nreplace A -> PUMP2\nonly PUPM2 for 5000..\nstock PUMP2 1\nkit K")
+    == [
+      "1: expected the form 'stock NUMBER COUNT'",
+      "3: no other line names the part PUPM2",
+      "5: expected the form 'kit NUMBER = PART + 2 x PART'",
+    ]
+}
