@@ -127,3 +127,49 @@ test "a mistyped part on an 'only' line is reported in line order" {
       "5: expected the form 'kit NUMBER = PART + 2 x PART'",
     ]
 }
+
+// Lines that each name one part, which is written as ?, with whether the line is a mistake.
+const namings: List<(Text, Bool)> = [
+  ("replace ?->NEW", false),
+  ("replace OLD->NEW+2 x ? for 5..", false),
+  ("pair ? <-> OTHER", false),
+  ("kit ?=NEW", false),
+  ("stock ? 0", false),
+  ("part ? Pump", false),
+  ("replace ?->NEW +", true),
+  ("pair ?<->2 x OTHER", true),
+  ("kit K=SCREW #8+?", true),
+  ("stock ? many", true),
+  ("part ?", true),
+  ("only ? for 9..5", true),
+]
+
+const mentions: List<(Text, Bool)> = [
+  ("#stock ? 1", false),
+  ("replace OLD -> NEW # or ?", false),
+  ("replace OLD -> ?0", false),
+  ("replace OLD -> # ?", true),
+  ("part ?0 Fits ?", false),
+  ("part ?! Fits ?", true),
+]
+
+test "an 'only' line is a mistake exactly when no other line names its part" (seed: u32) {
+  var rng = random.new(seed), lines = List<(Text, Bool)>()
+  for number in 0..6 {
+    is_named = rng.below(2) == 0
+    (form, is_mistake) =
+      rng.choice(if is_named { namings } else { mentions }) else panic("there are several")
+    lines.push((form.replace("?", "p-{number}"), is_mistake))
+    lines.push(("only P-{number} for 5..", not is_named))
+  }
+
+  rng.shuffle(edit lines)
+
+  var expected = List<Int>()
+  for index, (_, is_mistake) in lines {
+    if is_mistake { expected.push(index + 1) }
+  }
+
+  mistakes = mistakes_in(lines.map(((line, _)) => line).join("\n"))
+  expect mistakes.map(each => each.cut(':').0.to_int() else 0) == expected
+}
