@@ -9,8 +9,6 @@
 - **Should `save` remove or redraw the card of a part that's no longer old?** It leaves it, since it
   can't tell that the file is its own. So after a paired part is restocked, its old card can still
   say to pick a partner that has sold out. Saving to an empty folder avoids that.
-- **Should this slip in a catalog be refused?** It can highlight a wrong route with no warning.
-  An `only` line with a mistyped part number restricts nothing.
 - **Should a branch off the route be judged with the rest of its kit?** It's judged with the stock to
   itself, so one that's "also possible" may need the last of a part that the route picks elsewhere.
 - **Should a part's branches be drawn again if its need differs?** They're drawn once, so "see above"
@@ -54,5 +52,6 @@
   than once, its branches are for the total.
 - A kit has one list of contents for each serial. A part has at most one `stock`, `only` and `part`
   line, and can't replace itself. All the stock together has to be below 2^63 - 1.
+- A comment or a description doesn't name a part for an `only` line, but a line with a mistake does.
 - `save` writes a `/` in a part number as `+`. It replaces a part's earlier card, but never removes
   one, so a part that's no longer old keeps its last card.

@@ -35,6 +35,9 @@ its ends. A part number has letters, digits and `-._/`, and its case doesn't mat
 is optional, and its description runs to the end of the line. Elsewhere, a comment starts at a `#`
 that begins the line or stands alone. Any other word that begins with `#`, such as `#8`, is a mistake.
 
+An `only` line is a mistake if no other line names its part. That catches a mistyped number, but a
+slip that spells another real part can't be caught.
+
 ## What's proved, and what's tested
 
 The proofs begin with the catalog as it was read, and end with the card before it's written as text

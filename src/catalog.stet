@@ -97,9 +97,9 @@ pub fn Catalog.add_stock(edit self, part: Str, count: Int) {
   @total_stock += count
 }
 
+// This doesn't add to `parts`, so that a mistyped number can be told from a real one.
 pub fn Catalog.restrict(edit self, part: Str, serials: Restriction) {
   if @restrictions.has(part) { fail Conflict.restricted_twice }
-  @parts.add(part)
   @restrictions[part] = serials
 }
 

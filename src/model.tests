@@ -93,8 +93,14 @@ pub fn World.written(self, scale: Int = 1) -> Text {
   }
 
   for part, count in @stock {
-    if count > 0 { counts.add("stock P{part} {count * scale}\n") }
-    if not @fits[part].any_of.is_empty() { counts.add("only P{part}{@fits[part].written()}\n") }
+    is_restricted = not @fits[part].any_of.is_empty()
+
+    // An `only` line needs another line to name its part.
+    if count > 0 or (is_restricted and not @lines.any(line => line.left == part)) {
+      counts.add("stock P{part} {count * scale}\n")
+    }
+
+    if is_restricted { counts.add("only P{part}{@fits[part].written()}\n") }
   }
 
   if @is_stock_first { counts + rules } else { rules + counts }

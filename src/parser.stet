@@ -23,23 +23,54 @@ fn Spellings.unify(edit self, take rule: Rule) -> Rule {
 
 pub fn parse(text: Str) -> Catalog {
   var parsed = Catalog.new(), spellings = Spellings {}, mistakes = List<Mistake>()
+  var only_lines = Map<PartNumber, Int>(), on_bad_lines = Set<PartNumber>()
   for index, statement in text.trim_prefix("\u{feff}").lines() {
     line = index + 1
-    add_statement(edit parsed, edit spellings, statement, line) catch e {
+    add_statement(edit parsed, edit spellings, edit only_lines, statement, line) catch e {
       message: Text = match e {
         BadSyntax(syntax) => syntax.message
         Conflict(conflict) => conflict.message
       }
 
       mistakes.push(Mistake { line, message })
+      on_bad_lines.extend(possible_parts(statement))
     }
   }
 
-  if not mistakes.is_empty() { fail BadCatalog { mistakes } }
+  for part, line in only_lines {
+    if not parsed.parts.has(part) and not on_bad_lines.has(part) {
+      mistakes.push(Mistake { line, message: "no other line names the part {part}" })
+    }
+  }
+
+  if not mistakes.is_empty() {
+    fail BadCatalog { mistakes: mistakes.sorted_by(each => each.line) }
+  }
+
   parsed
 }
 
-fn add_statement(edit parsed: Catalog, edit spellings: Spellings, statement: Str, line: Int) {
+// Returns what may be part numbers on a line that can't be read, so that its mistake isn't blamed
+// on a good `only` line too.
+fn possible_parts(statement: Str) -> List<PartNumber> {
+  words = statement.words().list()
+  var text = if words is ["part", number, ..] {
+    Text(number)
+  } else {
+    before_comment(words).join(" ")
+  }
+
+  for symbol in ["<->", "->", "=", "+"] { text = text.replace(symbol, " ") }
+  text.words().map(word => word.upper_ascii())
+}
+
+fn add_statement(
+  edit parsed: Catalog,
+  edit spellings: Spellings,
+  edit only_lines: Map<PartNumber, Int>,
+  statement: Str,
+  line: Int,
+) {
   all_words = statement.words().list()
 
   // A description runs to the end of its line, so that it can mention a #8 screw.
@@ -59,7 +90,11 @@ fn add_statement(edit parsed: Catalog, edit spellings: Spellings, statement: Str
     ["part", ..] => fail expected("part NUMBER DESCRIPTION")
     ["stock", number, count] => parsed.add_stock(part_number(number), whole_number(count))
     ["stock", ..] => fail expected("stock NUMBER COUNT")
-    ["only", number, "for", ..] => parsed.restrict(part_number(number), restriction(words[3..]))
+    ["only", number, "for", ..] => {
+      part = part_number(number)
+      parsed.restrict(part, restriction(words[3..]))
+      only_lines[part] = line
+    }
     ["only", ..] => fail expected("only NUMBER for SERIALS")
     ["replace", ..] => parsed.add_rule(spellings.unify(rule(:replacement, words[1..], line)))
     ["kit", ..] => parsed.add_rule(spellings.unify(rule(:kit_contents, words[1..], line)))
