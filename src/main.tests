@@ -201,3 +201,16 @@ test "every command gives the cards of the old parts, for the serials that were 
     expect run_command("show world{option}") == CommandResult { stdout: texts.join("\n\n") }
   })
 }
+
+test "save redraws the card of a part that's no longer old" with scenarios {
+  with_tool(() => {
+    write_file("pumps", "pair A <-> B\nstock B 1\nreplace GONE -> B")
+    expect run_command("save pumps --out cards") == CommandResult { stdout: "saved 2 cards\n" }
+    gone = read_file("cards/GONE.svg")
+
+    write_file("pumps", "pair A <-> B\nstock A 1\nstock C 1")
+    expect run_command("save pumps --out cards") == CommandResult { stdout: "saved 2 cards\n" }
+    expect read_file("cards/A.svg") == run_command("draw pumps A").stdout
+    expect read_file("cards/GONE.svg") == gone and read_file("cards/C.svg") is none
+  })
+}
