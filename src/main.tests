@@ -214,3 +214,29 @@ test "save redraws the card of a part that's no longer old" with scenarios {
     expect read_file("cards/GONE.svg") == gone and read_file("cards/C.svg") is none
   })
 }
+
+test "after a save, no card in the folder is out of date with the catalog" (seed: u32)
+    with scenarios {
+  var rng = random.new(seed)
+  with_tool(() => {
+    for _ in 0..3 {
+      world = World.random(edit rng)
+      option = if rng.below(2) == 0 { "" } else { " --serial {rng.below(model.serial_count)}" }
+      write_file("world", world.written().lower_ascii().replace("p3", "p/3"))
+      parts = List.filled_by(model.part_count, number => "P{number}".replace("P3", "P/3"))
+      files = parts.map(part => "out/{part.replace("/", "+")}.svg")
+      earlier = files.map(file => read_file(file))
+      saved = run_command("save world --out out{option}")
+
+      var count = 0
+      for number, part in parts {
+        drawn = run_command("draw world {part}{option}")
+        is_due = drawn.exit_code == 0 and (world.is_old(number) or earlier[number] is not none)
+        expect read_file(files[number]) == if is_due { some(drawn.stdout) } else { earlier[number] }
+        if is_due { count += 1 }
+      }
+
+      expect saved == CommandResult { stdout: "saved {count.with_noun("card", "cards")}\n" }
+    }
+  })
+}
