@@ -6,9 +6,6 @@
   missing, and each of two unrelated replacements has 2, the card says "No route to stock". That's so
   even if a left and a right hinge both lead to one part, whose two replacements have one each. The
   card then says that there's not enough stock for both hinges, though one of each would do.
-- **Should `save` remove or redraw the card of a part that's no longer old?** It leaves it, since it
-  can't tell that the file is its own. So after a paired part is restocked, its old card can still
-  say to pick a partner that has sold out. Saving to an empty folder avoids that.
 - **Should a branch off the route be judged with the rest of its kit?** It's judged with the stock to
   itself, so one that's "also possible" may need the last of a part that the route picks elsewhere.
 - **Should a part's branches be drawn again if its need differs?** They're drawn once, so "see above"
@@ -53,5 +50,5 @@
 - A kit has one list of contents for each serial. A part has at most one `stock`, `only` and `part`
   line, and can't replace itself. All the stock together has to be below 2^63 - 1.
 - A comment or a description doesn't name a part for an `only` line, but a line with a mistake does.
-- `save` writes a `/` in a part number as `+`. It replaces a part's earlier card, but never removes
-  one, so a part that's no longer old keeps its last card.
+- `save` writes a `/` in a part number as `+`. It saves nothing if the catalog itself is in the
+  folder under the name of any part's card.

@@ -17,6 +17,9 @@ choices, brackets for kits and dead ends faded.
 if the catalog has mistakes, which are listed by line, and 2 for a wrong argument or a file that
 can't be read or written. A part with no route to stock isn't an error.
 
+`save` also redraws the card of any other part in the catalog whose file is already in the folder. It
+never removes a file, so the card of a part that has left the catalog stays as it was.
+
 ## The catalog
 
 A catalog is a text file with one statement on each line, in any order.

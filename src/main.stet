@@ -90,8 +90,13 @@ fn draw(catalog: Catalog, name: Str, wanted: Range) {
 }
 
 fn save(catalog: Catalog, source: Path, folder: Path, wanted: Range) {
-  parts = catalog.old_parts()
   io.make_folders(folder)
+
+  // A part that's no longer old may have a card from an earlier save, which would go stale.
+  files =
+    Set.of(io.list(folder).filter(entry => entry.stat.kind is not :folder).map(entry => entry.name))
+  var parts = Set.of(catalog.old_parts())
+  parts.extend(catalog.parts.keys().filter(part => files.has(card_name(part))))
   for part in parts {
     if io.is_same_file(card_path(folder, part), source) {
       fail Refusal { message: "the card for {part} would overwrite the catalog" }
@@ -106,5 +111,7 @@ fn save(catalog: Catalog, source: Path, folder: Path, wanted: Range) {
   Console.print("saved {parts.size.with_noun("card", "cards")}")
 }
 
+fn card_path(folder: Path, part: Str) -> Path { "{folder}/{card_name(part)}" }
+
 // A part number can't contain a plus sign, so no two parts get the same file.
-fn card_path(folder: Path, part: Str) -> Path { "{folder}/{part.replace("/", "+")}.svg" }
+fn card_name(part: Str) -> Text { "{part.replace("/", "+")}.svg" }

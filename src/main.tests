@@ -142,6 +142,15 @@ test "a card never overwrites the catalog" with scenarios {
     }
 
     expect read_file("A.svg") == "replace A -> B"
+
+    // B isn't old, but the catalog has its card's name.
+    write_file("in/B.svg", "replace A -> B")
+    expect run_command("save in/B.svg --out in") == CommandResult {
+      exit_code: 2,
+      stderr: "trails: the card for B would overwrite the catalog\n",
+    }
+
+    expect read_file("in/B.svg") == "replace A -> B"
   })
 }
 
