@@ -249,3 +249,55 @@ test "after a save, no card in the folder is out of date with the catalog" (seed
     }
   })
 }
+
+fn expect_shown(text: Str, parts: Str, expected: Str) {
+  with_tool(() => {
+    write_file("catalog", text)
+    expect run_command("show catalog {parts}") == CommandResult { stdout: expected }
+  })
+}
+
+test "a shortfall is shared when no one replacement has enough" with scenarios {
+  text = """
+    replace DRUM -> 4 x R
+    replace R -> R1
+    replace R -> R2
+    stock R1 2
+    stock R2 2
+    replace DOOR -> LEFT + RIGHT
+    replace LEFT -> H
+    replace RIGHT -> H
+    replace H -> H1
+    replace H -> H2
+    stock H1 1
+    stock H2 1
+    """
+  expected = """
+    DRUM
+
+    All serials
+      Pick 2 x R1
+      Pick 2 x R2
+      * DRUM: need 1
+        * replaced by 4 x R: need 4
+          * replaced by R1: need 2, 2 in stock
+          * and replaced by R2: need 2, 2 in stock
+
+
+    DOOR
+
+    All serials
+      Pick 1 x H1
+      Pick 1 x H2
+      * DOOR: need 1
+        * replaced by all of
+          * LEFT: need 1
+            * replaced by H: need 1 (2 in all)
+              * replaced by H1: need 1, 1 in stock
+              * and replaced by H2: need 1, 1 in stock
+          * RIGHT: need 1
+            * replaced by H: need 1 (2 in all), see above
+
+    """
+  expect_shown(text, "DRUM DOOR", expected)
+}

@@ -55,3 +55,8 @@ test "a route is found exactly when the model has one" (seed: u32) {
     }
   }
 }
+
+test "two replacements can cover a shortfall between them" {
+  expect picks_for_a("replace A -> 4 x R\nreplace R -> R1\nreplace R -> R2\nstock R1 2\nstock R2 2")
+    == ["2 R1", "2 R2"]
+}
