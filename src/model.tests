@@ -56,8 +56,32 @@ pub fn World.random(edit rng: random.Rng) -> World {
     lines.push(Line { kind, left, right, spans })
   }
 
+  if rng.below(2) == 0 { add_forks(edit rng, edit lines, edit stock) }
+
   fits = List.filled_by(part_count, _ => random_spans(edit rng, 10))
   World { lines, stock, fits, is_stock_first: rng.below(2) == 0 }
+}
+
+// Makes it likely that several of a part are missing, and that no one line can supply them all.
+fn add_forks(edit rng: random.Rng, edit lines: List<Line>, edit stock: [Int]) {
+  for part in 1..3 {
+    stock[part] /= 4
+    for _ in 0..2 {
+      right: List<(Int, Int)> = [(part + 1 + rng.below(part_count - part - 1), 1)]
+      lines.insert(rng.below(lines.size), Line {
+        kind: :replace,
+        left: part,
+        right,
+        spans: Spans { any_of: [] },
+      })
+    }
+  }
+
+  for edit line in lines {
+    if line.left == 0 and line.kind is not :pair {
+      line.right[0] = (1 + rng.below(2), 2 + rng.below(5))
+    }
+  }
 }
 
 fn Spans.has(self, serial: Int) -> Bool {
@@ -210,9 +234,44 @@ pub fn View.exits(self, part: Int) -> List<Link> {
   )
 }
 
-// Whether some way of giving one link to each set of equivalents supplies all of `items` together,
-// without asking for an `avoided` part or one of its equivalents.
+// Whether all of `items` can be supplied together, without asking for an `avoided` part or one of
+// its equivalents.
 pub fn View.can_supply(self, items: [(Int, Int)], avoided: [Int]) -> Bool {
+  not @asks_for(items, avoided) and @can_exchange(items, avoided)
+}
+
+fn View.asks_for(self, items: [(Int, Int)], parts: [Int]) -> Bool {
+  items.any(((each, _)) => parts.any(part => @leaders[part] == @leaders[each]))
+}
+
+// The same, but `items` may have avoided parts. It tries every link for each missing piece in turn.
+pub fn View.can_exchange(self, items: [(Int, Int)], avoided: [Int]) -> Bool {
+  links = @links.filter(link => not @asks_for(link.right, avoided))
+  var pooled = [0; part_count], start = [0; part_count]
+  for part, count in @stock { pooled[@leaders[part]] += count }
+  for (part, count) in items { start[@leaders[part]] += count }
+
+  var seen = Set.of([start]), waiting = List.filled(1, start)
+  while waiting.pop() is some(needs) {
+    // An exchange never leaves fewer pieces to find.
+    if needs.sum() > pooled.sum() { continue }
+
+    short = @leaders.first_where(leader => needs[leader] > pooled[leader]) else return true
+    for link in links {
+      if @leaders[link.left] != short { continue }
+
+      var next = needs
+      next[short] -= 1
+      for (part, quantity) in link.right { next[@leaders[part]] += quantity }
+      if seen.add(next) { waiting.push(next) }
+    }
+  }
+
+  false
+}
+
+// Whether `items` can be supplied with one link for each set of equivalents.
+pub fn View.can_supply_unshared(self, items: [(Int, Int)], avoided: [Int]) -> Bool {
   var pooled = List.filled(part_count, 0), choices = List.filled(part_count, List<Link>())
   is_allowed = @leaders.map(leader => not avoided.any(part => @leaders[part] == leader))
   for each in 0..part_count {

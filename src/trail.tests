@@ -231,7 +231,9 @@ test "the nearest equivalent is picked first" {
     == [Item { part: "C" }, Item { part: "D" }, Item { part: "E" }]
 }
 
-test "the route leaves its start by the first line that can be filled" (seed: u32) {
+test "the route leaves its start by the first line that can be filled, unshared if it can" (
+  seed: u32,
+) {
   var rng = random.new(seed)
   for _ in 0..20 {
     world = World.random(edit rng)
@@ -241,7 +243,8 @@ test "the route leaves its start by the first line that can be filled" (seed: u3
 
     start = Trail(parser.parse(world.written()), "P0", serial).start
     chosen = start.branches().first_where(branch => branch.standing is :chosen)
-    first = view.exits(0).filter(link => view.can_supply(link.right, [0])).first()
+    unshared = view.exits(0).filter(link => view.can_supply_unshared(link.right, [0]))
+    first = (unshared + view.exits(0).filter(link => view.can_supply(link.right, [0]))).first()
     expect chosen.map(branch => branch.as_written()) == first.map(link => (link.kind, link.right))
   }
 }
