@@ -1,0 +1,125 @@
+// Finds whole numbers that satisfy some linear inequalities, without counting through them.
+//
+// This is Gomory's cutting-plane method. The dual simplex method finds the best answer in
+// fractions. While that isn't whole, a cut adds an inequality that it breaks and that every whole
+// answer keeps. All the arithmetic is exact.
+import big { Integer }
+
+// A constant, plus a multiple of some of the unknowns. Each term is an unknown and its factor.
+pub data Sum { constant: Int = 0, terms: List<(Size, Int)> }
+
+// Returns `count` whole numbers from 0 up that make each of `limits` at least 0, or none if there
+// aren't any. The answer has the least value of the first goal, then of the second, and so on, and
+// then the least total. An unknown's factor has to be positive in the first goal that has it, and
+// the limits have to bound the total.
+pub fn least(count: Size, goals: [Sum], limits: [Sum]) -> List<Int>? {
+  total = Sum { terms: List.filled_by(count, unknown => (Size(unknown), 1)) }
+  unknowns = total.terms.map(term => Sum { terms: [term] })
+  var rows = (goals + [total] + unknowns + limits).map(sum => Row(sum))
+  first_unknown = goals.size + 1
+
+  while first_broken(rows, first_unknown) is some(broken) {
+    // This raises the broken row to 0, and makes it a column.
+    column = try cheapest_column(rows, broken)
+    for edit row in rows { row.substitute(column, broken) }
+  }
+
+  rows[first_unknown..first_unknown + count].map(row => {
+    divide(row.constant, row.divisor).quotient.to_int()
+      else panic("the limits keep each unknown within an Int")
+  })
+}
+
+// A sum in terms of the *columns*, all over a positive divisor. The columns are at first the
+// unknowns. Each stands for a whole number that can't be negative, and is 0 in the current answer.
+data Row { constant: Integer, terms: Map<Size, Integer>, divisor: Integer }
+
+fn Row.new(sum: Sum) -> Row {
+  var row = Row {
+    constant: Integer.from_int(sum.constant),
+    terms: Map(),
+    divisor: Integer.from_int(1),
+  }
+
+  for (column, factor) in sum.terms { row.add(column, Integer.from_int(factor)) }
+  row
+}
+
+fn Row.factor(self, column: Size) -> Integer { @terms.get(column) else Integer.from_int(0) }
+
+fn Row.add(edit self, column: Size, factor: Integer) {
+  sum = @factor(column).add(factor)
+  if sum.is_zero() { _ = @terms.swap_remove(column) } else { @terms[column] = sum }
+}
+
+// Returns a row that has to be at least 0 but isn't, or none if the current answer will do. The
+// rows before `first_unknown` may be negative.
+fn first_broken(rows: [Row], first_unknown: Size) -> Row? {
+  if rows[first_unknown..].first_where(row => row.constant.negative) is some(row) { return row }
+
+  // This cut rounds the first fraction up. With any other, the search might never end.
+  row = try rows.first_where(row => not divide(row.constant, row.divisor).remainder.is_zero())
+  var cut = Row {
+    constant: divide(row.constant.neg(), row.divisor).remainder.neg(),
+    terms: Map(),
+    divisor: row.divisor,
+  }
+
+  for column, factor in row.terms { cut.add(column, divide(factor, row.divisor).remainder) }
+  cut
+}
+
+// Returns the column that raises `broken` at the least cost to the first rows, if any raises it.
+fn cheapest_column(rows: [Row], broken: Row) -> Size? {
+  var columns = broken.terms.keys().filter(column => not broken.factor(column).negative)
+  for row in rows {
+    if columns.size <= 1 { break }
+    if columns.any(column => row.terms.has(column)) { columns = cheapest(columns, row, broken) }
+  }
+
+  columns.first()
+}
+
+// Returns those of `columns` that add the least to `row`, for what they add to `broken`.
+fn cheapest(columns: [Size], row: Row, broken: Row) -> List<Size> {
+  var best = List.filled(1, columns[0])
+  for column in columns[1..] {
+    order = row.factor(column)
+      .mul(broken.factor(best[0]))
+      .compare(row.factor(best[0]).mul(broken.factor(column)))
+    if order < 0 { best.clear() }
+    if order <= 0 { best.push(column) }
+  }
+
+  best
+}
+
+// Rewrites this row so that `column` stands for the value of `other`.
+fn Row.substitute(edit self, column: Size, other: Row) {
+  own = @terms.swap_remove(column) else return
+  scale = other.factor(column)
+  if scale.to_int() != 1 { @update(number => number.mul(scale)) }
+
+  @constant = @constant.sub(own.mul(other.constant))
+  for each, factor in other.terms {
+    @add(each, own.mul(if each == column { other.divisor } else { factor.neg() }))
+  }
+
+  if @divisor.to_int() == 1 { return }
+
+  var common = @divisor.magnitude.gcd(@constant.magnitude)
+  for _, factor in @terms { common = common.gcd(factor.magnitude) }
+
+  shared = common.to_integer()
+  @update(number => divide(number, shared).quotient)
+}
+
+fn Row.update(edit self, change: fn(Integer) -> Integer) {
+  @constant = change(@constant)
+  @divisor = change(@divisor)
+  for _, edit factor in @terms { factor = change(factor) }
+}
+
+fn divide(number: Integer, divisor: Integer) -> big.Division {
+  number.div_rem_floor(divisor) else panic("a divisor is positive")
+}

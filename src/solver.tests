@@ -1,0 +1,52 @@
+import random
+
+fn Sum.at(self, values: [Int]) -> Int {
+  @constant + @terms.sum(((unknown, factor)) => factor * values[unknown])
+}
+
+test "an answer is whole, and the best for each goal in turn" {
+  // x + y is at least 7, 2x is at most 9, and 3y is at most 20.
+  limits: List<Sum> = [
+    Sum { constant: -7, terms: [(0, 1), (1, 1)] },
+    Sum { constant: 9, terms: [(0, -2)] },
+    Sum { constant: 20, terms: [(1, -3)] },
+  ]
+  expect least(2, [Sum { terms: [(0, 1)] }], limits) == [1, 6]
+  expect least(2, [Sum { terms: [(0, 1), (1, 1)] }, Sum { terms: [(0, -1)] }], limits) == [4, 3]
+}
+
+test "an odd number isn't the sum of even ones, however large it is" {
+  odd = Int.max_value()
+  at_least = Sum { constant: -odd, terms: [(0, 2), (1, 4), (2, 6)] }
+  at_most = Sum { constant: odd, terms: [(0, -2), (1, -4), (2, -6)] }
+  expect least(3, [], [at_least, at_most]) is none
+}
+
+fn check_random_problems(seed: u32) {
+  var rng = random.new(seed)
+  for _ in 0..10 {
+    var limits = List.filled_by(1 + rng.below(4), _ => Sum {
+      constant: rng.below(25) - 12,
+      terms: List.filled_by(1 + rng.below(4), _ => (Size(rng.below(3)), rng.below(10) - 4)),
+    })
+
+    limits.push(Sum { constant: 7, terms: [(0, -1), (1, -1), (2, -1)] })
+    goals: List<Sum> = [
+      Sum { terms: [(1, 1 + rng.below(3)), (2, 1 + rng.below(3))] },
+      Sum { terms: [(1, rng.below(5) - 2)] },
+    ]
+
+    best = List
+      .filled_by(8 * 8 * 8, n => List.filled_by(3, digit => n / 8.pow(digit) % 8))
+      .filter(values => limits.all(limit => limit.at(values) >= 0))
+      .sorted_by(values => (goals.map(goal => goal.at(values)), values.sum(), values))
+      .first()
+    expect least(3, goals, limits) == best
+  }
+}
+
+test "the answer is the one that trying every number finds" (seed: u32) {
+  check_random_problems(seed)
+}
+
+test "a problem that never ends if cuts round down is solved" { check_random_problems(176397895) }
