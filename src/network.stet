@@ -50,6 +50,12 @@ pub fn Network.new(catalog: Catalog, start: Str, serial: Serial) -> Network {
 
 pub fn Network.group_of(self, part: Str) -> GroupId { id_in(@group_ids, part) }
 
+// Returns `ids` by level, so that the groups that an exit leads to come no later than its own.
+pub fn Network.deepest_first(self, ids: [GroupId]) -> List<List<GroupId>> {
+  sorted = ids.sorted_by(id => -@groups[id].level)
+  sorted.chunks_by(id => @groups[id].level).map(level => copy level)
+}
+
 // Returns the fewest rules that lead from `part` to an equivalent that passes `is_goal`.
 pub fn Network.path_in_group(self, part: Str, is_goal: fn(Str) -> Bool) -> List<Size>? {
   var queue: List<PartNumber> = [part], reached_by = Map<PartNumber, Size>(), next = 0

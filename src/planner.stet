@@ -21,8 +21,9 @@ pub fn plan(network: Network, edit search: Search) -> Route? {
 
 type Walk { network: read Network, needs: Map<PartNumber, Int>, steps: List<Step> = [] }
 
-// Each member uses its own stock, then that of its nearest equivalents, and then the group's exit.
+// Each member uses its own stock, then that of its nearest equivalents, and then the group's exits.
 fn Walk.carry_out(edit self, decision: Decision) {
+  var shares = copy decision.shares
   for member in @network.groups[decision.group].members {
     while @spare(member) < 0
         and @network.path_in_group(member, other => @spare(other) > 0) is some(path) {
@@ -30,12 +31,15 @@ fn Walk.carry_out(edit self, decision: Decision) {
       @take_steps(path, min(-@spare(member), @spare(donor)))
     }
 
-    if @spare(member) < 0 {
-      exit = decision.rule else panic("a group that's short of stock takes an exit")
-      old_part = @network.catalog.rules[exit].old_part
+    while @spare(member) < 0 {
+      edit share = shares.first_where(each => each.times > 0)
+        else panic("the shares cover all that a group is short of")
+      old_part = @network.catalog.rules[share.rule].old_part
       path = @network.path_in_group(member, other => other == old_part)
         else panic("each member of a group leads to all the others")
-      @take_steps(path + [exit], -@spare(member))
+      times = min(share.times, -@spare(member))
+      @take_steps(path + [share.rule], times)
+      share.times -= times
     }
   }
 }

@@ -6,12 +6,16 @@
 import graph
 import sorted { SortedMap }
 import ./catalog { more_than_any_stock }
+import ./ceilings
 import ./network { Exit, GroupId, Network }
 
 pub data Demand { group: GroupId, count: Int }
 
-// A group gives what it has in stock toward `count`, and `rule` supplies the rest, if there is any.
-pub data Decision { group: GroupId, count: Int, rule: Size? }
+// A group gives what it has in stock toward `count`, and `shares` cover the rest, if there is any.
+pub data Decision { group: GroupId, count: Int, shares: List<Share> }
+
+// How many of a group's missing pieces one of its exits covers.
+pub data Share { rule: Size, times: Int }
 
 // Demands that can't all be met without going back to one of the `closed` groups. Larger demands
 // can't be met either.
@@ -29,54 +33,8 @@ pub type Search {
   shortages: Map<GroupId, List<Shortage>> = Map(),
 }
 
-pub fn Search.new(network: Network) -> Search { Search { network, ceilings: ceilings(network) } }
-
-// Returns a number for each group that its supply can't exceed: what it would be if no branches had
-// to share their stock.
-fn ceilings(network: Network) -> List<Int> {
-  groups = network.groups
-  var most = List.filled(groups.size, 0)
-  deepest_first = List.filled_by(groups.size, id => GroupId(id)).sorted_by(id => -groups[id].level)
-  for level in deepest_first.chunks_by(id => groups[id].level) {
-    set_ceilings(edit most, network, level)
-  }
-
-  most
-}
-
-// Works out the ceilings of `ids`, which are on one level, from those of the other groups.
-fn set_ceilings(edit most: [Int], network: Network, ids: [GroupId]) {
-  groups = network.groups
-  for id in ids { most[id] = 0 }
-
-  // However often a loop is gone round, it has only its own stock and its best way out.
-  stock = ids.sum(id => groups[id].stock)
-  way_out = ids.map(id => most_sets(groups[id].exits, most)).max() else 0
-  limit = stock + min(way_out, network.catalog.total_stock - stock)
-
-  // A route through a loop visits each of its groups at most once, so this many rounds will do.
-  for _ in 0..ids.size {
-    var has_risen = false
-    for id in ids {
-      group = groups[id]
-      supply = group.stock + min(most_sets(group.exits, most), limit - group.stock)
-      if supply > most[id] { (most[id], has_risen) = (supply, true) }
-    }
-
-    if not has_risen { break }
-  }
-}
-
-// Returns how many times the best of `exits` could be taken, given each group's ceiling.
-fn most_sets(exits: [Exit], most: [Int]) -> Int {
-  var best = 0
-  for exit in exits {
-    var sets = more_than_any_stock
-    for need in exit.needs { sets = min(sets, most[need.group] / need.quantity) }
-    best = max(best, sets)
-  }
-
-  best
+pub fn Search.new(network: Network) -> Search {
+  Search { network, ceilings: ceilings.of(network, :one_exit) }
 }
 
 // Returns a way to meet all of `demands` together that keeps out of the `avoided` groups, or none
@@ -123,7 +81,13 @@ fn Search.settle(edit self) -> Shortage? {
         searches += 1
       }
 
-      cause = try @attempt(Decision { group, count, rule: exit?.rule }, further)
+      shares: List<Share> = if exit is some(taken) {
+        [Share { rule: taken.rule, times: missing }]
+      } else {
+        []
+      }
+
+      cause = try @attempt(Decision { group, count, shares }, further)
 
       // This choice had no part in the failure, so the others would fail in the same way.
       if @is_facing(cause) { return cause }
@@ -155,7 +119,12 @@ fn Search.cut_off(self, level: Int) -> Shortage? {
     closed = Set.of(ahead.filter(each => @closed.has(each)))
     var most = copy @ceilings
     for each in closed { most[each] = 0 }
-    set_ceilings(edit most, @network, ahead.filter(each => not closed.has(each)).reversed())
+    ceilings.set_level(
+      edit most,
+      @network,
+      ahead.filter(each => not closed.has(each)).reversed(),
+      :one_exit,
+    )
     if count > most[id] {
       return Shortage { demands: Map.of_pairs([(id, most[id] + 1)]), closed }
     }

@@ -7,7 +7,9 @@ fn lines_taken(text: Str) -> List<Int>? {
   parts = Network(parsed, "A", 0)
   var search = Search(parts)
   decisions = try search.fill([Demand { group: parts.group_of("A"), count: 1 }], Set())
-  decisions.filter_map(decision => parsed.rules[try decision.rule].line).sorted()
+  decisions
+    .flat_map(decision => decision.shares.map(share => parsed.rules[share.rule].line))
+    .sorted()
 }
 
 test "a part's own stock comes first, and then the first line that can be filled" {
