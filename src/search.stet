@@ -1,4 +1,5 @@
-// Decides which exit each group takes, so that all that's needed ends in stock.
+// Decides which exits each group takes, so that all that's needed ends in stock. Matching parts are
+// better, so this looks for a way with one exit for each group, before it turns to `sharing`.
 //
 // Branches can't be judged apart, since two of them may want the same few screws. So this is a
 // backtracking search. It settles a group only after all that could still ask for more of it, and
@@ -8,6 +9,7 @@ import sorted { SortedMap }
 import ./catalog { more_than_any_stock }
 import ./ceilings
 import ./network { Exit, GroupId, Network }
+import ./sharing
 
 pub data Demand { group: GroupId, count: Int }
 
@@ -24,6 +26,7 @@ data Shortage { demands: Map<GroupId, Int> = Map(), closed: Set<GroupId> = Set()
 pub type Search {
   network: read Network,
   ceilings: List<Int>,
+  shared_ceilings: List<Int>,
   // The demands that are still to be settled, by level and group.
   pending: SortedMap<(Int, GroupId), Int> = SortedMap.new(),
   // The groups that may not be asked for more.
@@ -34,12 +37,20 @@ pub type Search {
 }
 
 pub fn Search.new(network: Network) -> Search {
-  Search { network, ceilings: ceilings.of(network, :one_exit) }
+  Search {
+    network,
+    ceilings: ceilings.of(network, :one_exit),
+    shared_ceilings: ceilings.of(network, :all_exits),
+  }
 }
 
 // Returns a way to meet all of `demands` together that keeps out of the `avoided` groups, or none
 // if there isn't one. Each decision comes after all those that ask for its group.
 pub fn Search.fill(edit self, demands: [Demand], avoided: Set<GroupId>) -> List<Decision>? {
+  @fill_unshared(demands, avoided) else sharing.fill(@network, @shared_ceilings, demands, avoided)
+}
+
+fn Search.fill_unshared(edit self, demands: [Demand], avoided: Set<GroupId>) -> List<Decision>? {
   @pending.clear()
   @closed = avoided
   if @obstacle(demands) is not none { return none }

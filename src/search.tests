@@ -33,7 +33,9 @@ test "two branches can't both have the last one in stock" {
 
 test "a replacement only covers what's missing" {
   expect lines_taken("kit A = 4 x B\nreplace B -> C\nstock B 1\nstock C 3") == [1, 2]
-  expect lines_taken("kit A = 4 x B\nreplace B -> C\nreplace B -> D\nstock C 2\nstock D 2") is none
+  expect lines_taken("kit A = 4 x B\nreplace B -> C\nreplace B -> D\nstock C 2\nstock D 2")
+    == [1, 2, 3]
+  expect lines_taken("kit A = 4 x B\nreplace B -> C\nreplace B -> D\nstock C 2\nstock D 1") is none
 }
 
 test "a loop supplies nothing, but can be left at any point" {

@@ -258,7 +258,13 @@ test "picks stay exact when the stock is close to the largest Int" (seed: u32) {
     serial = rng.below(model.serial_count)
     small = Trail(parser.parse(world.written()), "P0", serial)
     large = Trail(parser.parse("kit ALL = {scale} x P0\n{world.written(scale)}"), "ALL", serial)
-    expect large.picks == small.picks.map(pick => Item { ..pick, quantity: pick.quantity * scale })
+    scaled = small.picks.map(pick => Item { ..pick, quantity: pick.quantity * scale })
+    if world.at(serial).can_supply_unshared([(0, 1)], []) {
+      expect large.picks == scaled
+    } else {
+      // Many pieces can be shared in ways that one can't.
+      expect scaled.is_empty() or not large.picks.is_empty()
+    }
   }
 }
 

@@ -1,0 +1,226 @@
+// Finds a way to meet demands in which several of a group's exits may share what it's short of.
+//
+// The groups are covered from the top down, and no choice is taken back. Ceilings alone say which
+// choices can be completed, unless branches compete for stock or loop. There the solver is asked.
+import graph
+import sorted { SortedSet }
+import ./ceilings { most_sets }
+import ./network { Exit, GroupId, Network }
+import ./search { Decision, Demand, Share }
+import ./solver { Sum }
+
+type Sharing {
+  network: read Network,
+  room: List<Int>,  // The most that each group could still be asked for.
+  asked: Map<GroupId, Int> = Map(),
+  covered: Map<GroupId, Int> = Map(),
+  taken: Map<Size, Int> = Map(),  // By rule.
+  // The groups that have been asked for more than they have or cover, by level and group.
+  short: SortedSet<(Int, GroupId)> = SortedSet.new(),
+  // The exits that each covered group may still take. Only a loop can ask it for more.
+  settled: Map<GroupId, List<Exit>> = Map(),
+  // The groups whose choices are left to the solver.
+  tangled: Set<GroupId> = Set(),
+}
+
+// How many times a group takes each of some of its exits.
+data Choice { group: GroupId, exits: List<(Exit, Int)> }
+
+// Does what `Search.fill` does. `most` has the network's ceilings for all exits.
+pub fn fill(
+  network: Network,
+  most: [Int],
+  demands: [Demand],
+  avoided: Set<GroupId>,
+) -> List<Decision>? {
+  if demands.any(demand => demand.count > most[demand.group]) { return none }
+
+  var sharing = Sharing { network, room: copy most }
+  for id in avoided { sharing.room[id] = 0 }
+
+  starts = demands.map(demand => demand.group).filter(id => not avoided.has(id))
+  levels =
+    network.deepest_first(graph.reachable(starts, id => sharing.needs_of(id)).keys().reversed())
+  for level in levels {
+    ceilings.set_level(edit sharing.room, network, level, :all_exits)
+  }
+
+  if not sharing.ask(demands) { return none }
+
+  // Ceilings never rule out a good choice, so if they lead to a route, the solver would agree.
+  var by_ceilings = copy sharing
+  if by_ceilings.settle() { return by_ceilings.decisions() }
+
+  sharing.tangled = sharing.find_tangled(starts, levels)
+  if sharing.settle() { sharing.decisions() } else { none }
+}
+
+// Returns the groups whose ceilings may be too high, since they're in a loop or lead to a group
+// that something else asks for too.
+fn Sharing.find_tangled(self, starts: [GroupId], levels: [List<GroupId>]) -> Set<GroupId> {
+  var mentions = Map<GroupId, Int>(), tangled = Set<GroupId>()
+  for id in starts + levels.join([]).flat_map(id => @needs_of(id)) { mentions.increment(id) }
+
+  for level in levels {
+    for id in level {
+      is_tangled = @needs_of(id).any(next => tangled.has(next) or mentions.get(next) != 1)
+      if is_tangled or level.size > 1 { tangled.add(id) }
+    }
+  }
+
+  tangled
+}
+
+// Covers every group that's short, or returns false if it can't.
+fn Sharing.settle(edit self) -> Bool {
+  while not @short.is_empty() {
+    rivals = @next_rivals()
+
+    // If there's just one, whatever asked it for more would be going round in a circle.
+    if rivals is [only] { @room[only] = 0 }
+
+    // Ceilings can't tell whether a loop that has come back to a group will ever be left.
+    if rivals.any(id => @settled.has(id) and not @tangled.has(id)) { return false }
+
+    choice = @choose(rivals) else return false
+    if not @cover(choice) { return false }
+  }
+
+  true
+}
+
+// Returns the short groups on the highest level. Only a loop has more than one.
+fn Sharing.next_rivals(self) -> List<GroupId> {
+  var rivals = List<GroupId>()
+  for (level, id) in @short.iter() {
+    if rivals is [first, ..] and @network.groups[first].level != level { break }
+    rivals.push(id)
+  }
+
+  rivals
+}
+
+// Returns the first exit that can cover one of `rivals` alone, or else the first rival's shares.
+fn Sharing.choose(self, rivals: [GroupId]) -> Choice? {
+  first = rivals[0]
+  if not @settled.has(first) and @exits_of(first) is [only] {
+    return Choice { group: first, exits: [(only, -@spare(first))] }
+  }
+
+  shared = try @divide(first, @exits_of(first))
+  for id in rivals {
+    for exit in @exits_of(id) {
+      missing = -@spare(id)
+      if most_sets(exit, @room) >= missing and @divide(id, [exit]) is not none {
+        return Choice { group: id, exits: [(exit, missing)] }
+      }
+    }
+  }
+
+  shared
+}
+
+// Has each of `exits` in turn cover as many as it can of what the group is short of.
+fn Sharing.divide(self, id: GroupId, exits: [Exit]) -> Choice? {
+  if @tangled.has(id) { return @solve(id, exits) }
+
+  var missing = -@spare(id), choice = Choice { group: id, exits: [] }
+  for exit in exits {
+    times = min(missing, most_sets(exit, @room))
+    choice.exits.push((exit, times))
+    missing -= times
+  }
+
+  if missing == 0 { choice } else { none }
+}
+
+// Divides a tangled group's shortfall so that all the rest can still be filled. In a loop, the
+// shares also cover what other groups will have to ask of it.
+fn Sharing.solve(self, id: GroupId, exits: [Exit]) -> Choice? {
+  // Each unknown is how many more times an exit is taken. This group's come first.
+  var unknowns = exits.map(exit => (id, exit))
+  ahead = graph.reachable(@short.iter().map(((_, each)) => each), each => {
+    if @tangled.has(each) { @needs_of(each) } else { [] }
+  })
+
+  var spares = Map<GroupId, Sum>()
+  for each in ahead {
+    is_tangled = @tangled.has(each)
+    spares[each] = Sum { constant: if is_tangled { @spare(each) } else { @room[each] }, terms: [] }
+    if is_tangled and each != id { unknowns += @exits_of(each).map(exit => (each, exit)) }
+  }
+
+  var bounds = List<Sum>()
+  for unknown, (owner, exit) in unknowns {
+    spares[owner].terms.push((unknown, 1))
+    for need in exit.needs { spares[need.group].terms.push((unknown, -need.quantity)) }
+    bounds.push(Sum { constant: most_sets(exit, @room), terms: [(unknown, -1)] })
+  }
+
+  // The group covers no more than it has to, and then each exit takes as many as it can.
+  own = List.filled_by(exits.size, unknown => (Size(unknown), 1))
+  goals = [Sum { terms: own }] + own.map(((unknown, _)) => Sum { terms: [(unknown, -1)] })
+  times = try solver.least(unknowns.size, goals, spares.values() + bounds)
+  Choice { group: id, exits: List.filled_by(exits.size, at => (exits[at], times[at])) }
+}
+
+// Carries out the choice, or returns false if that asks too much of a group.
+fn Sharing.cover(edit self, choice: Choice) -> Bool {
+  @settled[choice.group] = if choice.exits is [(only, _)] { [only] } else { [] }
+  for (exit, times) in choice.exits {
+    @taken.get_or_insert(exit.rule, 0) += times
+    @covered.get_or_insert(choice.group, 0) += times
+  }
+
+  _ = @short.remove(@key(choice.group))
+  choice.exits.all(((exit, times)) => times == 0 or @ask(search.demands_of(exit, times)))
+}
+
+fn Sharing.ask(edit self, demands: [Demand]) -> Bool {
+  for demand in demands {
+    id = demand.group
+    if demand.count > @room[id] { return false }
+
+    @room[id] -= demand.count
+    @asked.get_or_insert(id, 0) += demand.count
+    if @spare(id) < 0 { _ = @short.add(@key(id)) }
+  }
+
+  true
+}
+
+// This is negative if the group is short.
+fn Sharing.spare(self, id: GroupId) -> Int {
+  @network.groups[id].stock - (@asked.get(id) else 0) + (@covered.get(id) else 0)
+}
+
+fn Sharing.shares_of(self, id: GroupId) -> List<Share> {
+  @network.groups[id].exits
+    .map(exit => Share { rule: exit.rule, times: @taken.get(exit.rule) else 0 })
+    .filter(share => share.times > 0)
+}
+
+// Returns the exits that the group could still take.
+fn Sharing.exits_of(self, id: GroupId) -> List<Exit> {
+  exits: [Exit] = if @settled.get(id) is some(left) { left } else { @network.groups[id].exits }
+  exits.filter(exit => most_sets(exit, @room) > 0)
+}
+
+fn Sharing.needs_of(self, id: GroupId) -> List<GroupId> {
+  @exits_of(id).flat_map(exit => exit.needs.map(need => need.group))
+}
+
+fn Sharing.key(self, id: GroupId) -> (Int, GroupId) { (@network.groups[id].level, id) }
+
+fn Sharing.decisions(self) -> List<Decision> {
+  var askers = List<(GroupId, GroupId)>()
+  for id in @settled.keys() {
+    for exit in @network.groups[id].exits {
+      if (@taken.get(exit.rule) else 0) > 0 { askers += exit.needs.map(need => (need.group, id)) }
+    }
+  }
+
+  :sorted(order) = graph.dependency_order(@asked.keys(), askers)
+    else panic("no route is better for going round a loop")
+  order.map(id => Decision { group: id, count: @asked[id], shares: @shares_of(id) })
+}
