@@ -41,7 +41,7 @@ fn add_stop(edit text: Text, stop: Stop, lead: Str, depth: Int) {
   add_line(edit text, depth, stop.standing, "{lead}{quantity}{parts}: {wording.status(stop)}")
 
   for index, branch in stop.branches() {
-    link = wording.link(branch.kind, index)
+    link = wording.link(branch, index)
     if branch.stops is [only] {
       add_stop(edit text, only, "{link} ", depth + 1)
     } else {

@@ -29,7 +29,7 @@ fn Page.check_stop(edit self, stop: Stop, link: Str, depth: Int) {
   reader.check_status(status else "", stop)
 
   for index, branch in stop.branches() {
-    words = reader.link_words(branch.kind, index)
+    words = reader.link_words(branch, index)
     if branch.stops.size == 1 {
       @check_stop(branch.stops[0], "{words} ", depth + 1)
       continue

@@ -94,8 +94,7 @@ fn check_box(drawn: Group, catalog: Catalog, stop: Stop) {
 fn Unread.check_branch(edit self, branch: Branch, index: Int, link: Group) {
   expect link.classes == [branch.standing.name]
   expect link.texts("label").join(", ")
-    == reader.link_words(branch.kind, index)
-      + if branch.stops.size > 1 { ", all of these" } else { "" }
+    == reader.link_words(branch, index) + if branch.stops.size > 1 { ", all of these" } else { "" }
   expect link.texts("label warning").join(" ")
     == if branch.is_contested { "not enough stock for all" } else { "" }
 

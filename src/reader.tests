@@ -2,11 +2,11 @@
 // the modules that write them.
 import random
 import scan
-import ./catalog { Catalog, Kind }
+import ./catalog { Catalog }
 import ./model { World }
 import ./parser
 import ./serials { Range }
-import ./trail { Stop }
+import ./trail { Branch, Stop }
 
 // Returns a catalog and the part to make a card for. Some descriptions look like markup, and half
 // of the catalogs have large quantities, up to ones that are too large for an Int.
@@ -37,9 +37,9 @@ fn range_named(phrase: Str) -> Range {
 }
 
 // Returns the words that should lead to the branch at `index` of a fork.
-pub fn link_words(kind: Kind, index: Int) -> Text {
-  verb = ["replaced by", "swaps with", "contains"][Int(kind)]
-  if index == 0 { verb } else { "or {verb}" }
+pub fn link_words(branch: Branch, index: Int) -> Text {
+  verb = ["replaced by", "swaps with", "contains"][Int(branch.kind)]
+  if index == 0 { verb } else if branch.is_share { "and {verb}" } else { "or {verb}" }
 }
 
 pub fn has_enough(stop: Stop) -> Bool {

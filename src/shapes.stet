@@ -69,7 +69,7 @@ fn branch(placed: PlacedBranch) -> Html {
     svg.add("<circle class='tip' cx='{fork_x}' cy='{y}' r='5'/>")
   }
 
-  svg.add(label("label", wording.link(placed.branch.kind, placed.index), fork_x, y - 7))
+  svg.add(label("label", wording.link(placed.branch, placed.index), fork_x, y - 7))
   svg.add(arrow(fork_x + 10, first.left, y))
 
   if placed.branch.is_kit() {

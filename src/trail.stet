@@ -26,6 +26,31 @@ pub data Stop {
   is_lacking: Bool,  // Whether `need` can't be met, even with the stock to itself.
   onward: Onward,
 }
+  where is_covered_exactly(standing, route_total, need, stock, onward),
+    "the shares don't add up to what's missing"
+
+// Whether the branches that are used at a stop supply exactly what it's short of.
+fn is_covered_exactly(
+  standing: Standing,
+  total: Int?,
+  need: Integer,
+  stock: Int,
+  onward: Onward,
+) -> Bool {
+  :branches(all) = onward else return true
+  if standing is not :chosen and not all.any(branch => branch.is_share) { return true }
+
+  var missing = Integer.from_int(max(total else as_count(need), stock)).sub_int(stock)
+  for branch in all {
+    if branch.standing is not :chosen and not branch.is_share { continue }
+
+    first = branch.stops.first() else return false
+    sets = first.need.div_rem_floor(Integer.from_int(first.quantity)) else return false
+    missing = missing.sub(sets.quotient)
+  }
+
+  missing.is_zero()
+}
 
 pub type Onward = branches(List<Branch>) | shown_above | loops_back | wrong_serial
 
@@ -34,6 +59,7 @@ pub data Branch {
   kind: Kind,
   standing: Standing,
   stops: List<Stop>,
+  is_share: Bool,      // Whether it's one of several that cover a shortfall between them.
   is_contested: Bool,  // Whether each stop could be filled, but not all of them at once.
 }
 
@@ -149,6 +175,9 @@ fn Tracer.branches(edit self, id: GroupId, need: Integer, standing: Standing) ->
   missing = need.sub_int(@network.groups[id].stock)
   times = if missing.sign() > 0 { missing } else { need }
 
+  is_shared =
+    standing is :chosen and @network.groups[id].exits.count(exit => @taken.has(exit.rule)) > 1
+
   var ways = List<Way>()
   for exit in @network.groups[id].exits {
     invariant every way in ways { @is_way_from(way, id, standing) }
@@ -165,6 +194,7 @@ fn Tracer.branches(edit self, id: GroupId, need: Integer, standing: Standing) ->
       kind: rule.kind,
       items: rule.items,
       times: sets,
+      is_share: is_shared and taken > 0,
       demands,
     })
   }
@@ -200,6 +230,7 @@ data Way {
   kind: Kind,
   items: List<Item>,
   times: Integer,
+  is_share: Bool,
   demands: List<Demand>,
 }
 
@@ -231,7 +262,7 @@ fn Tracer.branch(edit self, way: Way) -> Branch {
     and stops.size > 1
     and not stops.any(stop => stop.is_lacking)
     and not @can_fill(way.demands)
-  Branch { kind: way.kind, standing: way.standing, stops, is_contested }
+  Branch { kind: way.kind, standing: way.standing, stops, is_share: way.is_share, is_contested }
 }
 
 fn Tracer.can_fill(edit self, demands: [Demand]) -> Bool {

@@ -107,6 +107,9 @@ fn Branch.as_written(self) -> (LineKind, List<(Int, Int)>) {
   (line_kind(@kind), @stops.map(stop => (number_of(stop.part), Int(stop.quantity))))
 }
 
+// Returns how many times the branch is taken, going by what its first part needs.
+fn Branch.sets(self) -> Int { as_count(@stops[0].need) / @stops[0].quantity }
+
 // Compares a trail with the model, stop by stop, in the order that it's read.
 type Judge {
   view: View,
@@ -137,6 +140,14 @@ fn Judge.stop(edit self, stop: Stop, need: Int) {
     expect stop.onward is :branches(_) and Set.of(written).size == written.size
     expect Set.of(written) == Set.of(exits.map(link => (link.kind, link.right)))
 
+    // Any shares come first, and add up to what's missing.
+    shares = stop.branches()[..stop.branches().count(branch => branch.is_share)]
+    expect shares.all(branch => branch.is_share and branch.standing == stop.standing)
+    if not shares.is_empty() {
+      expect shares.size > 1 and stop.standing is not :dead
+      expect shares.sum(branch => branch.sets()) == (stop.route_total else need) - stop.stock
+    }
+
     @drawn.push((part, stop.standing))
     @above.push(part)
     for branch in stop.branches() { @branch(branch, stop) }
@@ -146,7 +157,8 @@ fn Judge.stop(edit self, stop: Stop, need: Int) {
 
 fn Judge.branch(edit self, branch: Branch, source: Stop) {
   total = source.route_total else as_count(source.need)
-  times = if total > source.stock { total - source.stock } else { total }
+  whole = if total > source.stock { total - source.stock } else { total }
+  times = if branch.is_share { branch.sets() } else { whole }
   items = branch.stops.map(stop => (number_of(stop.part), times * stop.quantity))
   can_fill = @view.can_supply(items, @above)
 
@@ -188,11 +200,12 @@ fn check_supply(stop: Stop, view: View, asked: [Int], picked: [Int]) {
   total = group.sum(part => asked[part])
   expect stop.route_total == if stop.need.to_int() == total { none } else { some(total) }
 
-  // Stock on hand comes first, and one branch covers the rest.
+  // Stock on hand comes first, and the highlighted branches cover the rest between them.
   expect group.sum(part => picked[part]) == min(total, stop.stock)
   if stop.onward is not :shown_above {
-    expect stop.branches().count(branch => branch.standing is :chosen)
-      == if total > stop.stock { 1 } else { 0 }
+    used = stop.branches().filter(branch => branch.standing is :chosen)
+    expect used.sum(branch => branch.sets()) == max(total - stop.stock, 0)
+    expect used.all(branch => branch.sets() > 0 and branch.is_share == (used.size > 1))
   }
 
   // A part is only picked in place of one that has run out, and that has no nearer one to use.

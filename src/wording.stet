@@ -2,7 +2,7 @@
 import ./card { Band }
 import ./catalog { Kind }
 import ./serials
-import ./trail { Stop }
+import ./trail { Branch, Stop }
 
 pub const no_route = "No route to stock"
 pub const contested = "not enough stock for all of these together"
@@ -15,7 +15,10 @@ pub fn serials_of(band: Band) -> Text {
 }
 
 // Names the branch at `index` among those that leave one stop.
-pub fn link(kind: Kind, index: Int) -> Text { "{if index == 0 { "" } else { "or " }}{verb(kind)}" }
+pub fn link(branch: Branch, index: Int) -> Text {
+  lead = if index == 0 { "" } else if branch.is_share { "and " } else { "or " }
+  "{lead}{verb(branch.kind)}"
+}
 
 table verb(kind: Kind) -> Str {
   :replacement  => "replaced by"
