@@ -400,3 +400,28 @@ test "only the serials with no other route share a shortfall" with scenarios {
     """
   expect_shown(text, "RACK", expected)
 }
+
+test "a branch that sharing can fill is also possible, and shows its shares" with scenarios {
+  text = """
+    replace DRUM -> 4 x R
+    replace DRUM -> NEW
+    replace R -> R1
+    replace R -> R2
+    stock R1 3
+    stock R2 2
+    stock NEW 1
+    """
+  expected = """
+    DRUM
+
+    All serials
+      Pick 1 x NEW
+      * DRUM: need 1
+        * replaced by NEW: need 1, 1 in stock
+        o or replaced by 4 x R: need 4
+          o replaced by R1: need 3, 3 in stock
+          o and replaced by R2: need 1, 2 in stock
+
+    """
+  expect_shown(text, "DRUM", expected)
+}

@@ -4,7 +4,7 @@ import ./catalog { Catalog, Item, Kind, PartNumber, Quantity, more_than_any_stoc
 import ./network { Group, GroupId, Network }
 import ./planner
 import ./route { Route }
-import ./search { Demand, Search }
+import ./search { Decision, Demand, Search }
 import ./serials { Serial }
 import ./soundness { is_in_step, is_sound, is_traced, shows }
 
@@ -20,7 +20,7 @@ pub data Stop {
   equivalents: List<PartNumber>,
   quantity: Quantity,  // For each one of the part before it.
   need: Integer,       // On a dead end, this can outgrow an Int.
-  route_total: Int?,   // What the chosen route needs in all, if it comes here more than once.
+  route_total: Int?,   // What the route or a `Plan` needs in all, if it comes here repeatedly.
   stock: Int,
   standing: Standing,
   is_lacking: Bool,  // Whether `need` can't be met, even with the stock to itself.
@@ -86,7 +86,7 @@ pub fn Trail.new(catalog: Catalog, start: Str, serial: Serial) -> Trail {
 
   standing: Standing = if found is none { :dead } else { :chosen }
   var tracer = Tracer { network: parts, search: finder, taken, totals }
-  Trail { start: tracer.stop(Item { part: start }, Integer.from_int(1), standing), picks }
+  Trail { start: tracer.stop(Item { part: start }, Integer.from_int(1), standing, Plan {}), picks }
 }
 
 fn total_supplied(checked: Route, group: Group) -> Int {
@@ -104,6 +104,22 @@ type Tracer {
   // The best standing at which each group's branches have been traced. Tracing them at every
   // mention could double the tree with each level.
   traced: Map<GroupId, Standing> = Map(),
+}
+
+// How a branch off the route would be filled. It's empty unless that takes sharing, since each stop
+// can otherwise be judged alone.
+data Plan { taken: Map<Size, Int> = Map(), totals: Map<GroupId, Int> = Map() }
+
+fn Plan.new(decisions: [Decision]) -> Plan {
+  if decisions.all(decision => decision.shares.size <= 1) { return Plan {} }
+
+  Plan {
+    taken: Map.of(
+      decisions.flat_map(decision => decision.shares),
+      share => (share.rule, share.times),
+    ),
+    totals: Map.of(decisions, decision => (decision.group, decision.count)),
+  }
 }
 
 spec fn Tracer.has_route_of(self, before: Tracer) -> Bool {
@@ -126,7 +142,7 @@ spec fn Tracer.are_traced(self, branches: [Branch], id: Int, standing: Standing)
   }
 }
 
-fn Tracer.stop(edit self, item: Item, times: Integer, standing: Standing) -> Stop {
+fn Tracer.stop(edit self, item: Item, times: Integer, standing: Standing, plan: Plan) -> Stop {
   claim @has_route_of(old self)
   claim result.part == item.part and result.quantity == item.quantity
   claim result.need.value() == times.value() * item.quantity and result.standing == standing
@@ -135,7 +151,8 @@ fn Tracer.stop(edit self, item: Item, times: Integer, standing: Standing) -> Sto
   id = @network.group_of(item.part)
   group = @network.groups[id]
   need = times.mul_int(item.quantity)
-  total = if standing is :chosen { Integer.from_int(@totals[id]) } else { need }
+  in_all: Int? = if standing is :chosen { @totals[id] } else { plan.totals.get(id) }
+  total = if in_all is some(count) { Integer.from_int(count) } else { need }
 
   Stop {
     part: item.part,
@@ -146,11 +163,11 @@ fn Tracer.stop(edit self, item: Item, times: Integer, standing: Standing) -> Sto
     stock: group.stock,
     standing,
     is_lacking: standing is :dead and not @can_fill([Demand { group: id, count: as_count(need) }]),
-    onward: @onward(item.part, total, standing),
+    onward: @onward(item.part, total, standing, plan),
   }
 }
 
-fn Tracer.onward(edit self, part: Str, need: Integer, standing: Standing) -> Onward {
+fn Tracer.onward(edit self, part: Str, need: Integer, standing: Standing, plan: Plan) -> Onward {
   claim @has_route_of(old self)
   claim if result is :branches(all) { @are_traced(all, @network.group_of(part), standing) }
 
@@ -162,12 +179,18 @@ fn Tracer.onward(edit self, part: Str, need: Integer, standing: Standing) -> Onw
 
   @traced[id] = standing
   @ancestors.add(id)
-  branches = @branches(id, need, standing)
+  branches = @branches(id, need, standing, plan)
   @ancestors.swap_remove(id)
   :branches(branches)
 }
 
-fn Tracer.branches(edit self, id: GroupId, need: Integer, standing: Standing) -> List<Branch> {
+fn Tracer.branches(
+  edit self,
+  id: GroupId,
+  need: Integer,
+  standing: Standing,
+  plan: Plan,
+) -> List<Branch> {
   claim @has_route_of(old self)
   claim @are_traced(result, id, standing)
 
@@ -176,7 +199,7 @@ fn Tracer.branches(edit self, id: GroupId, need: Integer, standing: Standing) ->
   times = if missing.sign() > 0 { missing } else { need }
 
   is_shared =
-    standing is :chosen and @network.groups[id].exits.count(exit => @taken.has(exit.rule)) > 1
+    @network.groups[id].exits.count(exit => @times_used(exit.rule, standing, plan) > 0) > 1
 
   var ways = List<Way>()
   for exit in @network.groups[id].exits {
@@ -184,17 +207,18 @@ fn Tracer.branches(edit self, id: GroupId, need: Integer, standing: Standing) ->
 
     rule = @network.catalog.rules[exit.rule]
     demands = search.demands_of(exit, as_count(times))
-    taken = if standing is :chosen { @taken.get(exit.rule) else 0 } else { 0 }
-    is_open = standing is not :dead and taken == 0 and @can_fill(demands)
-    judged: Standing = if taken > 0 { :chosen } else if is_open { :open } else { :dead }
-    sets = if taken > 0 { Integer.from_int(taken) } else { times }
+    used = @times_used(exit.rule, standing, plan)
+    filled = if standing is :dead or used > 0 { none } else { @search.fill(demands, @ancestors) }
+    judged: Standing = if used > 0 { standing } else if filled is none { :dead } else { :open }
+    sets = if used > 0 { Integer.from_int(used) } else { times }
     ways.push(Way {
       rule: exit.rule,
       standing: judged,
       kind: rule.kind,
       items: rule.items,
       times: sets,
-      is_share: is_shared and taken > 0,
+      is_share: is_shared and used > 0,
+      plan: if used > 0 { none } else { Plan(filled else []) },
       demands,
     })
   }
@@ -202,10 +226,14 @@ fn Tracer.branches(edit self, id: GroupId, need: Integer, standing: Standing) ->
   var branches = List<Branch>()
   for way in arranged(ways) {
     prove @is_way_from(way, id, standing)
-    branches.push(@branch(way))
+    branches.push(if way.plan is some(own) { @branch(way, own) } else { @branch(way, plan) })
   }
 
   branches
+}
+
+fn Tracer.times_used(self, rule: Size, standing: Standing, plan: Plan) -> Int {
+  (if standing is :chosen { @taken.get(rule) } else { plan.taken.get(rule) }) else 0
 }
 
 // The order doesn't depend on the catalog's lines, so that serials which behave alike get equal
@@ -217,7 +245,12 @@ fn arranged(take ways: List<Way>) -> List<Way> {
   var seen = Set<(Kind, List<Item>)>()
   ways.retain(way => seen.add((way.kind, way.items)))
   ways.sort_by(
-    way => (Int(way.standing), Int(way.kind), way.items.map(item => (item.part, item.quantity)))
+    way => (
+      Int(way.standing),
+      not way.is_share,
+      Int(way.kind),
+      way.items.map(item => (item.part, item.quantity)),
+    )
   )
 
   ways
@@ -231,6 +264,7 @@ data Way {
   items: List<Item>,
   times: Integer,
   is_share: Bool,
+  plan: Plan?,  // This is none if it's used by the route or the plan that leads to it.
   demands: List<Demand>,
 }
 
@@ -245,7 +279,7 @@ spec fn Tracer.is_way_from(self, way: Way, id: Int, standing: Standing) -> Bool 
       or (standing is :chosen and 0 < taken and taken == way.times.value()))
 }
 
-fn Tracer.branch(edit self, way: Way) -> Branch {
+fn Tracer.branch(edit self, way: Way, plan: Plan) -> Branch {
   claim @has_route_of(old self)
   claim result.kind == way.kind and result.standing == way.standing
   claim result.stops.size == way.items.size
@@ -257,7 +291,7 @@ fn Tracer.branch(edit self, way: Way) -> Branch {
       and is_traced(@network.catalog, @taken, next)
   }
 
-  stops = way.items.map(item => @stop(item, way.times, way.standing))
+  stops = way.items.map(item => @stop(item, way.times, way.standing, plan))
   is_contested = way.standing is :dead
     and stops.size > 1
     and not stops.any(stop => stop.is_lacking)

@@ -12,7 +12,11 @@ fn sketch(stop: Stop) -> Text {
 
   total = if stop.route_total is some(count) { "/{count}" } else { "" }
   onward = match stop.onward {
-    :branches(all) => all.map(branch => "({branch.stops.map(sketch).join(" ")})").join("")
+    :branches(all) => all
+      .map(
+        branch => "{if branch.is_share { "+" } else { "" }}({branch.stops.map(sketch).join(" ")})"
+      )
+      .join("")
     :shown_above => "^"
     :loops_back => "@"
     :wrong_serial => "#"
@@ -40,6 +44,31 @@ test "a part that the route reaches twice is traced once, for its total" {
 test "a branch supplies what stock leaves missing" {
   expect trail_of("kit A = 4 x B\nreplace B -> C\nstock B 1\nstock C 3") == "*1A(*4B(*3C))"
   expect trail_of("kit A = 4 x B\nreplace B -> C\nstock B 4\nstock C 3") == "*1A(*4B(~4C!))"
+}
+
+const rollers = "replace R -> R1\nreplace R -> R2\nstock R1 3\nstock R2 2\nstock NEW 1\n"
+
+test "shares are listed first, and a line that isn't used is judged on the whole shortfall" {
+  expect trail_of("replace R -> R2\nreplace R -> Q\n" + rollers + "kit A = 4 x R")
+    == "*1A(*4R+(*2R1)+(*2R2)(~4Q!))"
+  expect trail_of(rollers + "replace R -> Q\nstock Q 4\nkit A = 4 x R + 4 x Q")
+    == "*1A(*4R+(*3R1)+(*1R2)(4Q) *4Q)"
+}
+
+test "a branch off the route shows the shares that would fill all of it" {
+  expect trail_of(rollers + "replace A -> NEW\nreplace A -> 3 x R + R1")
+    == "*1A(*1NEW)(3R+(2/3R1)+(1R2) 1/3R1)"
+  expect trail_of(rollers + "replace A -> NEW\nreplace A -> 2 x R + 2 x K\nkit K = R")
+    == "*1A(*1NEW)(2/4R+(3R1)+(1R2) 2K(2/4R^))"
+}
+
+test "a branch off the route that needs no sharing has each stop judged alone" {
+  expect trail_of(rollers + "replace A -> NEW\nreplace A -> 2 x R + 2 x R1")
+    == "*1A(*1NEW)(2R(2R1)(2R2) 2R1)"
+}
+
+test "a part that sharing can supply isn't lacking, even in a dead end" {
+  expect trail_of(rollers + "kit A = 4 x R + Z") == "~1A!(~4R(~4R1!)(~4R2!) ~1Z!)"
 }
 
 test "a loop and a part that doesn't fit are dead ends" {
@@ -115,6 +144,8 @@ type Judge {
   view: View,
   above: List<Int> = [],              // The parts that lead to the stop that's being judged.
   drawn: List<(Int, Standing)> = [],  // The parts whose branches have come up so far.
+  // Whether this is off the route, and can't be filled unshared.
+  is_in_shared_branch: Bool = false,
 }
 
 fn Judge.stop(edit self, stop: Stop, need: Int) {
@@ -123,7 +154,9 @@ fn Judge.stop(edit self, stop: Stop, need: Int) {
   expect stop.equivalents.map(each => number_of(each)) == group.filter(each => each != part)
   expect stop.need.to_int() == need and stop.stock == @view.pooled(part)
   expect stop.is_lacking == not @view.can_supply([(part, need)], @above)
-  expect stop.standing is :chosen or stop.route_total is none
+  expect stop.route_total is none
+    or stop.standing is :chosen
+    or (stop.standing is :open and @is_in_shared_branch)
 
   exits = @view.exits(part)
   is_drawn =
@@ -145,6 +178,7 @@ fn Judge.stop(edit self, stop: Stop, need: Int) {
     expect shares.all(branch => branch.is_share and branch.standing == stop.standing)
     if not shares.is_empty() {
       expect shares.size > 1 and stop.standing is not :dead
+      expect stop.standing is :chosen or @is_in_shared_branch
       expect shares.sum(branch => branch.sets()) == (stop.route_total else need) - stop.stock
     }
 
@@ -167,10 +201,17 @@ fn Judge.branch(edit self, branch: Branch, source: Stop) {
   expect branch.is_contested
     == (not can_fill and items.all(item => @view.can_supply([item], @above)))
 
+  was_shared = @is_in_shared_branch
+  if branch.standing is :open and not @view.can_supply_unshared(items, @above) {
+    @is_in_shared_branch = true
+  }
+
   for at, stop in branch.stops {
     expect stop.standing == branch.standing
     @stop(stop, items[at].1)
   }
+
+  @is_in_shared_branch = was_shared
 }
 
 test "a branch is faded, and a part marked as lacking, exactly when the model can't supply it" (
