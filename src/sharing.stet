@@ -45,18 +45,17 @@ pub fn fill(
     ceilings.set_level(edit sharing.room, network, level, :all_exits)
   }
 
-  if not sharing.ask(demands) { return none }
-
   // Ceilings never rule out a good choice, so if they lead to a route, the solver would agree.
   var by_ceilings = copy sharing
-  if by_ceilings.settle() { return by_ceilings.decisions() }
+  if by_ceilings.settle(demands) { return by_ceilings.decisions() }
 
   sharing.tangled = sharing.find_tangled(starts, levels)
-  if sharing.settle() { sharing.decisions() } else { none }
+  if sharing.settle(demands) { sharing.decisions() } else { none }
 }
 
 // Returns the groups whose ceilings may be too high, since they're in a loop or lead to a group
-// that something else asks for too.
+// that something else asks for too. Nothing may have been asked yet, since that can hide an exit
+// that a ceiling counts on.
 fn Sharing.find_tangled(self, starts: [GroupId], levels: [List<GroupId>]) -> Set<GroupId> {
   var mentions = Map<GroupId, Int>(), tangled = Set<GroupId>()
   for id in starts + levels.join([]).flat_map(id => @needs_of(id)) { mentions.increment(id) }
@@ -71,8 +70,10 @@ fn Sharing.find_tangled(self, starts: [GroupId], levels: [List<GroupId>]) -> Set
   tangled
 }
 
-// Covers every group that's short, or returns false if it can't.
-fn Sharing.settle(edit self) -> Bool {
+// Asks for `demands` and covers every group that's left short, or returns false if it can't.
+fn Sharing.settle(edit self, demands: [Demand]) -> Bool {
+  if not @ask(demands) { return false }
+
   while not @short.is_empty() {
     rivals = @next_rivals()
 

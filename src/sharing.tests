@@ -41,6 +41,27 @@ test "a line gives up its share if that's what lets the others cover the rest" {
   expect shares_for_a(lines) == "1:1 1:3 1:4"
 }
 
+test "a line isn't counted on once the rest of the kit has used up what it needs" {
+  text = """
+    kit A = 5 x R + S + 2 x CLIP
+    replace R -> Q + 2 x T
+    replace R -> T
+    replace R -> S
+    replace Q -> S
+    replace S -> CLIP + NUT
+    stock S 3
+    stock T 3
+    stock CLIP 2
+    stock NUT 2
+    """
+  parsed = parser.parse(text)
+  parts = Network(parsed, "A", 0)
+  var finder = Search(parts)
+  contents = search.demands_of(parts.groups[parts.group_of("A")].exits[0], 1)
+  expect finder.fill(contents, Set()) is not none
+  expect shares_for_a(text) == "1:1 3:3 2:4"
+}
+
 test "a fork in a loop isn't shared if one line round the loop will do" {
   looped = rollers + """
     replace R -> G + X
