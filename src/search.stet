@@ -9,7 +9,7 @@ import sorted { SortedMap }
 import ./catalog { more_than_any_stock }
 import ./ceilings
 import ./network { Exit, GroupId, Network }
-import ./sharing
+import ./sharing { Sharer }
 
 pub data Demand { group: GroupId, count: Int }
 
@@ -26,7 +26,7 @@ data Shortage { demands: Map<GroupId, Int> = Map(), closed: Set<GroupId> = Set()
 pub type Search {
   network: read Network,
   ceilings: List<Int>,
-  shared_ceilings: List<Int>,
+  sharer: Sharer,
   // The demands that are still to be settled, by level and group.
   pending: SortedMap<(Int, GroupId), Int> = SortedMap.new(),
   // The groups that may not be asked for more.
@@ -37,17 +37,13 @@ pub type Search {
 }
 
 pub fn Search.new(network: Network) -> Search {
-  Search {
-    network,
-    ceilings: ceilings.of(network, :one_exit),
-    shared_ceilings: ceilings.of(network, :all_exits),
-  }
+  Search { network, ceilings: ceilings.of(network, :one_exit), sharer: Sharer(network) }
 }
 
 // Returns a way to meet all of `demands` together that keeps out of the `avoided` groups, or none
 // if there isn't one. Each decision comes after all those that ask for its group.
 pub fn Search.fill(edit self, demands: [Demand], avoided: Set<GroupId>) -> List<Decision>? {
-  @fill_unshared(demands, avoided) else sharing.fill(@network, @shared_ceilings, demands, avoided)
+  @fill_unshared(demands, avoided) else @sharer.fill(demands, avoided)
 }
 
 fn Search.fill_unshared(edit self, demands: [Demand], avoided: Set<GroupId>) -> List<Decision>? {

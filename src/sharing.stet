@@ -9,7 +9,16 @@ import ./network { Exit, GroupId, Network }
 import ./search { Decision, Demand, Share }
 import ./solver { Sum }
 
-type Sharing {
+pub type Sharer {
+  network: read Network,
+  ceilings: List<Int>,
+  // The lower ceilings that the last search found. A loop's dead ends often avoid the same groups.
+  last_avoided: Set<GroupId>,
+  last_ceilings: List<Int>,
+}
+
+// A route that's partly decided.
+type Draft {
   network: read Network,
   room: List<Int>,  // The most that each group could still be asked for.
   asked: Map<GroupId, Int> = Map(),
@@ -26,37 +35,44 @@ type Sharing {
 // How many times a group takes each of some of its exits.
 data Choice { group: GroupId, exits: List<(Exit, Int)> }
 
-// Does what `Search.fill` does. `most` has the network's ceilings for all exits.
-pub fn fill(
-  network: Network,
-  most: [Int],
-  demands: [Demand],
-  avoided: Set<GroupId>,
-) -> List<Decision>? {
-  if demands.any(demand => demand.count > most[demand.group]) { return none }
+pub fn Sharer.new(network: Network) -> Sharer {
+  most = ceilings.of(network, :all_exits)
+  Sharer { network, ceilings: most, last_avoided: Set(), last_ceilings: most }
+}
 
-  var sharing = Sharing { network, room: copy most }
-  for id in avoided { sharing.room[id] = 0 }
+// Does what `Search.fill` does, but with no preference for routes that share nothing.
+pub fn Sharer.fill(edit self, demands: [Demand], avoided: Set<GroupId>) -> List<Decision>? {
+  if demands.any(demand => avoided.has(demand.group)) or exceeds(demands, @ceilings) { return none }
+  if exceeds(demands, @last_ceilings) and avoided.has_all(@last_avoided) { return none }
 
-  starts = demands.map(demand => demand.group).filter(id => not avoided.has(id))
+  var draft = Draft { network: @network, room: copy @ceilings }
+  for id in avoided { draft.room[id] = 0 }
+
+  starts = demands.map(demand => demand.group)
   levels =
-    network.deepest_first(graph.reachable(starts, id => sharing.needs_of(id)).keys().reversed())
+    @network.deepest_first(graph.reachable(starts, id => draft.needs_of(id)).keys().reversed())
   for level in levels {
-    ceilings.set_level(edit sharing.room, network, level, :all_exits)
+    ceilings.set_level(edit draft.room, @network, level, :all_exits)
   }
 
+  (@last_avoided, @last_ceilings) = (avoided, draft.room)
+
   // Ceilings never rule out a good choice, so if they lead to a route, the solver would agree.
-  var by_ceilings = copy sharing
+  var by_ceilings = copy draft
   if by_ceilings.settle(demands) { return by_ceilings.decisions() }
 
-  sharing.tangled = sharing.find_tangled(starts, levels)
-  if sharing.settle(demands) { sharing.decisions() } else { none }
+  draft.tangled = draft.find_tangled(starts, levels)
+  if draft.settle(demands) { draft.decisions() } else { none }
+}
+
+fn exceeds(demands: [Demand], most: [Int]) -> Bool {
+  demands.any(demand => demand.count > most[demand.group])
 }
 
 // Returns the groups whose ceilings may be too high, since they're in a loop or lead to a group
 // that something else asks for too. Nothing may have been asked yet, since that can hide an exit
 // that a ceiling counts on.
-fn Sharing.find_tangled(self, starts: [GroupId], levels: [List<GroupId>]) -> Set<GroupId> {
+fn Draft.find_tangled(self, starts: [GroupId], levels: [List<GroupId>]) -> Set<GroupId> {
   var mentions = Map<GroupId, Int>(), tangled = Set<GroupId>()
   for id in starts + levels.join([]).flat_map(id => @needs_of(id)) { mentions.increment(id) }
 
@@ -71,7 +87,7 @@ fn Sharing.find_tangled(self, starts: [GroupId], levels: [List<GroupId>]) -> Set
 }
 
 // Asks for `demands` and covers every group that's left short, or returns false if it can't.
-fn Sharing.settle(edit self, demands: [Demand]) -> Bool {
+fn Draft.settle(edit self, demands: [Demand]) -> Bool {
   if not @ask(demands) { return false }
 
   while not @short.is_empty() {
@@ -91,7 +107,7 @@ fn Sharing.settle(edit self, demands: [Demand]) -> Bool {
 }
 
 // Returns the short groups on the highest level. Only a loop has more than one.
-fn Sharing.next_rivals(self) -> List<GroupId> {
+fn Draft.next_rivals(self) -> List<GroupId> {
   var rivals = List<GroupId>()
   for (level, id) in @short.iter() {
     if rivals is [first, ..] and @network.groups[first].level != level { break }
@@ -102,7 +118,7 @@ fn Sharing.next_rivals(self) -> List<GroupId> {
 }
 
 // Returns the first exit that can cover one of `rivals` alone, or else the first rival's shares.
-fn Sharing.choose(self, rivals: [GroupId]) -> Choice? {
+fn Draft.choose(self, rivals: [GroupId]) -> Choice? {
   first = rivals[0]
   if not @settled.has(first) and @exits_of(first) is [only] {
     return Choice { group: first, exits: [(only, -@spare(first))] }
@@ -122,7 +138,7 @@ fn Sharing.choose(self, rivals: [GroupId]) -> Choice? {
 }
 
 // Has each of `exits` in turn cover as many as it can of what the group is short of.
-fn Sharing.divide(self, id: GroupId, exits: [Exit]) -> Choice? {
+fn Draft.divide(self, id: GroupId, exits: [Exit]) -> Choice? {
   if @tangled.has(id) { return @solve(id, exits) }
 
   var missing = -@spare(id), choice = Choice { group: id, exits: [] }
@@ -137,7 +153,7 @@ fn Sharing.divide(self, id: GroupId, exits: [Exit]) -> Choice? {
 
 // Divides a tangled group's shortfall so that all the rest can still be filled. In a loop, the
 // shares also cover what other groups will have to ask of it.
-fn Sharing.solve(self, id: GroupId, exits: [Exit]) -> Choice? {
+fn Draft.solve(self, id: GroupId, exits: [Exit]) -> Choice? {
   // Each unknown is how many more times an exit is taken. This group's come first.
   var unknowns = exits.map(exit => (id, exit))
   ahead = graph.reachable(@short.iter().map(((_, each)) => each), each => {
@@ -166,7 +182,7 @@ fn Sharing.solve(self, id: GroupId, exits: [Exit]) -> Choice? {
 }
 
 // Carries out the choice, or returns false if that asks too much of a group.
-fn Sharing.cover(edit self, choice: Choice) -> Bool {
+fn Draft.cover(edit self, choice: Choice) -> Bool {
   @settled[choice.group] = if choice.exits is [(only, _)] { [only] } else { [] }
   for (exit, times) in choice.exits {
     @taken.get_or_insert(exit.rule, 0) += times
@@ -177,7 +193,7 @@ fn Sharing.cover(edit self, choice: Choice) -> Bool {
   choice.exits.all(((exit, times)) => times == 0 or @ask(search.demands_of(exit, times)))
 }
 
-fn Sharing.ask(edit self, demands: [Demand]) -> Bool {
+fn Draft.ask(edit self, demands: [Demand]) -> Bool {
   for demand in demands {
     id = demand.group
     if demand.count > @room[id] { return false }
@@ -191,29 +207,39 @@ fn Sharing.ask(edit self, demands: [Demand]) -> Bool {
 }
 
 // This is negative if the group is short.
-fn Sharing.spare(self, id: GroupId) -> Int {
+fn Draft.spare(self, id: GroupId) -> Int {
   @network.groups[id].stock - (@asked.get(id) else 0) + (@covered.get(id) else 0)
 }
 
-fn Sharing.shares_of(self, id: GroupId) -> List<Share> {
+fn Draft.shares_of(self, id: GroupId) -> List<Share> {
   @network.groups[id].exits
     .map(exit => Share { rule: exit.rule, times: @taken.get(exit.rule) else 0 })
     .filter(share => share.times > 0)
 }
 
 // Returns the exits that the group could still take.
-fn Sharing.exits_of(self, id: GroupId) -> List<Exit> {
-  exits: [Exit] = if @settled.get(id) is some(left) { left } else { @network.groups[id].exits }
-  exits.filter(exit => most_sets(exit, @room) > 0)
+fn Draft.exits_of(self, id: GroupId) -> List<Exit> {
+  @allowed_exits(id).filter(exit => most_sets(exit, @room) > 0)
 }
 
-fn Sharing.needs_of(self, id: GroupId) -> List<GroupId> {
-  @exits_of(id).flat_map(exit => exit.needs.map(need => need.group))
+// Returns the groups that those exits need. It's called too often to copy them.
+fn Draft.needs_of(self, id: GroupId) -> List<GroupId> {
+  var needs = List<GroupId>()
+  for exit in @allowed_exits(id) {
+    if most_sets(exit, @room) == 0 { continue }
+    for need in exit.needs { needs.push(need.group) }
+  }
+
+  needs
 }
 
-fn Sharing.key(self, id: GroupId) -> (Int, GroupId) { (@network.groups[id].level, id) }
+fn Draft.allowed_exits(self, id: GroupId) -> [Exit] {
+  if @settled.get(id) is some(left) { left } else { @network.groups[id].exits }
+}
 
-fn Sharing.decisions(self) -> List<Decision> {
+fn Draft.key(self, id: GroupId) -> (Int, GroupId) { (@network.groups[id].level, id) }
+
+fn Draft.decisions(self) -> List<Decision> {
   var askers = List<(GroupId, GroupId)>()
   for id in @settled.keys() {
     for exit in @network.groups[id].exits {

@@ -40,16 +40,15 @@ fn is_covered_exactly(
   :branches(all) = onward else return true
   if standing is not :chosen and not all.any(branch => branch.is_share) { return true }
 
-  var missing = Integer.from_int(max(total else as_count(need), stock)).sub_int(stock)
+  var covered: i128 = 0
   for branch in all {
     if branch.standing is not :chosen and not branch.is_share { continue }
 
     first = branch.stops.first() else return false
-    sets = first.need.div_rem_floor(Integer.from_int(first.quantity)) else return false
-    missing = missing.sub(sets.quotient)
+    covered += as_count(first.need) / first.quantity
   }
 
-  missing.is_zero()
+  covered == max(i128(total else as_count(need)) - stock, 0)
 }
 
 pub type Onward = branches(List<Branch>) | shown_above | loops_back | wrong_serial
@@ -154,6 +153,7 @@ fn Tracer.stop(edit self, item: Item, times: Integer, standing: Standing, plan: 
   in_all: Int? = if standing is :chosen { @totals[id] } else { plan.totals.get(id) }
   total = if in_all is some(count) { Integer.from_int(count) } else { need }
 
+  // allow(slow-guard): it's one pass over the branches that were just traced.
   Stop {
     part: item.part,
     equivalents: group.members.filter(member => member != item.part),

@@ -33,3 +33,29 @@ expect_equal "a wide kit" "$("$PROGRAM" draw wide K | grep -c 'Pick 30000 × SCR
 
 awk 'BEGIN { for (i = 0; i < 2000; i++) print "replace A -> P" i " for " i }' > ranges
 expect_equal "many ranges" "$("$PROGRAM" show ranges A | grep -c '^Serial')" 2001
+
+# 10,000 forks each share millions of pieces, and all of their lines take clips from one bin.
+awk 'BEGIN {
+  printf "kit K = 3000000 x P0"
+  for (i = 1; i < 10000; i++) printf " + 3000000 x P" i
+  print "\nstock CLIP 30000000000"
+  for (i = 0; i < 10000; i++) {
+    print "replace P" i " -> Q" i " + CLIP\nstock Q" i " 2000000"
+    print "replace P" i " -> R" i " + CLIP\nstock R" i " 2000000"
+  }
+}' > shares
+expect_equal "many shares" "$("$PROGRAM" show shares K | grep -c 'Pick 1000000 x R')" 10000
+
+# Each of 5,000 forks covers a million, and passes the rest down.
+awk 'BEGIN {
+  print "kit K = 5000000000 x P0"
+  for (i = 0; i < 5000; i++) print "replace P" i " -> P" i + 1 "\nreplace P" i " -> S" i "\nstock S" i " 1000000"
+}' > nested
+expect_equal "nested shares" "$("$PROGRAM" draw nested K | grep -o 'Pick 1000000 × S' | wc -l)" 5000
+
+# 160 models each replace all the others, and every branch from the one in stock is a dead end.
+awk 'BEGIN {
+  print "stock P0 3\nstock ADAPTER 500"
+  for (a = 0; a < 160; a++) for (b = 0; b < 160; b++) if (a != b) print "replace P" a " -> P" b " + ADAPTER"
+}' > family
+expect_equal "a large loop" "$("$PROGRAM" show family P0 | grep -c '^ *[*o] ')" 1
