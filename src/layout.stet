@@ -27,6 +27,7 @@ pub data PlacedBranch {
   branch: read Branch,
   index: Int,
   is_in_fork: Bool,
+  shares: Int,  // How many of the fork's branches are shares. They come first.
   source: Rect,
   targets: List<Rect>,
 }
@@ -70,6 +71,7 @@ fn Layout.place(
   @stops.push(PlacedStop { stop, area, lines })
 
   is_in_fork = stop.branches().size > 1
+  shares = stop.branches().count(branch => branch.is_share)
   var next_top = top
   for index, branch in stop.branches() {
     var targets = List<Rect>()
@@ -78,7 +80,7 @@ fn Layout.place(
       next_top = @bottom + row_gap
     }
 
-    @branches.push(PlacedBranch { branch, index, is_in_fork, source: area, targets })
+    @branches.push(PlacedBranch { branch, index, is_in_fork, shares, source: area, targets })
     next_top = @bottom + branch_gap
   }
 

@@ -38,6 +38,21 @@ test "nothing is highlighted where there's no route" {
   expect svg.contains(">No route to stock<") and svg.contains(">not enough<")
 }
 
+test "the shares of a fork are highlighted, and say that all are needed" {
+  svg = picture_of("""
+    replace A -> 4 x R
+    replace R -> B
+    replace R -> C
+    replace R -> D
+    stock B 2
+    stock C 2
+    """)
+  expect boxes(svg, "B") == ["chosen stocked"] and boxes(svg, "C") == ["chosen stocked"]
+  expect svg.count(">and replaced by<") == 1 and svg.count(">or replaced by<") == 1
+  expect svg.contains(">share 1 of 2<") and svg.contains(">share 2 of 2<")
+  expect svg.count(">all are needed<") == 2
+}
+
 test "a description can't add markup" {
   svg = picture_of("part A <script>\u{1}&\nreplace A -> B")
   expect svg.contains("&lt;script&gt;\u{fffd}&amp;") and not svg.contains("<script")
@@ -66,7 +81,12 @@ fn Unread.check_stop(edit self, stop: Stop, index: Int) {
   expect branches.size == stop.branches().size and (fork is not none) == (branches.size > 1)
 
   branches.sort_by(link => link.shapes[0].end().y)
-  for at, branch in stop.branches() { @check_branch(branch, at, branches[at]) }
+  for at, branch in stop.branches() {
+    shares = stop.branches().count(each => each.is_share)
+    expect branches[at].texts("label share").join(", ")
+      == if branch.is_share { "share {at + 1} of {shares}, all are needed" } else { "" }
+    @check_branch(branch, at, branches[at])
+  }
 }
 
 fn check_box(drawn: Group, catalog: Catalog, stop: Stop) {

@@ -82,6 +82,12 @@ fn branch(placed: PlacedBranch) -> Html {
     if placed.targets.size > 1 { svg.add(label("label", "all of these", fork_x, y + 15)) }
   }
 
+  if placed.branch.is_share {
+    top = if placed.targets.size > 1 { y + 30 } else { y + 15 }
+    svg.add(label("label share", "share {placed.index + 1} of {placed.shares}", fork_x, top))
+    svg.add(label("label share", "all are needed", fork_x, top + 12))
+  }
+
   if placed.branch.is_contested {
     svg.add(label("label warning", "not enough", fork_x, y + 30))
     svg.add(label("label warning", "stock for all", fork_x, y + 42))
