@@ -5,6 +5,10 @@ true equivalents, splits the serial numbers into ranges that behave alike, and f
 stock for each. It draws an SVG card for each old part, with the route highlighted, forks for
 choices, brackets for kits and dead ends faded.
 
+If no one replacement has enough, a shortfall is shared among several. Each share needs only its own
+quantity, and those after the first begin with "and". The picture numbers them, and says that all
+are needed.
+
 ## Running it
 
     stet build                                                  # writes tmp/main
@@ -58,6 +62,9 @@ route that passes it:
 - Every part of a kit is picked, or is itself replaced, in the full quantity.
 - The quantities to pick are exact, and none is more than the stock.
 
+Each box of a card is checked too, as it's built: the highlighted branches that leave it, or its
+shares, have to add up to exactly what it says is missing.
+
 **Proved** of every card:
 
 - Each serial that was asked for is in exactly one band.
@@ -72,31 +79,44 @@ route that passes it:
 It's also proved that no catalog holds stock of a kit's own number, or two lists of a kit's contents
 for one serial.
 
-**Only tested.** The proofs would allow a card that found no routes, whose highlight stopped early,
-that left a dead end unfaded, or that put an older part in a box as an equivalent. So these are
-compared with a slow model, on random catalogs of seven parts:
+**Only tested.** The proofs would allow a card that found no routes, whose highlight stopped at a
+wrong "see above", that left a dead end unfaded, or that put an older part in a box as an
+equivalent. So these are compared with a slow model, on random catalogs of seven parts:
 
-- No route is missed, where a route covers each part's shortfall by a single branch.
+- No route is missed, however its shortfalls have to be shared.
 - The highlight goes all the way to stock, and asks for each part in the quantity that's picked.
 - The parts in a box are true equivalents, its stock and needs are right, and no branch is left out.
 - A branch is faded, and a part is marked as lacking, exactly when NOTES.md says so.
 - The route leaves its first box by the first line that can be filled. Later forks only have examples.
+- Nothing is shared if some route shares nothing. A shared fork has no single line that would do, and
+  no line that could cover more, by a change to what's below it.
 
 Other random tests check that the rest of a band's trail is right for each of its serials, that
 serials which behave alike share a band however their lines are worded, that loops of 24 parts are
-searched in good time when no branches compete, and that the commands give the right cards. They also
-read the text and the SVG back, following the picture's lines and brackets, and compare them with the
-card. Reading the catalog is tested by all of those and by examples. No test renders the SVG, so the
-widths of its text are estimates.
+searched in good time when no branches compete, that the commands give the right cards, and that
+`save` leaves no stale card of a part in the catalog. They also read the text and the SVG back,
+following the picture's lines and brackets, and compare them with the card. Reading the catalog is
+tested by all of those and by examples. No test renders the SVG, so the widths of its text are
+estimates.
 
 ## Size
 
 A catalog of 100,000 lines gives its 63,000 cards in about 8 seconds. A trail can be 20,000
 replacements long, but one of 100,000 runs out of stack.
 
-Sharing scarce stock between branches is a hard problem, and the search never guesses, so these take
-several seconds, and each further part multiplies that:
+Shares are worked out, and not counted through, so quantities in the millions don't slow a card. One
+with 10,000 shared forks takes under a second.
+
+Where branches compete for the same stock, finding a route is a hard problem, and the search never
+guesses. So these take several seconds, and each further part multiplies that:
 
 - a kit of 15 parts that all compete for the same 14 single spares
 - a kit that needs two of 15 models, which each replace all the others with an adapter, when there's
   only one in stock between them
+
+Where such branches, or loops, also have to share, the time grows steeply with the number of parts.
+These take 5 to 10 seconds:
+
+- a family of 24 such models, in which a shortfall has to be shared among 23 of them
+- 150 forks in a row, whose two sides each meet again, with too little stock at the end
+- a kit of 500 parts that each have to share, and each have a loop
