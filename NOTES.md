@@ -1,19 +1,23 @@
 # Notes
 
 ## Open questions
-- **Once a serial has to share somewhere, should other forks work harder to avoid it?** They don't.
-  Each still takes its first line that can be filled, even if that makes a fork below it, or one that
-  wants the same stock, share where a later line wouldn't.
+- **What should a job do if its order would take the total stock to 2^63 - 1 or more?** No catalog can
+  hold that much, so there's no route to show. The job is refused with exit code 2, since "Can't
+  supply" wouldn't be true.
 
 ## Rules that must always hold
 1. I'm never sent backward along a one-way replacement.
 2. A highlighted route suits my serial number at every step.
-3. A kit is only offered when I can have all of its parts.
+3. A kit is only offered when I can have all of its parts. In a job, they may be picked or ordered.
 4. The quantities that I'm told to pick are exact, however deeply the kits nest.
 5. I'm never told to pick more than is in stock, even if several kits need the same part.
 6. If there's any route to stock for my serial, I'm shown one.
 7. My serial number is in exactly one of a card's branches, and that branch is right for it.
 8. The shares at a fork add up to exactly what's missing there.
+9. A job's picks and order together are exactly what its route needs, and its picks never exceed the
+   stock.
+10. I'm never told to order a discontinued part, one that doesn't fit, or more pieces than the job
+    needs.
 
 ## Other rules
 - A part is old, and gets a card, if it has a `replace` line, or if it's in a `pair` and has no stock.
@@ -26,6 +30,9 @@
 - At a fork, the route takes the first line in the catalog that can be filled. If no single line will
   do, each line in the catalog's order covers as many as it can while the whole route can still be
   filled. Each missing piece is covered whole by one line.
+- Once a serial has to share somewhere, each other fork still takes its first line that can be filled,
+  even if that makes a fork below it, or one that wants the same stock, share where a later line
+  wouldn't.
 - Where two forks want the same stock, one of them gives way, to a later line or by sharing.
 - Where forks loop into each other, one may pass over a line that could be filled, and which one
   depends on the order of a kit's parts.
@@ -35,7 +42,7 @@
 - If such a branch can only be filled by sharing further down, it shows its shares and its totals as
   the route would. If it can't be filled at all, it's faded with all that's under it, and shows no
   shares. A part there is marked as lacking unless it could be supplied, by sharing if need be.
-- Each card is for one repair, so cards don't use up each other's stock.
+- Each card is for one repair, so cards don't use up each other's stock. A job's parts do.
 - A part that doesn't fit a serial is a dead end there, even if it has a replacement.
 - A branch that needs the very part that it replaces, or one before that on its trail, is a dead end.
 - Ranges with the same trail share a branch of the card, even if they aren't next to each other.
@@ -52,3 +59,11 @@
 - A comment or a description doesn't name a part for an `only` line, but a line with a mistake does.
 - `save` writes a `/` in a part number as `+`. It saves nothing if the catalog itself is in the
   folder under the name of any part's card.
+- A box is drawn as partly picked if the route takes all of its stock and goes on for the rest.
+- A kit's own number can't be ordered, even at a serial for which it has no contents.
+- Ties between orders go by every `replace`, `pair` and `kit` line, read from left to right, even one
+  for other serials or other parts.
+- A box with a part on order never says "only", even if a replacement covers some more of its need.
+- A job's trail says "see above" wherever the kit's would, even if none of those branches is shown.
+- A count is written in digits alone, and a part's counts together have to be below 2^63.
+- A job saves its picture before it prints, so it prints nothing if that fails. It makes no folder.
