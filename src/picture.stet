@@ -18,7 +18,8 @@ const min_width = 720
 const chip_height = 26
 const chip_padding = 10
 const chip_gap = 6
-const legend_height = 44
+const legend_padding = 10
+const legend_row_height = 24
 
 // The parts of the card so far, which end at `bottom`.
 type Sheet { svg: Html = "", width: Int, bottom: Int = 0 }
@@ -130,16 +131,40 @@ fn Sheet.add_chips(edit self, class: Str, lines: [Line]) {
 }
 
 fn Sheet.add_legend(edit self) {
-  y = @bottom + legend_height / 2
   arrow = shapes.arrow(0, 30, 0)
-  keys: [(Html, Str)] = [
+  @bottom += legend_padding
+  @add_keys([
     ("<g class='chosen'>{arrow}</g>", "route to stock"),
     ("<g class='open'>{arrow}</g>", "also possible"),
     ("<g class='dead'>{arrow}</g>", "dead end"),
+    (
+      "<g class='dead'>{shapes.end_bar(26, 0)}</g>",
+      "stops here: too few, doesn't fit or loops back",
+    ),
+  ])
+
+  @add_keys([
+    (sample_box("chosen stocked"), "picked from the shelf"),
+    (sample_box("chosen partial"), "partly picked"),
+    (sample_box("chosen"), "passed through"),
+  ])
+
+  @add_keys([
     ("<g class='open'>{shapes.bracket(16, -8, 8)}</g>", "needed together"),
     ("<text class='number' x='20' y='4'>=</text>", "equivalent"),
-  ]
+  ])
 
+  @bottom += legend_padding
+}
+
+fn sample_box(class: Str) -> Html {
+  box = shapes.rectangle("box", Rect { left: 2, top: -7, width: 27, height: 14 }, 4)
+  "<g class='{class}'>{box}</g>"
+}
+
+// Adds a row of the legend. Each key is a sample of something that's drawn, and what it means.
+fn Sheet.add_keys(edit self, keys: [(Html, Str)]) {
+  y = @bottom + legend_row_height / 2
   var left = band_left
   for (sample, meaning) in keys {
     line = Line { font: :detail, text: meaning }
@@ -147,5 +172,5 @@ fn Sheet.add_legend(edit self) {
     left += line.width() + 52
   }
 
-  @bottom += legend_height
+  @bottom += legend_row_height
 }

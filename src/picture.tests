@@ -53,6 +53,21 @@ test "the shares of a fork are highlighted, and say that all are needed" {
   expect svg.count(">all are needed<") == 2
 }
 
+test "a box that's partly picked from isn't drawn as one that's passed through" {
+  svg = picture_of("replace A -> 2 x B\nreplace B -> C\nstock B 1\nstock C 1")
+  expect boxes(svg, "A") == ["chosen"] and boxes(svg, "passed through") == ["chosen"]
+  expect boxes(svg, "2 × B") == ["chosen partial"]
+  expect boxes(svg, "partly picked") == ["chosen partial"]
+  expect boxes(svg, "C") == ["chosen stocked"]
+  expect boxes(svg, "picked from the shelf") == ["chosen stocked"]
+}
+
+test "the legend explains the red bar" {
+  svg = picture_of("stock A 1")
+  bars = svg.lines().filter(line => line.contains("<g class='dead'><path class='end'"))
+  expect bars.size == 1 and bars[0].contains(">stops here: ")
+}
+
 test "a description can't add markup" {
   svg = picture_of("part A <script>\u{1}&\nreplace A -> B")
   expect svg.contains("&lt;script&gt;\u{fffd}&amp;") and not svg.contains("<script")
@@ -94,6 +109,8 @@ fn check_box(drawn: Group, catalog: Catalog, stop: Stop) {
   expect drawn.classes[0] == stop.standing.name
   expect drawn.classes.has("lacking") == is_blocked and drawn.all("end").is_empty() != is_blocked
   expect drawn.classes.has("stocked") == (reader.has_enough(stop) and not is_blocked)
+  expect drawn.classes.has("partial")
+    == (stop.standing is :chosen and stop.stock > 0 and not reader.has_enough(stop))
 
   var words = List<Text>()
   for at, part in [stop.part] + stop.equivalents {
@@ -226,17 +243,26 @@ test "a pick that's wider than the trail is on the card" {
   check_picture(parser.parse("pair A <-> {long}\nstock {long} 1"), "A")
 }
 
-// Returns a number from the style's rule for `selector`.
-fn style_value(selector: Str, property: Str) -> F64 {
+// Returns a value from the style's rule for `selector`.
+fn style_word(selector: Str, property: Str) -> Text {
   rule = style.xml()
     .lines()
     .filter_map(line => line.strip_prefix("{selector} \{").map(rest => Text(rest)))[0]
-  (rule.cut_text("{property}: ").1 else "").words().get(0)?.trim_chars(";").to_float()
+  (rule.cut_text("{property}: ").1 else "").words().get(0)?.trim_chars(";")
     else panic("{selector} has no {property}")
+}
+
+fn style_value(selector: Str, property: Str) -> F64 {
+  style_word(selector, property).to_float() else panic("{property} isn't a number")
 }
 
 test "the style draws the route heavier, and fades the dead ends" {
   expect style_value(".chosen .link", "stroke-width") > style_value(".link", "stroke-width")
   expect style_value(".chosen .box", "stroke-width") > style_value(".box", "stroke-width")
   expect 0.0 < style_value(".dead", "opacity") < 1.0
+}
+
+test "each kind of box on the route has its own color" {
+  kinds: [Str] = ["", ".partial", ".stocked"]
+  expect Set.of(kinds.map(kind => style_word(".chosen{kind} .box", "fill"))).size == kinds.size
 }

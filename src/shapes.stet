@@ -2,7 +2,7 @@
 import markup
 import ./layout { Layout, PlacedBranch, PlacedStop, Rect, link_drop, padding }
 import ./lettering { Line }
-import ./trail { Standing }
+import ./trail { Stop }
 import ./wording
 
 // How far a fork is to the right of its box, and a bracket to the left of its boxes.
@@ -45,13 +45,19 @@ pub fn end_bar(x: Int, y: Int) -> Html { "<path class='end' d='M{x} {y - 7}v14'/
 
 fn stop(placed: PlacedStop) -> Html {
   PlacedStop { stop: shown, area, lines } = placed
-  is_blocked = shown.is_lacking and shown.branches().is_empty()
-  state = if is_blocked { " lacking" } else if shown.is_in_stock() { " stocked" } else { "" }
-
   var svg = rectangle("box", area, 6)
   svg.add(text(lines, area.left + padding, area.top + padding - 1))
-  if is_blocked { svg.add(end_bar(area.right() + 7, area.top + link_drop)) }
-  "<g class='{shown.standing.name}{state}'>{svg}</g>\n"
+  if is_blocked(shown) { svg.add(end_bar(area.right() + 7, area.top + link_drop)) }
+  "<g class='{shown.standing.name}{state(shown)}'>{svg}</g>\n"
+}
+
+fn is_blocked(shown: Stop) -> Bool { shown.is_lacking and shown.branches().is_empty() }
+
+// Returns the class that a box has besides its standing, if any, after a space.
+fn state(shown: Stop) -> Str {
+  if is_blocked(shown) { return " lacking" }
+  if shown.is_in_stock() { return " stocked" }
+  if shown.standing is :chosen and shown.stock > 0 { " partial" } else { "" }
 }
 
 fn branch(placed: PlacedBranch) -> Html {

@@ -22,6 +22,8 @@ text { font-family: Helvetica, Arial, "Liberation Sans", sans-serif; fill: #1f29
 .chosen .box { fill: #eaf7f0; stroke: #0b7a53; stroke-width: 2 }
 .chosen .link { stroke: #0b7a53; stroke-width: 3.5 }
 .chosen .tip, .chosen .label { fill: #0b7a53 }
+.chosen.partial .box { fill: #8fd6b4 }
+.chosen.partial text { fill: #1f2933 }
 .chosen.stocked .box { fill: #0b7a53 }
 .chosen.stocked text { fill: #fff }
 .dead { opacity: 0.55 }
