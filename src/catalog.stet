@@ -147,6 +147,10 @@ fn Catalog.has_rule(self, part: Str, kind: Kind) -> Bool {
 
 fn Catalog.is_kit(self, part: Str) -> Bool { @has_rule(part, :kit_contents) }
 
+pub fn Catalog.can_order(self, part: Str, serial: Int) -> Bool {
+  @fits(part, serial) and not @is_kit(part) and not @has_rule(part, :replacement)
+}
+
 fn Catalog.is_old(self, part: Str) -> Bool {
   @has_rule(part, :replacement) or (@has_rule(part, :interchange) and @stock_of(part) == 0)
 }

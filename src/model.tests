@@ -334,3 +334,86 @@ fn supply(
     supply(next, (count - taken) * quantity, depth + 1, leaders, chosen, edit left)
   })
 }
+
+// Returns a few different parts, each with its count.
+pub fn random_job(edit rng: random.Rng) -> List<(Int, Int)> {
+  parts = List.filled_by(1 + rng.below(4), _ => min(rng.below(part_count), rng.below(part_count)))
+  Set.of(parts).keys().map(part => (part, 1 + rng.below(4)))
+}
+
+pub fn World.can_order(self, part: Int, serial: Int) -> Bool {
+  @fits[part].has(serial) and not @lines.any(line => line.left == part and line.kind is not :pair)
+}
+
+// Returns the parts of a job that aren't left out.
+pub fn World.kept_of(self, wanted: [(Int, Int)], serial: Int) -> List<(Int, Int)> {
+  var kept = List<(Int, Int)>()
+  for item in wanted {
+    if @smallest_order(kept + [item], serial) is not none { kept.push(item) }
+  }
+
+  kept
+}
+
+// Returns the best of the orders that would fill `items`, by listing all that they could end in.
+pub fn World.smallest_order(self, items: [(Int, Int)], serial: Int) -> List<(Int, Int)>? {
+  view = @at(serial)
+  parts = List.filled_by(part_count, part => part)
+  named = @lines.flat_map(line => [line.left] + line.right.map(((part, _)) => part))
+  ranked = Set.of(named + parts).keys().filter(part => @can_order(part, serial))
+  buyers = parts.map(part => ranked.first_where(each => view.group(part).has(each)))
+  most = parts.map(part => if buyers[part] is none { view.pooled(part) } else { Int.max_value() })
+
+  orders = view.endings(items, [], most).map(pieces => {
+    var order = [0; part_count]
+    for part, count in pieces {
+      if buyers[part] is some(buyer) { order[buyer] += max(count - view.pooled(part), 0) }
+    }
+
+    order
+  })
+
+  best = try orders.min_by(order => (order.sum(), ranked.map(part => -order[part])))
+  parts.filter(part => best[part] > 0).map(part => (part, best[part]))
+}
+
+// How many are needed of each set of equivalents, under its lowest part.
+type Pieces = [Int; part_count]
+
+// Returns what `items` can end in, with at most `most` of each part, if each piece is either kept
+// or exchanged, but never for a part that's `above` it.
+fn View.endings(self, items: [(Int, Int)], above: [Int], most: [Int]) -> List<Pieces> {
+  if @asks_for(items, above) { return [] }
+
+  var totals: List<Pieces> = [[0; part_count]]
+  for (part, count) in items {
+    var itself = [0; part_count]
+    itself[@leaders[part]] = 1
+    ways = [itself] + @exits(part).flat_map(link => @endings(link.right, above + [part], most))
+    for _ in 0..count { totals = with_one_of(totals, ways, most) }
+  }
+
+  totals
+}
+
+// Adds each of `ways` to each of `totals`, and drops a sum that needs all that another does.
+fn with_one_of(totals: [Pieces], ways: [Pieces], most: [Int]) -> List<Pieces> {
+  var sums = Set<Pieces>(), least = List<Pieces>()
+  for total in totals {
+    for way in ways {
+      var sum = total
+      for part, count in way { sum[part] += count }
+      if is_within(sum, most) { sums.add(sum) }
+    }
+  }
+
+  for sum in sums.keys().sorted_by(sum => sum.sum()) {
+    if not least.any(other => is_within(other, sum)) { least.push(sum) }
+  }
+
+  least
+}
+
+fn is_within(pieces: [Int], most: [Int]) -> Bool {
+  every part, count in pieces { count <= most[part] }
+}
