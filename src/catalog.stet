@@ -97,6 +97,14 @@ pub fn Catalog.add_stock(edit self, part: Str, count: Int) {
   @total_stock += count
 }
 
+// Adds to whatever stock the part has.
+pub fn Catalog.restock(edit self, item: Item) {
+  if @is_kit(item.part) { fail Conflict.stocked_kit }
+  if item.quantity >= more_than_any_stock - @total_stock { fail Conflict.too_much_stock }
+  @stock[item.part] = @stock_of(item.part) + item.quantity
+  @total_stock += item.quantity
+}
+
 // This doesn't add to `parts`, so that a mistyped number can be told from a real one.
 pub fn Catalog.restrict(edit self, part: Str, serials: Restriction) {
   if @restrictions.has(part) { fail Conflict.restricted_twice }

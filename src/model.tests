@@ -345,6 +345,12 @@ pub fn World.can_order(self, part: Int, serial: Int) -> Bool {
   @fits[part].has(serial) and not @lines.any(line => line.left == part and line.kind is not :pair)
 }
 
+pub fn World.restocked(self, order: [(Int, Int)]) -> World {
+  var stock = @stock
+  for (part, count) in order { stock[part] += count }
+  World { ..self, stock }
+}
+
 // Returns the parts of a job that aren't left out.
 pub fn World.kept_of(self, wanted: [(Int, Int)], serial: Int) -> List<(Int, Int)> {
   var kept = List<(Int, Int)>()

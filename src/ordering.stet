@@ -95,7 +95,8 @@ fn Problem.new(
 
   var spares = network.groups.map(group => Sum { constant: group.stock, terms: [] })
   for item in wanted {
-    spares[network.group_of(item.part)].constant -= item.quantity
+    edit spare = spares[network.group_of(item.part)].constant
+    spare = spare.checked_sub(item.quantity) else -more_than_any_stock
   }
 
   for at, part in orderable { spares[network.group_of(part)].terms.push((at, 1)) }

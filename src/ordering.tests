@@ -35,6 +35,14 @@ test "a loop is left by ordering, and isn't gone round" {
   expect order_for_a(looped + "replace B -> C", 1_000_000) == "1000000 C, 1000000 X"
 }
 
+test "counts that are too large for an Int together are more than any stock" {
+  most = more_than_any_stock - 1
+  parsed = parser.parse("replace A -> B\nreplace B -> C\nreplace C -> A\nreplace C -> D")
+  wanted = ["A", "B", "C"].map(part => Item { part, quantity: most })
+  expect smallest(Network(parsed, "A", 0), wanted[..1]) == [Item { part: "D", quantity: most }]
+  expect smallest(Network(parsed, "A", 0), wanted) is none
+}
+
 test "the parts that are kept, and their order, are the model's" (seed: u32) {
   var rng = random.new(seed)
   for _ in 0..20 {

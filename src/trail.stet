@@ -70,7 +70,14 @@ pub fn Stop.branches(self) -> [Branch] {
   if @onward is :branches(all) { all } else { [] }
 }
 
-pub fn Trail.new(catalog: Catalog, start: Str, serial: Serial) -> Trail {
+pub type Extent = every_branch | route_only
+
+pub fn Trail.new(
+  catalog: Catalog,
+  start: Str,
+  serial: Serial,
+  extent: Extent = :every_branch,
+) -> Trail {
   claim is_sound(catalog, start, serial, result)
 
   parts = Network(catalog, start, serial)
@@ -84,7 +91,7 @@ pub fn Trail.new(catalog: Catalog, start: Str, serial: Serial) -> Trail {
   }
 
   standing: Standing = if found is none { :dead } else { :chosen }
-  var tracer = Tracer { network: parts, search: finder, taken, totals }
+  var tracer = Tracer { network: parts, search: finder, extent, taken, totals }
   Trail { start: tracer.stop(Item { part: start }, Integer.from_int(1), standing, Plan {}), picks }
 }
 
@@ -97,6 +104,7 @@ fn total_supplied(checked: Route, group: Group) -> Int {
 type Tracer {
   network: read Network,
   search: Search,
+  extent: Extent,
   taken: Map<Size, Int>,  // How many times the route takes each rule.
   totals: List<Int>,      // What the route needs of each group, if there's a route.
   ancestors: Set<GroupId> = Set(),
@@ -205,9 +213,11 @@ fn Tracer.branches(
   for exit in @network.groups[id].exits {
     invariant every way in ways { @is_way_from(way, id, standing) }
 
+    used = @times_used(exit.rule, standing, plan)
+    if used == 0 and @extent is :route_only { continue }
+
     rule = @network.catalog.rules[exit.rule]
     demands = search.demands_of(exit, as_count(times))
-    used = @times_used(exit.rule, standing, plan)
     filled = if standing is :dead or used > 0 { none } else { @search.fill(demands, @ancestors) }
     judged: Standing = if used > 0 { standing } else if filled is none { :dead } else { :open }
     sets = if used > 0 { Integer.from_int(used) } else { times }

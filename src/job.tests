@@ -1,0 +1,66 @@
+import random
+import ./model { World, number_of }
+import ./parser
+import ./trail { Branch }
+
+fn Stop.highlight(self) -> Stop {
+  :branches(all) = @onward else return self
+  chosen = all.filter(branch => branch.standing is :chosen)
+  Stop {
+    ..self,
+    onward: :branches(chosen.map(branch => Branch {
+      ..branch,
+      stops: branch.stops.map(next => next.highlight()),
+    })),
+  }
+}
+
+fn numbered(items: [Item]) -> List<(Int, Int)> {
+  items.map(item => (number_of(item.part), Int(item.quantity)))
+}
+
+fn count_of(items: [Item], part: Str) -> Int {
+  items.sum(item => if item.part == part { item.quantity } else { 0 })
+}
+
+test "a job has the model's order, and the route of a kit that has that order in stock" (
+  seed: u32,
+) {
+  var rng = random.new(seed)
+  for _ in 0..20 {
+    world = World.random(edit rng)
+    (serial, wanted) = (rng.below(model.serial_count), model.random_job(edit rng))
+    parsed = parser.parse(world.written())
+    job = Job(parsed, wanted.map(((part, quantity)) => Item { part: "P{part}", quantity }), serial)
+
+    kept = world.kept_of(wanted, serial)
+    expect numbered(job.left_out) == wanted.filter(item => not kept.has(item))
+    expect world.smallest_order(kept, serial) == numbered(job.order)
+    if kept.is_empty() {
+      expect job.picks.is_empty() and job.trails.is_empty()
+      continue
+    }
+
+    // The kit's line has a part of its own, so that it isn't listed as an earlier line is.
+    contents = kept.map(((part, count)) => "{count} x P{part} + ").join("")
+    text = "{world.restocked(numbered(job.order)).written()}kit ALL = {contents}Z\nstock Z 1"
+    kit = Trail(parser.parse(text), "ALL", serial)
+    expect job.trails == kit.start.highlight().branches()[0].stops[..kept.size]
+
+    for number in 0..model.part_count {
+      part = "P{number}"
+      (picked, ordered) = (count_of(job.picks, part), count_of(job.order, part))
+      expect picked + ordered == count_of(kit.picks, part) and picked <= parsed.stock_of(part)
+    }
+
+    expect job.picks.map(pick => pick.part).is_sorted()
+  }
+}
+
+test "an order is exact up to the largest stock, and is refused beyond it" {
+  parsed = parser.parse("kit A = 2 x B\nstock B 6")
+  most = Int.max_value() / 2
+  expect Job(parsed, [Item { part: "A", quantity: most }], 0).order
+    == [Item { part: "B", quantity: 2 * most - 6 }]
+  expect Job(parsed, [Item { part: "A", quantity: most + 1 }], 0) fails TooLarge {}
+}
