@@ -31,6 +31,8 @@ pub type Catalog {
   pub readonly descriptions: Map<PartNumber, Text> = Map(),
   pub readonly stock: Map<PartNumber, Int> = Map(),
   pub readonly total_stock: Int = 0,
+  // How much of `stock` is still to be ordered. Only a job's copy of the catalog has any.
+  pub readonly on_order: Map<PartNumber, Int> = Map(),
   // The parts that only fit some serials.
   pub readonly restrictions: Map<PartNumber, Restriction> = Map(),
   // The indexes of each old part's rules, in the order that they were given.
@@ -97,12 +99,13 @@ pub fn Catalog.add_stock(edit self, part: Str, count: Int) {
   @total_stock += count
 }
 
-// Adds to whatever stock the part has.
-pub fn Catalog.restock(edit self, item: Item) {
+// Counts `item` as stock, as it will be once it has come.
+pub fn Catalog.add_order(edit self, item: Item) {
   if @is_kit(item.part) { fail Conflict.stocked_kit }
   if item.quantity >= more_than_any_stock - @total_stock { fail Conflict.too_much_stock }
   @stock[item.part] = @stock_of(item.part) + item.quantity
   @total_stock += item.quantity
+  @on_order.get_or_insert(item.part, 0) += item.quantity
 }
 
 // This doesn't add to `parts`, so that a mistyped number can be told from a real one.
@@ -144,6 +147,10 @@ pub fn Catalog.rules_of(self, part: Str) -> [Size] {
 }
 
 pub fn Catalog.stock_of(self, part: Str) -> Int { @stock.get(part) else 0 }
+
+pub fn Catalog.order_of(self, parts: [PartNumber]) -> List<Item> {
+  parts.filter_map(part => @on_order.get(part).map(quantity => Item { part, quantity }))
+}
 
 pub fn Catalog.fits(self, part: Str, serial: Int) -> Bool {
   if @restrictions.get(part) is some(serials) { serials.allows(serial) } else { true }

@@ -29,7 +29,7 @@ pub fn Job.new(catalog: Catalog, wanted: Items, serial: Serial) -> Job {
 
   var delivered = with_kit(catalog, kept)
   for item in order {
-    delivered.restock(item) catch _ { panic("an order can be put in stock") }
+    delivered.add_order(item) catch _ { panic("an order can be put in stock") }
   }
 
   route = Trail(delivered, kit_number, serial, :route_only)

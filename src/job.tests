@@ -3,16 +3,14 @@ import ./model { World, number_of }
 import ./parser
 import ./trail { Branch }
 
-fn Stop.highlight(self) -> Stop {
-  :branches(all) = @onward else return self
-  chosen = all.filter(branch => branch.standing is :chosen)
-  Stop {
-    ..self,
-    onward: :branches(chosen.map(branch => Branch {
-      ..branch,
-      stops: branch.stops.map(next => next.highlight()),
-    })),
-  }
+// Returns a card's stop as a job with this order should have it.
+fn Stop.in_job(self, order: [Item]) -> Stop {
+  on_order = order.filter(item => item.part == @part or @equivalents.has(item.part))
+  :branches(all) = @onward else return Stop { ..self, on_order }
+  chosen = all
+    .filter(branch => branch.standing is :chosen)
+    .map(branch => Branch { ..branch, stops: branch.stops.map(next => next.in_job(order)) })
+  Stop { ..self, on_order, onward: :branches(chosen) }
 }
 
 fn numbered(items: [Item]) -> List<(Int, Int)> {
@@ -45,7 +43,7 @@ test "a job has the model's order, and the route of a kit that has that order in
     contents = kept.map(((part, count)) => "{count} x P{part} + ").join("")
     text = "{world.restocked(numbered(job.order)).written()}kit ALL = {contents}Z\nstock Z 1"
     kit = Trail(parser.parse(text), "ALL", serial)
-    expect job.trails == kit.start.highlight().branches()[0].stops[..kept.size]
+    expect job.trails == kit.start.in_job(job.order).branches()[0].stops[..kept.size]
 
     for number in 0..model.part_count {
       part = "P{number}"

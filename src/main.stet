@@ -2,7 +2,8 @@ import cli
 import io
 import system
 import ./card { Card }
-import ./catalog { Catalog, PartNumber }
+import ./catalog { Catalog, Item, Items, PartNumber, Quantity }
+import ./job { Job, TooLarge }
 import ./outline
 import ./parser { BadCatalog }
 import ./picture
@@ -18,6 +19,7 @@ type Command =
   | show(catalog: cli.File, parts: List<Text>)  // print the trails of some or all old parts
   | draw(catalog: cli.File, part: Text)         // print one part's card as SVG
   | save(catalog: cli.File, Save)               // save a card for each old part, as PART.svg
+  | job(catalog: cli.File, parts: List<Text>)   // plan a repair, from each PART[:COUNT]
 
 data Save { folder: cli.File }
 
@@ -36,6 +38,7 @@ fn main() -> u8 {
         1
       }
       Refusal(refusal) => report(2, refusal.message)
+      TooLarge(_) => report(2, "with this job's order, the total stock is too large to count")
       io.Error(failure) => report(2, "{failure}")
     }
   }
@@ -58,6 +61,10 @@ fn run(options: Options) {
     :show(file, names) => show(load(file), names, wanted)
     :draw(file, name) => draw(load(file), name, wanted)
     :save(file, to) => save(load(file), file.path(), to.folder.path(), wanted)
+    :job(file, arguments) => {
+      serial = options.serial else fail Refusal { message: "a job needs --serial NUMBER" }
+      plan_job(load(file), arguments, serial)
+    }
   }
 }
 
@@ -115,3 +122,32 @@ fn card_path(folder: Path, part: Str) -> Path { "{folder}/{card_name(part)}" }
 
 // A part number can't contain a plus sign, so no two parts get the same file.
 fn card_name(part: Str) -> Text { "{part.replace("/", "+")}.svg" }
+
+fn plan_job(catalog: Catalog, arguments: [Text], serial: Serial) {
+  planned = Job(catalog, wanted_items(catalog, arguments), serial)
+  io.with_stdout(add => add(outline.of_job(catalog, planned)))
+}
+
+// Reads each PART[:COUNT]. A part that's named again adds to its first mention.
+fn wanted_items(catalog: Catalog, arguments: [Text]) -> Items {
+  var counts = Map<PartNumber, Int>()
+  for argument in arguments {
+    (name, digits) = argument.cut(':')
+    part = known_part(catalog, name) catch e {
+      fail Refusal { message: if digits is none { e.message } else { "'{argument}': {e.message}" } }
+    }
+
+    count = count_of(digits else "1") else fail Refusal {
+      message: "'{argument}': a count is a whole number from 1 to {Int.max_value()}",
+    }
+
+    edit total = counts.get_or_insert(part, 0)
+    total = total.checked_add(count)
+      else fail Refusal { message: "'{argument}': that makes too many of {part} to count" }
+  }
+
+  Items.of(counts.map((part, quantity) => Item { part, quantity }))
+    else fail Refusal { message: "a job needs at least one part" }
+}
+
+fn count_of(digits: Str) -> Quantity? { Quantity.of(try digits.parse_digits(10)) }

@@ -1,7 +1,8 @@
-// A card as plain text.
+// A card or a job as plain text.
 import printf
 import ./card { Card }
-import ./catalog { Catalog }
+import ./catalog { Catalog, Item }
+import ./job { Job }
 import ./trail { Standing, Stop }
 import ./wording
 
@@ -10,14 +11,26 @@ pub fn outline(catalog: Catalog, card: Card) -> Text {
   for band in card.bands {
     text.add("\n{wording.serials_of(band)}\n")
     if band.trail.picks.is_empty() { text.add("  {wording.no_route}\n") }
-    for pick in band.trail.picks {
-      text.add("  Pick {pick.quantity} x {described(catalog, pick.part)}\n")
-    }
-
+    add_list(edit text, catalog, "Pick", band.trail.picks)
     add_stop(edit text, band.trail.start, "", 1)
   }
 
   text
+}
+
+pub fn of_job(catalog: Catalog, job: Job) -> Text {
+  var text = "{wording.job_title(job.serial)}\n"
+  add_list(edit text, catalog, "Pick", job.picks)
+  add_list(edit text, catalog, "Order", job.order)
+  add_list(edit text, catalog, "Can't supply", job.left_out)
+  for start in job.trails { add_stop(edit text, start, "", 1) }
+  text
+}
+
+fn add_list(edit text: Text, catalog: Catalog, verb: Str, items: [Item]) {
+  for item in items {
+    text.add("  {verb} {item.quantity} x {described(catalog, item.part)}\n")
+  }
 }
 
 fn described(catalog: Catalog, part: Str) -> Text {

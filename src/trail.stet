@@ -22,6 +22,7 @@ pub data Stop {
   need: Integer,       // On a dead end, this can outgrow an Int.
   route_total: Int?,   // What the route or a `Plan` needs in all, if it comes here repeatedly.
   stock: Int,
+  on_order: List<Item>,  // In a job, `stock` includes these.
   standing: Standing,
   is_lacking: Bool,  // Whether `need` can't be met, even with the stock to itself.
   onward: Onward,
@@ -169,6 +170,7 @@ fn Tracer.stop(edit self, item: Item, times: Integer, standing: Standing, plan: 
     need,
     route_total: if total == need { none } else { total.to_int() },
     stock: group.stock,
+    on_order: @network.catalog.order_of(group.members),
     standing,
     is_lacking: standing is :dead and not @can_fill([Demand { group: id, count: as_count(need) }]),
     onward: @onward(item.part, total, standing, plan),

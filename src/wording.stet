@@ -7,6 +7,8 @@ import ./trail { Branch, Stop }
 pub const no_route = "No route to stock"
 pub const contested = "not enough stock for all of these together"
 
+pub fn job_title(serial: Int) -> Text { "Job for serial {serial}" }
+
 pub fn serials_of(band: Band) -> Text {
   if band.ranges == [serials.every_serial] { return "All serials" }
   if band.ranges is [only] and only.first == only.last { return "Serial {only.first}" }
@@ -42,5 +44,10 @@ pub fn status(stop: Stop) -> Text {
 }
 
 fn stock_of(stop: Stop) -> Text {
+  ordered = stop.on_order.sum(item => item.quantity)
+  if ordered > 0 {
+    return "{stop.stock - ordered} in stock + {ordered} to order"
+  }
+
   if stop.is_in_stock() { "{stop.stock} in stock" } else { "only {stop.stock} in stock" }
 }
