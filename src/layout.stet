@@ -13,7 +13,7 @@ pub const link_drop = 19
 
 const row_gap = 10
 const branch_gap = 22
-const description_width = 170
+pub const description_width = 170
 
 pub data Rect { left: Int, top: Int, width: Int, height: Int }
 
@@ -100,7 +100,9 @@ fn lines_of(catalog: Catalog, stop: Stop) -> List<Line> {
 
     // The status only gives the group's total.
     if not stop.equivalents.is_empty() and stop.stock > 0 {
-      lines.push(Line { font: :detail, text: "stock: {catalog.stock_of(part)}" })
+      ordered = stop.on_order.first_where(item => item.part == part)
+      more = if ordered is some(item) { " + {item.quantity} to order" } else { "" }
+      lines.push(Line { font: :detail, text: "stock: {catalog.stock_of(part)}{more}" })
     }
   }
 

@@ -17,14 +17,19 @@ data Options {
 
 type Command =
   | show(catalog: cli.File, parts: List<Text>)  // print the trails of some or all old parts
-  | draw(catalog: cli.File, part: Text)         // print one part's card as SVG
-  | save(catalog: cli.File, Save)               // save a card for each old part, as PART.svg
-  | job(catalog: cli.File, parts: List<Text>)   // plan a repair, from each PART[:COUNT]
+  | draw(catalog: cli.File, part: Text)  // print one part's card as SVG
+  | save(catalog: cli.File, Save)  // save a card for each old part, as PART.svg
+  | job(catalog: cli.File, parts: List<Text>, Drawing)  // plan a repair, from each PART[:COUNT]
 
 data Save { folder: cli.File }
 
+data Drawing {
+  file: cli.File?,  // also save the job as an SVG picture
+}
+
 Options is cli.Cli { serial as "-s --serial NUMBER", command as "COMMAND" }
 Save is cli.Cli { folder as "-o --out FOLDER" }
+Drawing is cli.Cli { file as "-o --out FILE" }
 
 // A command that can't be carried out as it was given.
 data Refusal { message: Text }
@@ -61,9 +66,9 @@ fn run(options: Options) {
     :show(file, names) => show(load(file), names, wanted)
     :draw(file, name) => draw(load(file), name, wanted)
     :save(file, to) => save(load(file), file.path(), to.folder.path(), wanted)
-    :job(file, arguments) => {
+    :job(file, arguments, drawing) => {
       serial = options.serial else fail Refusal { message: "a job needs --serial NUMBER" }
-      plan_job(load(file), arguments, serial)
+      plan_job(load(file), file.path(), arguments, serial, drawing.file?.path())
     }
   }
 }
@@ -123,8 +128,16 @@ fn card_path(folder: Path, part: Str) -> Path { "{folder}/{card_name(part)}" }
 // A part number can't contain a plus sign, so no two parts get the same file.
 fn card_name(part: Str) -> Text { "{part.replace("/", "+")}.svg" }
 
-fn plan_job(catalog: Catalog, arguments: [Text], serial: Serial) {
+fn plan_job(catalog: Catalog, source: Path, arguments: [Text], serial: Serial, out: Path?) {
   planned = Job(catalog, wanted_items(catalog, arguments), serial)
+  if out is some(path) {
+    if io.is_same_file(path, source) {
+      fail Refusal { message: "the picture would overwrite the catalog" }
+    }
+
+    io.save(path, picture.of_job(catalog, planned))
+  }
+
   io.with_stdout(add => add(outline.of_job(catalog, planned)))
 }
 

@@ -526,7 +526,7 @@ test "a job orders the fewest pieces, even by a later line" with scenarios {
           * 2 x SCREW: need 2 (10 in all), 9 in stock + 1 to order
 
     """
-  expect_job(text, "PUMP TIMER --serial 50000", expected)
+  expect_job(text, "PUMP TIMER --serial 50000 --out job.svg", expected)
 }
 
 test "a job orders the first named of the parts that fit and aren't replaced" with scenarios {
@@ -656,5 +656,31 @@ test "a job that's wrongly given is refused, and says why" with scenarios {
     }
 
     expect run_command("job bad A -s 1") == run_command("show bad")
+  })
+}
+
+test "--out saves the job's picture, and prints the same" with scenarios {
+  with_tool(() => {
+    command = "job washer 3363394 HOSE-22:11 --serial 50000"
+    expect run_command("{command} --out job.svg")
+      == CommandResult { stdout: run_command(command).stdout }
+
+    svg = read_file("job.svg") else ""
+    expect svg.contains(">Pick 1 × HOSE-22<") and svg.contains(">Order 3 × HOSE-19<")
+  })
+}
+
+test "a job that's refused, or can't be saved, prints and saves nothing" with scenarios {
+  with_tool(() => {
+    expect run_command("job small A -s 1 --out ./small")
+      == CommandResult { exit_code: 2, stderr: "trails: the picture would overwrite the catalog\n" }
+
+    wrong: [Str] = ["A:0 -s 1 -o job.svg", "A -o job.svg", "A -s 1 -o missing/job.svg"]
+    for arguments in wrong {
+      ended = run_command("job small {arguments}")
+      expect ended.exit_code == 2 and ended.stdout == "" and ended.stderr != ""
+    }
+
+    expect read_file("small") == small and read_file("job.svg") is none
   })
 }

@@ -12,10 +12,9 @@ pub fn suppliable(network: Network, wanted: [Item]) -> List<Item> {
   unlimited = unlimited_groups(network)
   var kept = List<Item>()
   for item in wanted {
-    if unlimited.has(network.group_of(item.part))
-        or Problem(network, kept + [item], [], unlimited).solve([]) is not none {
-      kept.push(item)
-    }
+    kept.push(item)
+    if unlimited.has(network.group_of(item.part)) { continue }
+    if Problem(network, kept, [], unlimited).solve([]) is none { _ = kept.pop() }
   }
 
   kept

@@ -1,11 +1,13 @@
-// A card as an SVG file. A trunk runs down from the heading, with a branch for each band of
-// serials.
+// A card or a job as an SVG file. A trunk runs down from the heading, with a branch for each band
+// of serials, or for each of a job's lists and its route.
 import markup
 import ./card { Band, Card }
-import ./catalog { Catalog }
+import ./catalog { Catalog, Item }
+import ./job { Job }
 import ./layout { Layout, Rect }
 import ./lettering { Line }
 import ./shapes
+import ./trail { Stop }
 import ./wording
 
 const style: Html = embed "style.html"
@@ -21,8 +23,11 @@ const chip_gap = 6
 const legend_padding = 10
 const legend_row_height = 24
 
-// The parts of the card so far, which end at `bottom`.
-type Sheet { svg: Html = "", width: Int, bottom: Int = 0 }
+// The parts of the picture so far, which end at `bottom`.
+type Sheet { svg: Html = "", columns: List<Int>, width: Int, bottom: Int = 0, trunk_end: Int = 0 }
+
+// One entry of a list, such as a pick.
+type Chip = List<Line>
 
 pub fn picture(catalog: Catalog, card: Card) -> Text {
   var columns = List<Int>()
@@ -30,43 +35,78 @@ pub fn picture(catalog: Catalog, card: Card) -> Text {
     layout.widen_columns(edit columns, catalog, band.trail.start)
   }
 
-  trails_width = columns.sum() + layout.column_gap * (columns.size - 1)
-  picks_width = card.bands.flat_map(band => pick_lines(band).map(chip_width)).max() else 0
-
-  var sheet = Sheet { width: max(min_width, band_left + max(trails_width, picks_width) + margin) }
-  sheet.add_heading(catalog, card.part)
-
-  var trunk_top = sheet.bottom
+  var sheet = Sheet(columns, card.bands.flat_map(band => pick_chips(band)))
+  sheet.add_heading(card.part, catalog.descriptions.get(card.part))
   for band in card.bands {
-    trunk_top = sheet.add_serials(band, trunk_top)
+    sheet.add_tag(wording.serials_of(band))
     sheet.add_picks(band)
-
-    placed = Layout(catalog, band.trail.start, columns, band_left, sheet.bottom + 14)
-    sheet.svg.add(shapes.trail(placed))
-    sheet.bottom = placed.bottom + band_gap
-    sheet.svg.add(
-      "<path class='divider' d='M{band_left} {sheet.bottom}H{sheet.width - margin}'/>\n"
-    )
+    sheet.add_trail(catalog, band.trail.start)
+    sheet.add_divider()
   }
 
-  sheet.add_legend()
+  sheet.add_legend([])
+  sheet.document("Replacement trail of {card.part}")
+}
 
-  (width, height) = (sheet.width, sheet.bottom)
+data JobList { tag: Str, class: Str, chips: List<Chip> }
+
+pub fn of_job(catalog: Catalog, job: Job) -> Text {
+  var columns = List<Int>()
+  for start in job.trails { layout.widen_columns(edit columns, catalog, start) }
+
+  lists = [
+    JobList { tag: "On the shelf", class: "pick", chips: job_chips(catalog, "Pick", job.picks) },
+    JobList { tag: "To order", class: "order", chips: job_chips(catalog, "Order", job.order) },
+    JobList {
+      tag: "Left out",
+      class: "no-route",
+      chips: job_chips(catalog, "Can't supply", job.left_out),
+    },
+  ]
+
+  var sheet = Sheet(columns, lists.flat_map(list => list.chips))
+  sheet.add_heading(wording.job_title(job.serial), none)
+  for list in lists {
+    if list.chips.is_empty() { continue }
+    sheet.add_tag(list.tag)
+    sheet.add_chips(list.class, list.chips)
+    sheet.add_divider()
+  }
+
+  if not job.trails.is_empty() {
+    sheet.add_tag("Route")
+    for start in job.trails { sheet.add_trail(catalog, start) }
+    sheet.add_divider()
+  }
+
+  sheet.add_legend([(sample_box("chosen ordered"), "some or all on order")])
+  sheet.document(wording.job_title(job.serial))
+}
+
+// Returns a sheet that's wide enough for trails with these columns, and for any one of `chips`.
+fn Sheet.new(take columns: List<Int>, chips: [Chip]) -> Sheet {
+  trails_width = columns.sum() + layout.column_gap * (columns.size - 1)
+  chips_width = chips.map(chip => chip_width(chip)).max() else 0
+  Sheet { columns, width: max(min_width, band_left + max(trails_width, chips_width) + margin) }
+}
+
+fn Sheet.document(self, title: Str) -> Text {
+  (width, height) = (@width, @bottom)
   paper = shapes.rectangle("paper", Rect { left: 0, top: 0, width, height }, 0)
   document: Html = """
     <svg xmlns="http://www.w3.org/2000/svg" width="{width}" height="{height}" viewBox="0 0 {width} {height}">
-    <title>Replacement trail of {card.part}</title>
+    <title>{title}</title>
     {style}{paper}
-    {sheet.svg}</svg>
+    {@svg}</svg>
 
     """
   document.xml()
 }
 
 // This widens the sheet if a word wouldn't fit.
-fn Sheet.add_heading(edit self, catalog: Catalog, part: Str) {
-  var lines: List<Line> = [Line { font: :heading, text: part }]
-  if catalog.descriptions.get(part) is some(description) {
+fn Sheet.add_heading(edit self, title: Str, subtitle: Str?) {
+  var lines: List<Line> = [Line { font: :heading, text: title }]
+  if subtitle is some(description) {
     lines.append(lettering.wrap(:subheading, description, @width - 2 * margin))
   }
 
@@ -74,16 +114,12 @@ fn Sheet.add_heading(edit self, catalog: Catalog, part: Str) {
   @bottom = lettering.height_of(lines) + 32
   @svg.add(shapes.rectangle("banner", Rect { left: 0, top: 0, width: @width, height: @bottom }, 0))
   @svg.add(shapes.text(lines, margin, 16))
+  @trunk_end = @bottom
 }
 
-// Extends the trunk from `trunk_top` to a tag that names the band. Returns where the trunk now
-// ends.
-fn Sheet.add_serials(edit self, band: Band, trunk_top: Int) -> Int {
-  lines = lettering.wrap(
-    :serials,
-    wording.serials_of(band),
-    @width - band_left - margin - 2 * chip_padding,
-  )
+// Extends the trunk to a tag that names what comes next.
+fn Sheet.add_tag(edit self, name: Str) {
+  lines = lettering.wrap(:serials, name, @width - band_left - margin - 2 * chip_padding)
   tag = Rect {
     left: band_left,
     top: @bottom + band_gap,
@@ -92,45 +128,65 @@ fn Sheet.add_serials(edit self, band: Band, trunk_top: Int) -> Int {
   }
 
   bend = tag.top + chip_height / 2 - 14
-  @svg.add("<path class='trunk' d='M{trunk_x} {trunk_top}V{bend}q0 14 14 14H{tag.left}'/>")
+  @svg.add("<path class='trunk' d='M{trunk_x} {@trunk_end}V{bend}q0 14 14 14H{tag.left}'/>")
   @svg.add(shapes.rectangle("tag", tag, chip_height / 2))
   @svg.add(shapes.text(lines, tag.left + chip_padding, tag.top + 4))
   @bottom = tag.bottom()
-  bend
+  @trunk_end = bend
 }
 
-fn pick_lines(band: Band) -> List<Line> {
-  band.trail.picks.map(pick => Line { font: :number, text: "Pick {pick.quantity} × {pick.part}" })
+fn pick_chips(band: Band) -> List<Chip> { band.trail.picks.map(pick => [item_line("Pick", pick)]) }
+
+// These have descriptions, since a part that's left out has no box to give its own.
+fn job_chips(catalog: Catalog, verb: Str, items: [Item]) -> List<Chip> {
+  items.map(item => {
+    description = catalog.descriptions.get(item.part) else return [item_line(verb, item)]
+    [item_line(verb, item)] + lettering.wrap(:detail, description, layout.description_width)
+  })
 }
 
-fn chip_width(line: Line) -> Int { line.width() + 2 * chip_padding }
+fn item_line(verb: Str, item: Item) -> Line {
+  Line { font: :number, text: "{verb} {item.quantity} × {item.part}" }
+}
+
+fn chip_width(chip: Chip) -> Int { lettering.width_of(chip) + 2 * chip_padding }
 
 fn Sheet.add_picks(edit self, band: Band) {
   if band.trail.picks.is_empty() {
-    @add_chips("no-route", [Line { font: :number, text: wording.no_route }])
+    @add_chips("no-route", [[Line { font: :number, text: wording.no_route }]])
   } else {
-    @add_chips("pick", pick_lines(band))
+    @add_chips("pick", pick_chips(band))
   }
 }
 
 // Fills as many rows as the chips need.
-fn Sheet.add_chips(edit self, class: Str, lines: [Line]) {
+fn Sheet.add_chips(edit self, class: Str, chips: [Chip]) {
   var left = band_left, top = @bottom + 8
-  for line in lines {
-    width = chip_width(line)
+  for chip in chips {
+    (width, height) = (chip_width(chip), lettering.height_of(chip) + 8)
     if left > band_left and left + width > @width - margin {
-      (left, top) = (band_left, top + chip_height + chip_gap)
+      (left, top) = (band_left, @bottom + chip_gap)
     }
 
-    @svg.add(shapes.rectangle(class, Rect { left, top, width, height: chip_height }, 4))
-    @svg.add(shapes.text([line], left + chip_padding, top + 4))
+    @svg.add(shapes.rectangle(class, Rect { left, top, width, height }, 4))
+    @svg.add(shapes.text(chip, left + chip_padding, top + 4))
+    @bottom = max(@bottom, top + height)
     left += width + chip_gap
   }
-
-  @bottom = top + chip_height
 }
 
-fn Sheet.add_legend(edit self) {
+fn Sheet.add_trail(edit self, catalog: Catalog, start: Stop) {
+  placed = Layout(catalog, start, @columns, band_left, @bottom + 14)
+  @svg.add(shapes.trail(placed))
+  @bottom = placed.bottom
+}
+
+fn Sheet.add_divider(edit self) {
+  @bottom += band_gap
+  @svg.add("<path class='divider' d='M{band_left} {@bottom}H{@width - margin}'/>\n")
+}
+
+fn Sheet.add_legend(edit self, more_boxes: [(Html, Str)]) {
   arrow = shapes.arrow(0, 30, 0)
   @bottom += legend_padding
   @add_keys([
@@ -143,11 +199,13 @@ fn Sheet.add_legend(edit self) {
     ),
   ])
 
-  @add_keys([
-    (sample_box("chosen stocked"), "picked from the shelf"),
-    (sample_box("chosen partial"), "partly picked"),
-    (sample_box("chosen"), "passed through"),
-  ])
+  @add_keys(
+    [
+      (sample_box("chosen stocked"), "picked from the shelf"),
+      (sample_box("chosen partial"), "partly picked"),
+      (sample_box("chosen"), "passed through"),
+    ] + more_boxes
+  )
 
   @add_keys([
     ("<g class='open'>{shapes.bracket(16, -8, 8)}</g>", "needed together"),

@@ -1,5 +1,6 @@
 import random
 import ./drawing { Group, Point, Shape }
+import ./model { World }
 import ./parser
 import ./reader
 import ./serials
@@ -108,9 +109,16 @@ fn check_box(drawn: Group, catalog: Catalog, stop: Stop) {
   is_blocked = stop.is_lacking and stop.branches().is_empty()
   expect drawn.classes[0] == stop.standing.name
   expect drawn.classes.has("lacking") == is_blocked and drawn.all("end").is_empty() != is_blocked
-  expect drawn.classes.has("stocked") == (reader.has_enough(stop) and not is_blocked)
+
+  is_ordered = not stop.on_order.is_empty()
+  expect drawn.classes.has("ordered") == is_ordered
+  expect drawn.classes.has("stocked")
+    == (reader.has_enough(stop) and not is_blocked and not is_ordered)
   expect drawn.classes.has("partial")
-    == (stop.standing is :chosen and stop.stock > 0 and not reader.has_enough(stop))
+    == (stop.standing is :chosen
+      and stop.stock > 0
+      and not reader.has_enough(stop)
+      and not is_ordered)
 
   var words = List<Text>()
   for at, part in [stop.part] + stop.equivalents {
@@ -119,6 +127,9 @@ fn check_box(drawn: Group, catalog: Catalog, stop: Stop) {
     if catalog.descriptions.get(part) is some(description) { words.push(description) }
     if stop.stock > 0 and stop.equivalents.size > 0 {
       words.push("stock: {catalog.stock.get(part) else 0}")
+      for item in stop.on_order {
+        if item.part == part { words.push("+ {item.quantity} to order") }
+      }
     }
   }
 
@@ -167,11 +178,7 @@ fn Unread.check_branch(edit self, branch: Branch, index: Int, link: Group) {
 }
 
 fn check_band(groups: [Group], catalog: Catalog, band: Band) {
-  loose = Group {
-    classes: [],
-    shapes: groups.filter(group => group.classes.is_empty()).flat_map(group => group.shapes),
-  }
-
+  loose = loose_shapes(groups)
   expect reader.ranges_named(loose.texts("serials").join(" ")) == band.ranges
 
   picks = band.trail.picks.map(pick => "Pick {pick.quantity} × {pick.part}")
@@ -181,12 +188,7 @@ fn check_band(groups: [Group], catalog: Catalog, band: Band) {
     expect chips.filter(chip => chip.holds(text)) == [chips[at]]
   }
 
-  drawn = groups.filter(group => not group.classes.is_empty())
-  var unread = Unread {
-    catalog,
-    boxes: drawn.filter(group => not group.all("box").is_empty()),
-    links: drawn.filter(group => group.all("box").is_empty()),
-  }
+  var unread = Unread(catalog, groups)
 
   // The links of a fork overlap, so a faded one mustn't be painted over the highlight.
   expect unread.links
@@ -231,6 +233,79 @@ test "a picture's lines, boxes and words read back as the card" (seed: u32) {
   }
 }
 
+fn loose_shapes(groups: [Group]) -> Group {
+  loose = groups.filter(group => group.classes.is_empty())
+  Group { classes: [], shapes: loose.flat_map(group => group.shapes) }
+}
+
+fn Unread.new(catalog: Catalog, groups: [Group]) -> Unread {
+  drawn = groups.filter(group => not group.classes.is_empty())
+  Unread {
+    catalog,
+    boxes: drawn.filter(group => not group.all("box").is_empty()),
+    links: drawn.filter(group => group.all("box").is_empty()),
+  }
+}
+
+// Checks the words inside each chip of one class.
+fn check_list(loose: Group, class: Str, catalog: Catalog, verb: Str, items: [Item]) {
+  chips = loose.all(class).map(chip => {
+    texts = loose.shapes.filter(shape => shape.tag == "text" and chip.holds(shape))
+    texts.map(shape => shape.text).join(" ")
+  })
+
+  expect chips == items.map(item => {
+    Text(
+      "{verb} {item.quantity} × {item.part} {catalog.descriptions.get(item.part) else ""}".trim()
+    )
+  })
+}
+
+fn are_apart(one: Shape, other: Shape) -> Bool {
+  max(one.start().x, other.start().x) > min(one.end().x, other.end().x)
+    or max(one.start().y, other.start().y) > min(one.end().y, other.end().y)
+}
+
+fn check_job(catalog: Catalog, job: Job) {
+  groups = drawing.groups_in(of_job(catalog, job))
+  (loose, all) = (loose_shapes(groups), groups.flat_map(group => group.shapes))
+  expect all.all(shape => all[0].holds(shape)) and all[0].class == "paper"
+  expect loose.texts("heading") == ["Job for serial {job.serial}"]
+  check_list(loose, "pick", catalog, "Pick", job.picks)
+  check_list(loose, "order", catalog, "Order", job.order)
+  check_list(loose, "no-route", catalog, "Can't supply", job.left_out)
+
+  frames = all[1..].filter(shape => shape.tag == "rect")
+  for at, frame in frames { expect frames[..at].all(other => are_apart(frame, other)) }
+
+  var unread = Unread(catalog, groups)
+  for start in job.trails {
+    corners = unread.boxes.map(group => group.all("box")[0].start())
+    first = corners.find_min_by(corner => (corner.x, corner.y)) else panic("a trail is missing")
+    unread.check_stop(start, first)
+  }
+
+  expect unread.boxes.is_empty() and unread.links.is_empty()
+}
+
+test "a job's picture reads back as its lists and its route" (seed: u32) {
+  var rng = random.new(seed)
+  for _ in 0..6 {
+    parsed = parser.parse(reader.descriptions + World.random(edit rng).written())
+    wanted =
+      model.random_job(edit rng).map(((part, quantity)) => Item { part: "P{part}", quantity })
+    check_job(parsed, Job(parsed, wanted, rng.below(model.serial_count)))
+  }
+}
+
+test "a job's legend shows how a box on order looks, and a card's doesn't" {
+  parsed = parser.parse("kit A = B + C\nstock B 1")
+  svg = of_job(parsed, Job(parsed, [Item { part: "A" }], 0))
+  expect boxes(svg, "B") == ["chosen stocked"] and boxes(svg, "C") == ["chosen ordered"]
+  expect boxes(svg, "some or all on order") == ["chosen ordered"]
+  expect not picture_of("kit A = B").contains("on order")
+}
+
 test "picks and serials that need several rows are all on the card" {
   parts = List.filled_by(20, n => "LONG-PART-{n}")
   ranges = List.filled_by(20, n => "{n}10000..{n}19999").join(" or ")
@@ -263,6 +338,6 @@ test "the style draws the route heavier, and fades the dead ends" {
 }
 
 test "each kind of box on the route has its own color" {
-  kinds: [Str] = ["", ".partial", ".stocked"]
+  kinds: [Str] = ["", ".partial", ".stocked", ".ordered"]
   expect Set.of(kinds.map(kind => style_word(".chosen{kind} .box", "fill"))).size == kinds.size
 }

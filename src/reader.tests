@@ -8,10 +8,12 @@ import ./parser
 import ./serials { Range }
 import ./trail { Branch, Stop }
 
+pub const descriptions =
+  "part P0 Pump\npart P2 Hose <19 mm> & its clip, for the cold side\npart P5 #8\n"
+
 // Returns a catalog and the part to make a card for. Some descriptions look like markup, and half
 // of the catalogs have large quantities, up to ones that are too large for an Int.
 pub fn random_catalog(edit rng: random.Rng) -> (Catalog, Text) {
-  descriptions = "part P0 Pump\npart P2 Hose <19 mm> & its clip, for the cold side\npart P5 #8\n"
   scale = [1, 1, 1_003, Int.max_value() / 31][rng.below(4)]
   text = "{descriptions}replace ALL -> {scale} x P0\n{World.random(edit rng).written(scale)}"
   (parser.parse(text), if scale == 1 { "P0" } else { "ALL" })
@@ -59,7 +61,10 @@ pub fn check_status(status: Str, stop: Stop) {
     return
   }
 
-  if stop.stock > 0 {
+  ordered = stop.on_order.sum(item => item.quantity)
+  if ordered > 0 {
+    expect words.eat(", {stop.stock - ordered} in stock + {ordered} to order")
+  } else if stop.stock > 0 {
     expect words.eat(", ") and words.eat("only ") == not has_enough(stop)
     expect words.eat("{stop.stock} in stock")
   }

@@ -56,6 +56,7 @@ fn is_blocked(shown: Stop) -> Bool { shown.is_lacking and shown.branches().is_em
 // Returns the class that a box has besides its standing, if any, after a space.
 fn state(shown: Stop) -> Str {
   if is_blocked(shown) { return " lacking" }
+  if not shown.on_order.is_empty() { return " ordered" }
   if shown.is_in_stock() { return " stocked" }
   if shown.standing is :chosen and shown.stock > 0 { " partial" } else { "" }
 }

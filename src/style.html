@@ -16,6 +16,7 @@ text { font-family: Helvetica, Arial, "Liberation Sans", sans-serif; fill: #1f29
 .link { fill: none; stroke: #52606d; stroke-width: 1.5; stroke-linecap: round; stroke-linejoin: round }
 .tip { fill: #52606d }
 .pick { fill: #dff3e8; stroke: #0b7a53 }
+.order { fill: #ffcf5c; stroke: #8a5200 }
 .no-route { fill: #fbe6e1; stroke: #b3402a }
 .no-route + text { fill: #9c3320 }
 .open.stocked .status { fill: #0b7a53 }
@@ -23,7 +24,8 @@ text { font-family: Helvetica, Arial, "Liberation Sans", sans-serif; fill: #1f29
 .chosen .link { stroke: #0b7a53; stroke-width: 3.5 }
 .chosen .tip, .chosen .label { fill: #0b7a53 }
 .chosen.partial .box { fill: #8fd6b4 }
-.chosen.partial text { fill: #1f2933 }
+.chosen.ordered .box { fill: #ffcf5c; stroke: #8a5200 }
+.chosen.partial text, .chosen.ordered text { fill: #1f2933 }
 .chosen.stocked .box { fill: #0b7a53 }
 .chosen.stocked text { fill: #fff }
 .dead { opacity: 0.55 }

@@ -27,6 +27,16 @@ expect_text cards/A.svg 'Pick 6 × B'
 expect_exit 0 "$PROGRAM" draw catalog a
 cmp out cards/A.svg
 
+expect_exit 0 "$PROGRAM" job catalog A:2 --serial 1 --out job.svg
+expect_text out 'Order 6 x B'
+expect_text job.svg 'Order 6 × B'
+
+ln -s catalog link
+expect_exit 2 "$PROGRAM" job catalog A --serial 1 --out link
+expect_text err 'would overwrite the catalog'
+expect_exit 2 "$PROGRAM" job catalog A --serial 1 --out cards
+[ ! -s out ]
+
 echo 'replace A' > broken
 expect_exit 1 "$PROGRAM" show broken
 expect_text err 'line 1'
