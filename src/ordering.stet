@@ -109,7 +109,11 @@ fn Problem.new(
         spares[need.group].terms.push((problem.unknowns, -need.quantity))
       }
 
-      problem.limits.push(Sum { constant: more_than_any_stock, terms: [(problem.unknowns, -1)] })
+      // The solver needs a bound, and stock doesn't limit how often every loop is gone round.
+      if exit.needs.any(need => network.groups[need.group].level == network.groups[id].level) {
+        problem.limits.push(Sum { constant: more_than_any_stock, terms: [(problem.unknowns, -1)] })
+      }
+
       problem.unknowns += 1
     }
   }

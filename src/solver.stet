@@ -17,6 +17,11 @@ pub fn least(count: Size, goals: [Sum], limits: [Sum]) -> List<Int>? {
   unknowns = total.terms.map(term => Sum { terms: [term] })
   var rows = (goals + [total] + unknowns + limits).map(sum => Row(sum))
   first_unknown = goals.size + 1
+  first_limit = first_unknown + count
+
+  // Neither of these changes the answer. They only shorten the way to it.
+  remove_forced(edit rows, goals.size, first_limit)
+  rows += rows[first_limit..].filter_map(row => row.rounding())
 
   while first_broken(rows, first_unknown) is some(broken) {
     // This raises the broken row to 0, and makes it a column.
@@ -24,7 +29,7 @@ pub fn least(count: Size, goals: [Sum], limits: [Sum]) -> List<Int>? {
     for edit row in rows { row.substitute(column, broken) }
   }
 
-  rows[first_unknown..first_unknown + count].map(row => {
+  rows[first_unknown..first_limit].map(row => {
     divide(row.constant, row.divisor).quotient.to_int()
       else panic("the limits keep each unknown within an Int")
   })
@@ -52,6 +57,60 @@ fn Row.add(edit self, column: Size, factor: Integer) {
   if sum.is_zero() { _ = @terms.swap_remove(column) } else { @terms[column] = sum }
 }
 
+// Rewrites each unknown that's no use but to make up one limit, as just what that limit lacks.
+fn remove_forced(edit rows: [Row], goal_count: Size, first_limit: Size) {
+  var uses = Map<Size, Int>()
+  for row in rows[..goal_count] {
+    for column, _ in row.terms { uses.increment(column) }
+  }
+
+  for row in rows[first_limit..] {
+    for column in row.raisers() { uses.increment(column) }
+  }
+
+  for at in first_limit..rows.size {
+    [column] = rows[at].raisers() else continue
+    is_forced = rows[at].constant.sign() <= 0 and rows[at].factor(column).to_int() == 1
+    if not is_forced or uses.get(column) != 1 { continue }
+
+    limit = copy rows[at]
+    for edit row in rows {
+      if not row.terms.has(column) { continue }
+      row.substitute(column, limit)
+      _ = row.terms.swap_remove(column)
+    }
+  }
+}
+
+// Returns the columns whose factors are positive.
+fn Row.raisers(self) -> List<Size> {
+  @terms.filter_map((column, factor) => if factor.negative { none } else { some(column) })
+}
+
+// Returns a further limit that whole numbers keep if they keep this one: its mixed-integer
+// rounding. If a kit has two hoses and one is in stock, this rules out half a kit that needs no
+// more hoses. Cuts alone would go through the combinations of such halves.
+fn Row.rounding(self) -> Row? {
+  var step = Integer.from_int(1)
+  for _, factor in @terms {
+    if factor.neg().compare(step) > 0 { step = factor.neg() }
+  }
+
+  left = divide(@constant, step).remainder
+  if left.is_zero() { return none }
+
+  var row = Row { constant: rounded(@constant, step, left), terms: Map(), divisor: @divisor }
+  for column, factor in @terms { row.add(column, rounded(factor.neg(), step, left).neg()) }
+  row
+}
+
+// Counts up to `number`, skipping the first `left` of every `step`.
+fn rounded(number: Integer, step: Integer, left: Integer) -> Integer {
+  steps = divide(number, step)
+  whole = steps.quotient.mul(step.sub(left))
+  if steps.remainder.compare(left) > 0 { whole.add(steps.remainder.sub(left)) } else { whole }
+}
+
 // Returns a row that has to be at least 0 but isn't, or none if the current answer will do. The
 // rows before `first_unknown` may be negative.
 fn first_broken(rows: [Row], first_unknown: Size) -> Row? {
@@ -71,7 +130,7 @@ fn first_broken(rows: [Row], first_unknown: Size) -> Row? {
 
 // Returns the column that raises `broken` at the least cost to the first rows, if any raises it.
 fn cheapest_column(rows: [Row], broken: Row) -> Size? {
-  var columns = broken.terms.keys().filter(column => not broken.factor(column).negative)
+  var columns = broken.raisers()
   for row in rows {
     if columns.size <= 1 { break }
     if columns.any(column => row.terms.has(column)) { columns = cheapest(columns, row, broken) }

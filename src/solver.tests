@@ -50,3 +50,18 @@ test "the answer is the one that trying every number finds" (seed: u32) {
 }
 
 test "a problem that never ends if cuts round down is solved" { check_random_problems(176397895) }
+
+test "unknowns that only make up a limit get their least values, even in a loop" {
+  // y is at least 3x, z is at least 2y + 1, and x is at least 4.
+  chained: List<Sum> = [
+    Sum { terms: [(1, 1), (0, -3)] },
+    Sum { constant: -1, terms: [(2, 1), (1, -2)] },
+  ]
+  expect least(3, [], chained + [Sum { constant: -4, terms: [(0, 1)] }]) == [4, 12, 25]
+  expect least(3, [], chained + [Sum { terms: [(0, 1), (2, -1)] }]) is none
+}
+
+test "a limit's rounding says that each kit of two needs one more, if one is in stock" {
+  expect Row(Sum { constant: 1, terms: [(0, -2), (1, 1)] }).rounding()
+    == Row(Sum { terms: [(0, -1), (1, 1)] })
+}

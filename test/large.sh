@@ -59,3 +59,32 @@ awk 'BEGIN {
   for (a = 0; a < 160; a++) for (b = 0; b < 160; b++) if (a != b) print "replace P" a " -> P" b " + ADAPTER"
 }' > family
 expect_equal "a large loop" "$("$PROGRAM" show family P0 | grep -c '^ *[*o] ')" 1
+
+expect_equal "a job with a long chain" "$("$PROGRAM" job chain P0:3 -s 1 -o job.svg | grep Order)" "  Order 2 x P10000"
+expect_equal "a job with a wide kit" "$("$PROGRAM" job wide K P7 -s 1 | grep Order)" "  Order 3 x SCREW"
+
+# Twenty pumps each have three ways to be replaced, which compete for screws, clamps, feet and knobs.
+# Each job takes well under a second. The limit leaves room for a slow machine.
+for scale in 1 1000003; do
+  for clamps in 10 20 30 40 50 60 500; do
+    awk -v scale=$scale -v clamps=$clamps 'BEGIN {
+      for (i = 0; i < 20; i++) {
+        print "replace P" i " -> K" i
+        print "replace P" i " -> W" i " + " 1 + i * 5 % 6 " x CLAMP"
+        print "replace P" i " -> U" i " + KNOB + " 1 + i % 5 " x SCREW"
+        print "kit K" i " = D" i " + 2 x H" i " + " 1 + i % 7 % 3 " x M" i
+        print "kit M" i " = FOOT + " 1 + i % 4 " x SCREW"
+        print "replace H" i " -> G" i " + 2 x CLAMP"
+        print "stock H" i, scale "\nstock W" i, i % 4 * 2 * scale
+        print "stock D" i, 9 * scale "\nstock G" i, 9 * scale "\nstock U" i, 9 * scale
+        print "P" i ":" (1 + i % 3) * scale > "parts"
+      }
+      print "stock SCREW", 100 * scale "\nstock CLAMP", clamps * scale
+      print "stock KNOB", 16 * scale "\nstock FOOT", 30 * scale
+    }' > pumps
+    timeout 5 "$PROGRAM" job pumps $(cat parts) -s 1 > planned
+    expect_equal "a job of 20 parts" "$(grep -c '^  \* ' planned)" 20
+    [ $clamps != 10 ] || grep -q Order planned
+  done
+  expect_equal "orders with ample clamps" "$(grep -c Order planned)" 0
+done
