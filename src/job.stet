@@ -1,8 +1,9 @@
 // A whole repair: several parts for one serial, which share one stock.
 import ./catalog { Catalog, Item, Items, Rule }
 import ./network { Network }
-import ./ordering
+import ./ordering { is_current }
 import ./serials { Restriction, Serial }
+import ./soundness { is_sound }
 import ./trail { Stop, Trail }
 
 // A job is filled as a kit with this number, which no catalog file can spell.
@@ -22,39 +23,122 @@ pub data TooLarge {}
 
 // No part may be `wanted` twice.
 pub fn Job.new(catalog: Catalog, wanted: Items, serial: Serial) -> Job {
-  whole = with_kit(catalog, wanted)
-  parts = Network(whole, kit_number, serial)
-  kept = Items.of(ordering.suppliable(parts, wanted)) else return Job { serial, left_out: wanted }
-  order = ordering.smallest(parts, kept) else fail TooLarge {}
-
-  var delivered = with_kit(catalog, kept)
-  for item in order {
-    delivered.add_order(item) catch _ { panic("an order can be put in stock") }
+  claim if succeeds {
+    result.serial == serial and is_exact(catalog, wanted, result)
   }
 
-  route = Trail(delivered, kit_number, serial, :route_only)
-  [contents] = route.start.branches() else panic("a job has a route once its order is in")
+  claim if succeeds {
+    every pick in result.picks { pick.quantity <= (catalog.stock.get(pick.part) else 0) }
+  }
+
+  claim if succeeds {
+    every item in result.order { is_current(catalog, item.part, serial) }
+  }
+
+  // Nothing is ordered while some of it is left on the shelf.
+  claim if succeeds {
+    every item in result.order {
+      total(result.picks, item.part) >= (catalog.stock.get(item.part) else 0)
+    }
+  }
+
+  whole = with_kit(catalog, wanted, [])
+  parts = Network(whole, kit_number, serial)
+  kept = Items.of(ordering.suppliable(parts, wanted)) else return Job { serial, left_out: wanted }
+  smallest = ordering.smallest(parts, kept) else fail TooLarge {}
+
+  delivered = with_kit(catalog, kept, smallest)
+  kit = Trail(delivered, kit_number, serial, :route_only)
+  [contents] = kit.start.branches() else panic("a job has a route once its order is in")
+  if contents.standing is not :chosen { panic("a job's trail has only its route") }
+
+  (picks, order) = split(catalog, kit.picks)
+  if order != smallest { panic("any route needs all of the smallest order") }
 
   is_kept = Set.of(kept)
-  Job {
-    serial,
-    picks: on_shelf(catalog, route.picks),
-    order,
-    left_out: wanted.filter(item => not is_kept.has(item)),
-    trails: contents.stops,
+  left_out = wanted.filter(item => not is_kept.has(item))
+  Job { serial, picks, order, left_out, trails: contents.stops }
+}
+
+// Whether the job has the trails of a valid route for all that isn't left out, and its picks and
+// its order add up to just what that route needs.
+spec fn is_exact(catalog: Catalog, wanted: [Item], job: Job) -> Bool {
+  if job.trails.size == 0 {
+    return job.picks.size == 0 and job.order.size == 0 and job.left_out == wanted
+  }
+
+  any delivered: Catalog {
+    adds_kit(catalog, delivered)
+      and (every item: Item {
+        delivered.rules[catalog.rules.size].items.has(item)
+          == (wanted.has(item) and not job.left_out.has(item))
+      })
+      and any kit: Trail {
+        is_sound(delivered, kit_number, job.serial, kit) and fills(job, kit)
+      }
   }
 }
 
-fn with_kit(take catalog: Catalog, items: Items) -> Catalog {
+spec fn fills(job: Job, kit: Trail) -> Bool {
+  kit.start.standing is :chosen
+    and kit.start.onward is :branches([contents])
+    and identical(contents.stops, job.trails)
+    and every part: Text {
+      total(job.picks, part) + total(job.order, part) == total(kit.picks, part)
+    }
+}
+
+// Whether `after` has the rules and restrictions of `before`, and then a rule for the job's kit.
+spec fn adds_kit(before: Catalog, after: Catalog) -> Bool {
+  after.rules.size == before.rules.size + 1
+    and after.rules[..before.rules.size] == before.rules
+    and after.rules[before.rules.size].old_part == kit_number
+    and after.restrictions == before.restrictions
+}
+
+spec fn total(items: [Item], part: Str) -> Int {
+  items.sum(item => if item.part == part { item.quantity } else { 0 })
+}
+
+// Returns the catalog with `items` as the job's kit, and `order` in stock.
+fn with_kit(take catalog: Catalog, items: Items, order: [Item]) -> Catalog {
+  claim adds_kit(old catalog, result) and result.rules[result.rules.size - 1].items == items
+
   serials = Restriction.unlimited()
   kit = Rule { kind: :kit_contents, old_part: kit_number, items, serials, line: 0 }
   catalog.add_rule(kit) catch _ { panic("no catalog has the job's own number") }
+  for item in order {
+    catalog.add_order(item) catch _ { panic("an order can be put in stock") }
+  }
+
   catalog
 }
 
-// Returns as much of `needs` as is in stock.
-fn on_shelf(catalog: Catalog, needs: [Item]) -> List<Item> {
-  needs
-    .filter(need => catalog.stock_of(need.part) > 0)
-    .map(need => Item { ..need, quantity: min(need.quantity, catalog.stock_of(need.part)) })
+// Returns as much of `needs` as is in stock, and the rest.
+fn split(catalog: Catalog, needs: [Item]) -> (List<Item>, List<Item>) {
+  claim is_split(catalog, needs, result.0, result.1)
+
+  var picks = List<Item>(), order = List<Item>()
+  for at, need in needs {
+    invariant is_split(catalog, needs[..at], picks, order)
+
+    stock = catalog.stock_of(need.part)
+    if stock > 0 {
+      picks.push(Item { ..need, quantity: min(need.quantity, stock) })
+    }
+
+    if need.quantity > stock { order.push(Item { ..need, quantity: need.quantity - stock }) }
+  }
+
+  (picks, order)
+}
+
+spec fn is_split(catalog: Catalog, needs: [Item], picks: [Item], order: [Item]) -> Bool {
+  (every part: Text {
+    total(picks, part) + total(order, part) == total(needs, part)
+  })
+    and (every pick in picks { pick.quantity <= (catalog.stock.get(pick.part) else 0) })
+    and every item in order {
+      total(picks, item.part) >= (catalog.stock.get(item.part) else 0)
+    }
 }

@@ -129,6 +129,8 @@ fn card_path(folder: Path, part: Str) -> Path { "{folder}/{card_name(part)}" }
 fn card_name(part: Str) -> Text { "{part.replace("/", "+")}.svg" }
 
 fn plan_job(catalog: Catalog, source: Path, arguments: [Text], serial: Serial, out: Path?) {
+  claim before io.save(path, _) { io.is_same_file(path, source) returned false }
+
   planned = Job(catalog, wanted_items(catalog, arguments), serial)
   if out is some(path) {
     if io.is_same_file(path, source) {

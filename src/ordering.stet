@@ -5,10 +5,20 @@
 import graph
 import ./catalog { Catalog, Item, PartNumber, more_than_any_stock }
 import ./network { GroupId, Network }
+import ./route { suits }
 import ./solver { Sum }
+
+// Whether the part fits, and no line for any serial replaces it or lists it as a kit.
+pub spec fn is_current(catalog: Catalog, part: Str, serial: Int) -> Bool {
+  suits(catalog, part, serial) and every rule in catalog.rules {
+    if rule.old_part == part { rule.kind is :interchange }
+  }
+}
 
 // Returns each of `wanted` that can be supplied whole, together with those returned before it.
 pub fn suppliable(network: Network, wanted: [Item]) -> List<Item> {
+  claim every item in result { wanted.has(item) }
+
   unlimited = unlimited_groups(network)
   var kept = List<Item>()
   for item in wanted {
@@ -23,6 +33,10 @@ pub fn suppliable(network: Network, wanted: [Item]) -> List<Item> {
 // Returns the order with the fewest pieces that would fill `wanted`, in order of part numbers. It's
 // none if there's no such order that the catalog could count as stock.
 pub fn smallest(network: Network, wanted: [Item]) -> List<Item>? {
+  claim if result is some(order) {
+    every item in order { is_current(network.catalog, item.part, network.serial) }
+  }
+
   parts = candidates(network)
   var problem = Problem(network, wanted, parts, Set())
 
@@ -43,6 +57,8 @@ pub fn smallest(network: Network, wanted: [Item]) -> List<Item>? {
 // Returns the parts that are worth ordering, in the order that wins a tie. Equivalents pool their
 // stock, so each group has at most one.
 fn candidates(network: Network) -> List<PartNumber> {
+  claim every part in result { is_current(network.catalog, part, network.serial) }
+
   reached = Set.of(network.groups.flat_map(group => group.members))
   var groups = Set<GroupId>(), parts = List<PartNumber>()
   for rule in network.catalog.rules {
