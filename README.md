@@ -3,7 +3,8 @@
 `trails` shows how a discontinued appliance part was replaced by newer parts and kits. It groups
 true equivalents, splits the serial numbers into ranges that behave alike, and finds a route to
 stock for each. It draws an SVG card for each old part, with the route highlighted, forks for
-choices, brackets for kits and dead ends faded.
+choices, brackets for kits and dead ends faded. It can also plan a whole repair from one stock, and
+say what to order.
 
 If no one replacement has enough, a shortfall is shared among several. Each share needs only its own
 quantity, and those after the first begin with "and". The picture numbers them, and says that all
@@ -15,6 +16,7 @@ are needed.
     tmp/main save examples/washer.txt --out tmp/cards           # a card for each old part
     tmp/main draw examples/washer.txt 3363394 > tmp/pump.svg    # one card
     tmp/main show examples/washer.txt 3363394 --serial 50000    # the same as text, for one serial
+    tmp/main job examples/washer.txt 3363394 HOSE-22:11 --serial 50000 --out tmp/job.svg
 
 `--serial` works with every command, and `show` covers all the old parts if none is named. In text,
 `*` marks the route, `o` another branch that could be filled, and `-` a dead end. The exit code is 1
@@ -23,6 +25,27 @@ can't be read or written. A part with no route to stock isn't an error.
 
 `save` also redraws the card of any other part in the catalog whose file is already in the folder. It
 never removes a file, so the card of a part that has left the catalog stays as it was.
+
+## A job
+
+    trails job CATALOG PART[:COUNT]... --serial N [--out FILE]
+
+A job is filled as a kit of its parts would be, in the order that they're named. A count is 1 if it's
+left off, and a part that's named again adds to its first mention. The job lists what to pick, what
+to order and what it can't supply, and then has the highlighted lines of each kept part's trail.
+
+- If stock can't fill the job, it gives the order with the fewest pieces that would, even if that
+  takes a later line or sharing. The route is the one that it will have once the order is in, and a
+  box says "9 in stock + 1 to order".
+- A part can be ordered if it fits the serial, isn't a kit's own number, and has no `replace` line
+  for any serial.
+- Of equally small orders, it takes the one with most of the part that the `replace`, `pair` and
+  `kit` lines name first, then of the next, and so on.
+- Each part is kept if its whole count can be filled along with those kept before it, by ordering if
+  need be. Any other is left out whole, and uses no stock.
+
+`--out` also saves the lists and the route as one picture, with what's on order in amber. It never
+overwrites the catalog. The exit code is 0 even if something is ordered or left out.
 
 ## The catalog
 
@@ -47,9 +70,9 @@ slip that spells another real part can't be caught.
 
 ## What's proved, and what's tested
 
-The proofs begin with the catalog as it was read, and end with the card before it's written as text
-or SVG. So it's only tested that each line is read with the right direction, serials and counts, and
-that a good catalog is accepted.
+The proofs begin with the catalog as it was read, and end with the card or the job before it's
+written as text or SVG. So it's only tested that each line is read with the right direction, serials
+and counts, that a good catalog is accepted, and that a job's arguments are read rightly.
 
 A *band* is a part of a card: some serial ranges, with their trail and their picks.
 
@@ -99,6 +122,25 @@ following the picture's lines and brackets, and compare them with the card. Read
 tested by all of those and by examples. No test renders the SVG, so the widths of its text are
 estimates.
 
+### Jobs
+
+A job's route goes through the same check on every run, against the stock with the order in it.
+It's also checked on every run that the route needs every piece of the order.
+
+**Proved** of every job:
+
+- Its trails are those of a checked route for just the parts that aren't left out, in their full
+  counts.
+- For each part, the picks and the order add up to exactly what that route needs.
+- No pick is more than the stock, and no part is ordered while some of it is left on the shelf.
+- Each part that's ordered fits the serial, and has no `replace` line or list of contents.
+- Its picture is only saved to a file that was found not to be the catalog.
+
+**Only tested.** The proofs would allow a job that left everything out, or took a route with a
+larger order than another. So which parts are kept, that the order is the smallest, and how ties are
+broken are compared with a slow model, on random catalogs of seven parts. The route is compared with
+a kit's card once the order is in stock, and the picture is read back. The text only has examples.
+
 ## Size
 
 A catalog of 100,000 lines gives its 63,000 cards in about 8 seconds. A trail can be 20,000
@@ -120,3 +162,14 @@ These take 5 to 10 seconds:
 - a family of 24 such models, in which a shortfall has to be shared among 23 of them
 - 150 forks in a row, whose two sides each meet again, with too little stock at the end
 - a kit of 500 parts that each have to share, and each have a loop
+
+A job of 20 parts with trails like the sample's, sharing screws and clamps, takes about 0.01 seconds,
+with or without an order, and with counts in the millions. If each part has three lines that compete
+for four scarce parts, it takes about 0.1 seconds, and the slowest of 1,500 such jobs took 0.8.
+
+A job has a card's limits, and finding the smallest order is a hard problem too:
+
+- 14 parts that compete for 13 single spares can take a second, and 16 for 15 over 20 seconds.
+- An order within a family of 160 models that each replace all the others takes 5 seconds.
+- A job of 1,000 parts whose forks share screws takes 15 seconds, and one kit of 10,000 shared forks
+  takes 30.
