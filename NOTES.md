@@ -1,9 +1,11 @@
 # Notes
 
 ## Open questions
-- **What should a job do if its order would take the total stock to 2^63 - 1 or more?** No catalog can
-  hold that much, so there's no route to show. The job is refused with exit code 2, since "Can't
-  supply" wouldn't be true.
+- **What should a job do if the serials of its range need different plans?** The ticket only shows
+  ranges with one plan. A plan for one serial could send another the wrong part (rule 2), and one that
+  had to suit them all could miss a route or order too much (rules 6 and 10). So the range is split
+  as a card's is, and each plan is given under its own serials, such as "Job for serials 40000 to
+  44999". They're alternatives: each has the whole stock, and only one is to be picked and ordered.
 
 ## Rules that must always hold
 1. I'm never sent backward along a one-way replacement.
@@ -18,6 +20,8 @@
    stock.
 10. I'm never told to order a discontinued part, one that doesn't fit, or more pieces than the job
     needs.
+11. A card or a job for a range names no serial outside it, and gives each serial in it just what that
+    serial gets alone.
 
 ## Other rules
 - A part is old, and gets a card, if it has a `replace` line, or if it's in a `pair` and has no stock.
@@ -52,7 +56,10 @@
   prominently there. If it's lacking, it also says "can't be supplied". If the route reaches it more
   than once, its branches are for the total. Otherwise they may be for another quantity, so they can
   be faded or shared there but not here, or the other way round.
-- Serial numbers are whole numbers, and one with letters is refused.
+- A card's branches, and a job's plans, are in order of their first serials within the range.
+- Serial numbers are whole numbers, and one with letters is refused. On the command line, a serial by
+  itself may have a sign, as in `+5`, but the ends of a range are digits alone, as in the catalog.
+- A `--serial` that's empty, or is neither a serial nor one range, is refused before the catalog is read.
 - A boxed kit can't be in stock by itself, so a stock count for a kit's own number is refused.
 - A kit has one list of contents for each serial. A part has at most one `stock`, `only` and `part`
   line, and can't replace itself. All the stock together has to be below 2^63 - 1.
@@ -66,4 +73,8 @@
 - A box with a part on order never says "only", even if a replacement covers some more of its need.
 - A job's trail says "see above" wherever the kit's would, even if none of those branches is shown.
 - A count is written in digits alone, and a part's counts together have to be below 2^63.
+- A job whose order would take the total stock to 2^63 - 1 or more is refused with exit code 2. With a
+  range, the whole job is refused if that's so at any of its serials.
+- Serials share a job's plan if its lists and its trails are the same, even if they aren't next to each
+  other. So two plans may have the same picks, and differ only in how they get there.
 - A job saves its picture before it prints, so it prints nothing if that fails. It makes no folder.
