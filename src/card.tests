@@ -1,6 +1,7 @@
 import random
 import ./model { World }
 import ./parser
+import ./reader
 
 // Returns the serials of each of A's bands.
 fn bands_of(text: Str) -> Text {
@@ -55,6 +56,27 @@ test "bands and their ranges are in order, and are merged as far as they can be"
     only = Range { first: serial, last: serial }
     holding = bands.filter(band => band.ranges.any(range => range.has(serial)))
     expect Card(parsed, "P0", only).bands == holding.map(band => Band { ..band, ranges: [only] })
+  }
+}
+
+test "a card for a range is the whole card, cut down to it" (seed: u32) {
+  var rng = random.new(seed)
+  for _ in 0..5 {
+    parsed = parser.parse(World.random(edit rng).written())
+    wanted = reader.random_serials(edit rng)
+    cut = Card(parsed, "P0", serials.every_serial).bands.map(band => {
+      inside = band.ranges
+        .filter(range => range.first <= wanted.last and wanted.first <= range.last)
+        .map(range => Range {
+          first: max(range.first, wanted.first),
+          last: min(range.last, wanted.last),
+        })
+
+      Band { ..band, ranges: inside }
+    })
+
+    expect Card(parsed, "P0", wanted).bands
+      == cut.filter(band => not band.ranges.is_empty()).sorted_by(band => band.ranges[0].first)
   }
 }
 

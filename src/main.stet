@@ -11,7 +11,7 @@ import ./serials { Range, Serial }
 
 // Shows how discontinued parts were replaced, and the routes that end in stock.
 data Options {
-  serial: Serial?,  // only cover this serial number
+  serial: Text?,  // only cover this serial number, or a range such as 40000..49999
   command: Command,
 }
 
@@ -56,20 +56,30 @@ fn report(exit_code: u8, message: Str) -> u8 {
 }
 
 fn run(options: Options) {
-  wanted = if options.serial is some(serial) {
-    Range { first: serial, last: serial }
-  } else {
-    serials.every_serial
-  }
+  wanted = if options.serial is some(value) { wanted_serials(value) } else { serials.every_serial }
 
   match options.command {
     :show(file, names) => show(load(file), names, wanted)
     :draw(file, name) => draw(load(file), name, wanted)
     :save(file, to) => save(load(file), file.path(), to.folder.path(), wanted)
     :job(file, arguments, drawing) => {
-      serial = options.serial else fail Refusal { message: "a job needs --serial NUMBER" }
-      plan_job(load(file), file.path(), arguments, serial, drawing.file?.path())
+      if options.serial is none or wanted.first < wanted.last {
+        fail Refusal { message: "a job needs --serial NUMBER" }
+      }
+
+      plan_job(load(file), file.path(), arguments, wanted.first, drawing.file?.path())
     }
+  }
+}
+
+fn wanted_serials(value: Str) -> Range {
+  // A serial by itself may have a sign, which the catalog doesn't allow.
+  if value.to_int() is some(number) and Serial.of(number) is some(serial) {
+    return Range { first: serial, last: serial }
+  }
+
+  parser.range(value) catch e {
+    fail Refusal { message: "--serial '{value}' isn't a serial or one range: {e.message}" }
   }
 }
 

@@ -184,10 +184,13 @@ test "every command gives the cards of the old parts, for the serials that were 
   var rng = random.new(seed)
   world = World.random(edit rng)
   serial = rng.below(model.serial_count)
-  (option, wanted) = if rng.below(3) == 0 {
-    ("", serials.every_serial)
-  } else {
-    (" --serial {serial}", Range { first: serial, last: serial })
+  last = serial + rng.below(model.serial_count)
+  (option, wanted) = match rng.below(6) {
+    0 => ("", serials.every_serial)
+    1 => (" --serial {serial}..{last}", Range { first: serial, last })
+    2 => (" --serial ..{serial}", Range { first: 0, last: serial })
+    3 => (" --serial {serial}..", Range { first: serial, last: serials.last_serial })
+    else => (" --serial {serial}", Range { first: serial, last: serial })
   }
 
   parsed = parser.parse(world.written())
@@ -254,6 +257,128 @@ fn expect_shown(text: Str, parts: Str, expected: Str) {
   with_tool(() => {
     write_file("catalog", text)
     expect run_command("show catalog {parts}") == CommandResult { stdout: expected }
+  })
+}
+
+const three_pumps = """
+  replace PUMP -> P2 for ..19999
+  replace PUMP -> P3 for 20000..49999
+  replace PUMP -> P4 for 50000..
+  stock P2 1
+  stock P3 4
+  """
+
+test "a range cuts each heading down, and leaves off the bands outside it" with scenarios {
+  expected = """
+    PUMP
+
+    Serials 40000 to 49999
+      Pick 1 x P3
+      * PUMP: need 1
+        * replaced by P3: need 1, 4 in stock
+
+    Serial 50000
+      No route to stock
+      - PUMP: need 1
+        - replaced by P4: need 1, none in stock
+
+    """
+  expect_shown(three_pumps, "PUMP --serial 40000..50000", expected)
+}
+
+test "a range cuts down a band whose serials are apart" with scenarios {
+  text = """
+    part TIMER Timer, mechanical
+    replace TIMER -> BOARD-A
+    replace TIMER -> BOARD-B + 2 x SCREW
+    only BOARD-A for 30000..59999
+    stock BOARD-A 2
+    stock BOARD-B 1
+    stock SCREW 9
+    """
+  expected = """
+    TIMER  Timer, mechanical
+
+    Serials up to 29999 and 60000 to 69999
+      Pick 1 x BOARD-B
+      Pick 2 x SCREW
+      * TIMER: need 1
+        * replaced by all of
+          * BOARD-B: need 1, 1 in stock
+          * 2 x SCREW: need 2, 9 in stock
+        - or replaced by BOARD-A: doesn't fit these serials
+
+    Serials 30000 to 59999
+      Pick 1 x BOARD-A
+      * TIMER: need 1
+        * replaced by BOARD-A: need 1, 2 in stock
+        o or replaced by all of
+          o BOARD-B: need 1, 1 in stock
+          o 2 x SCREW: need 2, 9 in stock
+
+    """
+  expect_shown(text, "--serial ..69999", expected)
+}
+
+test "the same serials give the same card, however they're written" with scenarios {
+  most = serials.last_serial
+  alike: List<(Text, Text)> = [
+    ("-s ..", ""),
+    ("-s 0..{most}", ""),
+    ("-s 500..500", "-s 500"),
+    ("-s +0500", "-s 500"),
+    ("-s -0", "-s 0"),
+    ("-s ..0", "-s 0"),
+    ("-s {most}..", "-s {most}"),
+  ]
+  with_tool(() => {
+    for (one, other) in alike {
+      expect run_command("show small {one}")
+        == CommandResult { stdout: run_command("show small {other}").stdout }
+    }
+  })
+}
+
+test "a value that's neither a serial nor one range is quoted, and nothing is printed or saved"
+    with scenarios {
+  most = serials.last_serial
+  var refusals: List<(Text, Text)> = [
+    ("49999..40000", "the range 49999..40000 ends before it begins"),
+    ("", "expected the form '100..199'"),
+  ]
+  bad_numbers: List<(Text, Text)> = [
+    ("4????", "4????"),
+    ("1..5..9", "5..9"),
+    ("1...5", ".5"),
+    ("....", ".."),
+    ("1-5", "1-5"),
+    ("1,5", "1,5"),
+    ("-1", "-1"),
+    ("-1..5", "-1"),
+    ("1..+5", "+5"),
+    ("{most}0", "{most}0"),
+    ("1..{most}0", "{most}0"),
+  ]
+  for (value, number) in bad_numbers {
+    refusals.push((value, "'{number}' isn't a whole number from 0 to {most}"))
+  }
+
+  commands: [Str] = [
+    "show pumps",
+    "draw pumps PUMP",
+    "save pumps --out cards",
+    "job pumps PUMP --out job.svg",
+  ]
+  with_tool(() => {
+    write_file("pumps", three_pumps)
+    for (value, reason) in refusals {
+      stderr = "trails: --serial '{value}' isn't a serial or one range: {reason}\n"
+      for command in commands {
+        expect run_command("{command} --serial={value}") == CommandResult { exit_code: 2, stderr }
+      }
+    }
+
+    expect read_file("cards/PUMP.svg") is none and read_file("job.svg") is none
   })
 }
 

@@ -7,7 +7,7 @@ pub data Mistake { line: Int, message: Text }
 // Every mistake in a file, so that they can all be mended at once.
 pub data BadCatalog { mistakes: List<Mistake> }
 
-data BadSyntax { message: Text }
+pub data BadSyntax { message: Text }
 
 // The first way that each list of parts was written, by how many it has of each part.
 type Spellings { first: Map<List<(PartNumber, i128)>, Items> = Map() }
@@ -165,7 +165,10 @@ fn restriction(words: [Str]) -> Restriction {
   Restriction { ranges }
 }
 
-fn range(text: Str) -> Range {
+// Reads one serial, or a range such as `100..199`, either of whose ends may be left off.
+pub fn range(text: Str) -> Range {
+  if text.is_empty() { fail expected("100..199") }
+
   (low, high) = text.cut_text("..")
   high_text = high else low
   first = if low.is_empty() { 0 } else { whole_number(low) }

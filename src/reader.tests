@@ -19,6 +19,13 @@ pub fn random_catalog(edit rng: random.Rng) -> (Catalog, Text) {
   (parser.parse(text), if scale == 1 { "P0" } else { "ALL" })
 }
 
+// Returns a range among the serials that a random catalog tells apart. It may have no upper end.
+pub fn random_serials(edit rng: random.Rng) -> Range {
+  (a, b) = (rng.below(model.serial_count + 1), rng.below(model.serial_count + 1))
+  last = if max(a, b) == model.serial_count { Int.max_value() } else { max(a, b) }
+  Range { first: min(a, b), last }
+}
+
 pub fn number(text: Str) -> Int { text.to_int() else panic("'{text}' isn't a number") }
 
 pub fn ranges_named(heading: Str) -> List<Range> {

@@ -27,6 +27,10 @@ expect_text cards/A.svg 'Pick 6 × B'
 expect_exit 0 "$PROGRAM" draw catalog a
 cmp out cards/A.svg
 
+expect_exit 2 "$PROGRAM" save catalog -o refused --serial 9..5
+expect_text err "'9..5'"
+[ ! -e refused ]
+
 expect_exit 0 "$PROGRAM" job catalog A:2 --serial 1 --out job.svg
 expect_text out 'Order 6 x B'
 expect_text job.svg 'Order 6 × B'
@@ -46,3 +50,4 @@ expect_text err 'no such file or folder'
 
 expect_exit 0 "$PROGRAM" --help
 expect_text out usage
+expect_text out 40000..49999
