@@ -94,3 +94,16 @@ pub fn split(whole: Range, ranges: [Range]) -> List<Range> {
 
   pieces
 }
+
+// Joins `piece` to the last of `ranges` if they touch.
+pub fn add_piece(edit ranges: List<Range>, piece: Range) {
+  claim every serial: Int {
+    covers(ranges, serial) == (covers(old ranges, serial) or piece.first <= serial <= piece.last)
+  }
+
+  if ranges.last() is some(previous) and previous.last == piece.first - 1 {
+    ranges[ranges.size - 1] = Range { first: previous.first, last: piece.last }
+  } else {
+    ranges.push(piece)
+  }
+}
