@@ -1,8 +1,9 @@
-// A whole repair: several parts for one serial, which share one stock.
+// A whole repair: several parts for one machine, which share one stock.
 import ./catalog { Catalog, Item, Items, Rule }
+import ./likeness
 import ./network { Network }
 import ./ordering { is_current }
-import ./serials { Restriction, Serial }
+import ./serials { Range, Restriction, Serial }
 import ./soundness { is_sound }
 import ./trail { Stop, Trail }
 
@@ -11,7 +12,6 @@ const kit_number = "(job)"
 
 // `picks` and `order` are in order of part numbers. The other lists are as the parts were named.
 pub data Job {
-  serial: Serial,
   picks: List<Item> = [],  // What's on the shelf now.
   order: List<Item> = [],
   left_out: List<Item>,
@@ -21,11 +21,28 @@ pub data Job {
 // With its order on the shelf, the total stock would be too large to count.
 pub data TooLarge {}
 
+// Serials that have the same job. The ranges are in rising order, and no two of them touch.
+pub data JobBand { ranges: List<Range>, job: Job }
+
+// Plans the job for every serial that the machine may have. The bands are alternatives, so each has
+// the whole stock. They're in order of their first serials.
+pub fn bands(catalog: Catalog, wanted: Items, possible: Range) -> List<JobBand> {
+  ahead = likeness.parts_ahead(catalog, wanted.map(item => item.part))
+  cuts = likeness.ranges_of(catalog, ahead)
+  pieces = serials.split(possible, cuts)
+
+  var ranges_by_job = Map<Job, List<Range>>()
+  for piece in pieces {
+    planned = Job(catalog, wanted, piece.first)
+    serials.add_piece(edit ranges_by_job.get_or_insert(planned, []), piece)
+  }
+
+  ranges_by_job.map((job, ranges) => JobBand { ranges, job })
+}
+
 // No part may be `wanted` twice.
 pub fn Job.new(catalog: Catalog, wanted: Items, serial: Serial) -> Job {
-  claim if succeeds {
-    result.serial == serial and is_exact(catalog, wanted, result)
-  }
+  claim if succeeds { is_exact(catalog, wanted, serial, result) }
 
   claim if succeeds {
     every pick in result.picks { pick.quantity <= (catalog.stock.get(pick.part) else 0) }
@@ -44,7 +61,7 @@ pub fn Job.new(catalog: Catalog, wanted: Items, serial: Serial) -> Job {
 
   whole = with_kit(catalog, wanted, [])
   parts = Network(whole, kit_number, serial)
-  kept = Items.of(ordering.suppliable(parts, wanted)) else return Job { serial, left_out: wanted }
+  kept = Items.of(ordering.suppliable(parts, wanted)) else return Job { left_out: wanted }
   smallest = ordering.smallest(parts, kept) else fail TooLarge {}
 
   delivered = with_kit(catalog, kept, smallest)
@@ -57,12 +74,12 @@ pub fn Job.new(catalog: Catalog, wanted: Items, serial: Serial) -> Job {
 
   is_kept = Set.of(kept)
   left_out = wanted.filter(item => not is_kept.has(item))
-  Job { serial, picks, order, left_out, trails: contents.stops }
+  Job { picks, order, left_out, trails: contents.stops }
 }
 
 // Whether the job has the trails of a valid route for all that isn't left out, and its picks and
 // its order add up to just what that route needs.
-spec fn is_exact(catalog: Catalog, wanted: [Item], job: Job) -> Bool {
+spec fn is_exact(catalog: Catalog, wanted: [Item], serial: Int, job: Job) -> Bool {
   if job.trails.size == 0 {
     return job.picks.size == 0 and job.order.size == 0 and job.left_out == wanted
   }
@@ -74,7 +91,7 @@ spec fn is_exact(catalog: Catalog, wanted: [Item], job: Job) -> Bool {
           == (wanted.has(item) and not job.left_out.has(item))
       })
       and any kit: Trail {
-        is_sound(delivered, kit_number, job.serial, kit) and fills(job, kit)
+        is_sound(delivered, kit_number, serial, kit) and fills(job, kit)
       }
   }
 }
@@ -104,8 +121,8 @@ spec fn total(items: [Item], part: Str) -> Int {
 fn with_kit(take catalog: Catalog, items: Items, order: [Item]) -> Catalog {
   claim adds_kit(old catalog, result) and result.rules[result.rules.size - 1].items == items
 
-  serials = Restriction.unlimited()
-  kit = Rule { kind: :kit_contents, old_part: kit_number, items, serials, line: 0 }
+  unlimited = Restriction.unlimited()
+  kit = Rule { kind: :kit_contents, old_part: kit_number, items, serials: unlimited, line: 0 }
   catalog.add_rule(kit) catch _ { panic("no catalog has the job's own number") }
   for item in order {
     catalog.add_order(item) catch _ { panic("an order can be put in stock") }

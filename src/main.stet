@@ -3,7 +3,7 @@ import io
 import system
 import ./card { Card }
 import ./catalog { Catalog, Item, Items, PartNumber, Quantity }
-import ./job { Job, TooLarge }
+import ./job { TooLarge }
 import ./outline
 import ./parser { BadCatalog }
 import ./picture
@@ -67,7 +67,7 @@ fn run(options: Options) {
         fail Refusal { message: "a job needs --serial NUMBER" }
       }
 
-      plan_job(load(file), file.path(), arguments, wanted.first, drawing.file?.path())
+      plan_job(load(file), file.path(), arguments, wanted, drawing.file?.path())
     }
   }
 }
@@ -138,10 +138,10 @@ fn card_path(folder: Path, part: Str) -> Path { "{folder}/{card_name(part)}" }
 // A part number can't contain a plus sign, so no two parts get the same file.
 fn card_name(part: Str) -> Text { "{part.replace("/", "+")}.svg" }
 
-fn plan_job(catalog: Catalog, source: Path, arguments: [Text], serial: Serial, out: Path?) {
+fn plan_job(catalog: Catalog, source: Path, arguments: [Text], wanted: Range, out: Path?) {
   claim before io.save(path, _) { io.is_same_file(path, source) returned false }
 
-  planned = Job(catalog, wanted_items(catalog, arguments), serial)
+  planned = job.bands(catalog, wanted_items(catalog, arguments), wanted)[0]
   if out is some(path) {
     if io.is_same_file(path, source) {
       fail Refusal { message: "the picture would overwrite the catalog" }

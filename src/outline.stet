@@ -2,14 +2,14 @@
 import printf
 import ./card { Card }
 import ./catalog { Catalog, Item }
-import ./job { Job }
+import ./job { JobBand }
 import ./trail { Standing, Stop }
 import ./wording
 
 pub fn outline(catalog: Catalog, card: Card) -> Text {
   var text = "{described(catalog, card.part)}\n"
   for band in card.bands {
-    text.add("\n{wording.serials_of(band)}\n")
+    text.add("\n{wording.serials_of(band.ranges)}\n")
     if band.trail.picks.is_empty() { text.add("  {wording.no_route}\n") }
     add_list(edit text, catalog, "Pick", band.trail.picks)
     add_stop(edit text, band.trail.start, "", 1)
@@ -18,8 +18,9 @@ pub fn outline(catalog: Catalog, card: Card) -> Text {
   text
 }
 
-pub fn of_job(catalog: Catalog, job: Job) -> Text {
-  var text = "{wording.job_title(job.serial)}\n"
+pub fn of_job(catalog: Catalog, band: JobBand) -> Text {
+  JobBand { ranges, job } = band
+  var text = "{wording.job_title(ranges)}\n"
   add_list(edit text, catalog, "Pick", job.picks)
   add_list(edit text, catalog, "Order", job.order)
   add_list(edit text, catalog, "Can't supply", job.left_out)

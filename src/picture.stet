@@ -3,7 +3,7 @@
 import markup
 import ./card { Band, Card }
 import ./catalog { Catalog, Item }
-import ./job { Job }
+import ./job { JobBand }
 import ./layout { Layout, Rect }
 import ./lettering { Line }
 import ./shapes
@@ -38,7 +38,7 @@ pub fn picture(catalog: Catalog, card: Card) -> Text {
   var sheet = Sheet(columns, card.bands.flat_map(band => pick_chips(band)))
   sheet.add_heading(card.part, catalog.descriptions.get(card.part))
   for band in card.bands {
-    sheet.add_tag(wording.serials_of(band))
+    sheet.add_tag(wording.serials_of(band.ranges))
     sheet.add_picks(band)
     sheet.add_trail(catalog, band.trail.start)
     sheet.add_divider()
@@ -50,7 +50,8 @@ pub fn picture(catalog: Catalog, card: Card) -> Text {
 
 data JobList { tag: Str, class: Str, chips: List<Chip> }
 
-pub fn of_job(catalog: Catalog, job: Job) -> Text {
+pub fn of_job(catalog: Catalog, band: JobBand) -> Text {
+  JobBand { ranges, job } = band
   var columns = List<Int>()
   for start in job.trails { layout.widen_columns(edit columns, catalog, start) }
 
@@ -65,7 +66,7 @@ pub fn of_job(catalog: Catalog, job: Job) -> Text {
   ]
 
   var sheet = Sheet(columns, lists.flat_map(list => list.chips))
-  sheet.add_heading(wording.job_title(job.serial), none)
+  sheet.add_heading(wording.job_title(ranges), none)
   for list in lists {
     if list.chips.is_empty() { continue }
     sheet.add_tag(list.tag)
@@ -80,7 +81,7 @@ pub fn of_job(catalog: Catalog, job: Job) -> Text {
   }
 
   sheet.add_legend([(sample_box("chosen ordered"), "some or all on order")])
-  sheet.document(wording.job_title(job.serial))
+  sheet.document(wording.job_title(ranges))
 }
 
 // Returns a sheet that's wide enough for trails with these columns, and for any one of `chips`.

@@ -266,11 +266,12 @@ fn are_apart(one: Shape, other: Shape) -> Bool {
     or max(one.start().y, other.start().y) > min(one.end().y, other.end().y)
 }
 
-fn check_job(catalog: Catalog, job: Job) {
-  groups = drawing.groups_in(of_job(catalog, job))
+fn check_job(catalog: Catalog, band: JobBand) {
+  JobBand { ranges, job } = band
+  groups = drawing.groups_in(of_job(catalog, band))
   (loose, all) = (loose_shapes(groups), groups.flat_map(group => group.shapes))
   expect all.all(shape => all[0].holds(shape)) and all[0].class == "paper"
-  expect loose.texts("heading") == ["Job for serial {job.serial}"]
+  expect loose.texts("heading") == ["Job for serial {ranges[0].first}"]
   check_list(loose, "pick", catalog, "Pick", job.picks)
   check_list(loose, "order", catalog, "Order", job.order)
   check_list(loose, "no-route", catalog, "Can't supply", job.left_out)
@@ -294,13 +295,14 @@ test "a job's picture reads back as its lists and its route" (seed: u32) {
     parsed = parser.parse(reader.descriptions + World.random(edit rng).written())
     wanted =
       model.random_job(edit rng).map(((part, quantity)) => Item { part: "P{part}", quantity })
-    check_job(parsed, Job(parsed, wanted, rng.below(model.serial_count)))
+    serial = rng.below(model.serial_count)
+    check_job(parsed, job.bands(parsed, wanted, serials.Range { first: serial, last: serial })[0])
   }
 }
 
 test "a job's legend shows how a box on order looks, and a card's doesn't" {
   parsed = parser.parse("kit A = B + C\nstock B 1")
-  svg = of_job(parsed, Job(parsed, [Item { part: "A" }], 0))
+  svg = of_job(parsed, job.bands(parsed, [Item { part: "A" }], serials.every_serial)[0])
   expect boxes(svg, "B") == ["chosen stocked"] and boxes(svg, "C") == ["chosen ordered"]
   expect boxes(svg, "some or all on order") == ["chosen ordered"]
   expect not picture_of("kit A = B").contains("on order")

@@ -1,19 +1,18 @@
 // The phrases that the picture and the text have in common.
-import ./card { Band }
 import ./catalog { Kind }
-import ./serials
+import ./serials { Range }
 import ./trail { Branch, Stop }
 
 pub const no_route = "No route to stock"
 pub const contested = "not enough stock for all of these together"
 
-pub fn job_title(serial: Int) -> Text { "Job for serial {serial}" }
+pub fn job_title(ranges: [Range]) -> Text { "Job for {serials_of(ranges).lower_ascii()}" }
 
-pub fn serials_of(band: Band) -> Text {
-  if band.ranges == [serials.every_serial] { return "All serials" }
-  if band.ranges is [only] and only.first == only.last { return "Serial {only.first}" }
+pub fn serials_of(ranges: [Range]) -> Text {
+  if ranges == [serials.every_serial] { return "All serials" }
+  if ranges is [only] and only.first == only.last { return "Serial {only.first}" }
 
-  "Serials {band.ranges.map(range => range.in_words()).join(" and ")}"
+  "Serials {ranges.map(range => range.in_words()).join(" and ")}"
 }
 
 // Names the branch at `index` among those that leave one stop.
