@@ -63,10 +63,7 @@ fn run(options: Options) {
     :draw(file, name) => draw(load(file), name, wanted)
     :save(file, to) => save(load(file), file.path(), to.folder.path(), wanted)
     :job(file, arguments, drawing) => {
-      if options.serial is none or wanted.first < wanted.last {
-        fail Refusal { message: "a job needs --serial NUMBER" }
-      }
-
+      if options.serial is none { fail Refusal { message: "a job needs --serial NUMBER" } }
       plan_job(load(file), file.path(), arguments, wanted, drawing.file?.path())
     }
   }
@@ -141,13 +138,13 @@ fn card_name(part: Str) -> Text { "{part.replace("/", "+")}.svg" }
 fn plan_job(catalog: Catalog, source: Path, arguments: [Text], wanted: Range, out: Path?) {
   claim before io.save(path, _) { io.is_same_file(path, source) returned false }
 
-  planned = job.bands(catalog, wanted_items(catalog, arguments), wanted)[0]
+  planned = job.bands(catalog, wanted_items(catalog, arguments), wanted)
   if out is some(path) {
     if io.is_same_file(path, source) {
       fail Refusal { message: "the picture would overwrite the catalog" }
     }
 
-    io.save(path, picture.of_job(catalog, planned))
+    io.save(path, picture.of_job(catalog, planned, wanted))
   }
 
   io.with_stdout(add => add(outline.of_job(catalog, planned)))

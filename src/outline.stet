@@ -18,7 +18,11 @@ pub fn outline(catalog: Catalog, card: Card) -> Text {
   text
 }
 
-pub fn of_job(catalog: Catalog, band: JobBand) -> Text {
+pub fn of_job(catalog: Catalog, bands: [JobBand]) -> Text {
+  bands.map(band => of_job_band(catalog, band)).join("\n")
+}
+
+fn of_job_band(catalog: Catalog, band: JobBand) -> Text {
   JobBand { ranges, job } = band
   var text = "{wording.job_title(ranges)}\n"
   add_list(edit text, catalog, "Pick", job.picks)

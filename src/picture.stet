@@ -1,11 +1,12 @@
-// A card or a job as an SVG file. A trunk runs down from the heading, with a branch for each band
-// of serials, or for each of a job's lists and its route.
+// A card or a job as an SVG file. A trunk runs down from a heading, with a branch for each band
+// of a card, or for each of a job's lists and its route.
 import markup
 import ./card { Band, Card }
 import ./catalog { Catalog, Item }
-import ./job { JobBand }
+import ./job { Job, JobBand }
 import ./layout { Layout, Rect }
 import ./lettering { Line }
+import ./serials { Range }
 import ./shapes
 import ./trail { Stop }
 import ./wording
@@ -48,14 +49,28 @@ pub fn picture(catalog: Catalog, card: Card) -> Text {
   sheet.document("Replacement trail of {card.part}")
 }
 
-data JobList { tag: Str, class: Str, chips: List<Chip> }
+data JobList { tag: Text, class: Text, chips: List<Chip> }
 
-pub fn of_job(catalog: Catalog, band: JobBand) -> Text {
-  JobBand { ranges, job } = band
+// Each band has a heading of its own, so that no plan is under serials that it doesn't suit.
+pub fn of_job(catalog: Catalog, bands: [JobBand], possible: Range) -> Text {
   var columns = List<Int>()
-  for start in job.trails { layout.widen_columns(edit columns, catalog, start) }
+  for band in bands {
+    for start in band.job.trails { layout.widen_columns(edit columns, catalog, start) }
+  }
 
-  lists = [
+  lists = bands.map(band => job_lists(catalog, band.job))
+  var sheet = Sheet(columns, lists.flat_map(own => own.flat_map(list => list.chips)))
+  for at, band in bands {
+    sheet.add_heading(wording.job_title(band.ranges), none)
+    sheet.add_job(catalog, lists[at], band.job.trails)
+  }
+
+  sheet.add_legend([(sample_box("chosen ordered"), "some or all on order")])
+  sheet.document(wording.job_title([possible]))
+}
+
+fn job_lists(catalog: Catalog, job: Job) -> List<JobList> {
+  [
     JobList { tag: "On the shelf", class: "pick", chips: job_chips(catalog, "Pick", job.picks) },
     JobList { tag: "To order", class: "order", chips: job_chips(catalog, "Order", job.order) },
     JobList {
@@ -64,24 +79,21 @@ pub fn of_job(catalog: Catalog, band: JobBand) -> Text {
       chips: job_chips(catalog, "Can't supply", job.left_out),
     },
   ]
+}
 
-  var sheet = Sheet(columns, lists.flat_map(list => list.chips))
-  sheet.add_heading(wording.job_title(ranges), none)
+fn Sheet.add_job(edit self, catalog: Catalog, lists: [JobList], trails: [Stop]) {
   for list in lists {
     if list.chips.is_empty() { continue }
-    sheet.add_tag(list.tag)
-    sheet.add_chips(list.class, list.chips)
-    sheet.add_divider()
+    @add_tag(list.tag)
+    @add_chips(list.class, list.chips)
+    @add_divider()
   }
 
-  if not job.trails.is_empty() {
-    sheet.add_tag("Route")
-    for start in job.trails { sheet.add_trail(catalog, start) }
-    sheet.add_divider()
+  if not trails.is_empty() {
+    @add_tag("Route")
+    for start in trails { @add_trail(catalog, start) }
+    @add_divider()
   }
-
-  sheet.add_legend([(sample_box("chosen ordered"), "some or all on order")])
-  sheet.document(wording.job_title(ranges))
 }
 
 // Returns a sheet that's wide enough for trails with these columns, and for any one of `chips`.
@@ -106,15 +118,16 @@ fn Sheet.document(self, title: Str) -> Text {
 
 // This widens the sheet if a word wouldn't fit.
 fn Sheet.add_heading(edit self, title: Str, subtitle: Str?) {
-  var lines: List<Line> = [Line { font: :heading, text: title }]
+  var lines = lettering.wrap(:heading, title, @width - 2 * margin)
   if subtitle is some(description) {
     lines.append(lettering.wrap(:subheading, description, @width - 2 * margin))
   }
 
   @width = max(@width, lettering.width_of(lines) + 2 * margin)
-  @bottom = lettering.height_of(lines) + 32
-  @svg.add(shapes.rectangle("banner", Rect { left: 0, top: 0, width: @width, height: @bottom }, 0))
-  @svg.add(shapes.text(lines, margin, 16))
+  banner = Rect { left: 0, top: @bottom, width: @width, height: lettering.height_of(lines) + 32 }
+  @svg.add(shapes.rectangle("banner", banner, 0))
+  @svg.add(shapes.text(lines, margin, banner.top + 16))
+  @bottom = banner.bottom()
   @trunk_end = @bottom
 }
 

@@ -1,4 +1,5 @@
 import random
+import ./catalog { Items }
 import ./drawing { Group, Point, Shape }
 import ./model { World }
 import ./parser
@@ -266,18 +267,33 @@ fn are_apart(one: Shape, other: Shape) -> Bool {
     or max(one.start().y, other.start().y) > min(one.end().y, other.end().y)
 }
 
-fn check_job(catalog: Catalog, band: JobBand) {
-  JobBand { ranges, job } = band
-  groups = drawing.groups_in(of_job(catalog, band))
-  (loose, all) = (loose_shapes(groups), groups.flat_map(group => group.shapes))
+fn check_job(catalog: Catalog, wanted: Items, possible: Range) {
+  bands = job.bands(catalog, wanted, possible)
+  groups = drawing.groups_in(of_job(catalog, bands, possible))
+  all = groups.flat_map(group => group.shapes)
   expect all.all(shape => all[0].holds(shape)) and all[0].class == "paper"
-  expect loose.texts("heading") == ["Job for serial {ranges[0].first}"]
-  check_list(loose, "pick", catalog, "Pick", job.picks)
-  check_list(loose, "order", catalog, "Order", job.order)
-  check_list(loose, "no-route", catalog, "Can't supply", job.left_out)
 
   frames = all[1..].filter(shape => shape.tag == "rect")
   for at, frame in frames { expect frames[..at].all(other => are_apart(frame, other)) }
+
+  // A band has all that's drawn from its banner down to the next.
+  tops = all.filter(shape => shape.class == "banner").map(banner => banner.start().y)
+  expect tops.size == bands.size and tops[0] == 0
+  for at, band in bands {
+    end = tops.get(at + 1) else Int.max_value()
+    own = groups.filter(group => group.shapes.any(shape => tops[at] <= shape.start().y < end))
+    check_job_band(catalog, own, band)
+  }
+}
+
+fn check_job_band(catalog: Catalog, groups: [Group], band: JobBand) {
+  JobBand { ranges, job } = band
+  loose = loose_shapes(groups)
+  expect reader.job_ranges(loose.texts("heading").join(" ")) == ranges
+  expect loose.all("heading").all(line => loose.all("banner")[0].holds(line))
+  check_list(loose, "pick", catalog, "Pick", job.picks)
+  check_list(loose, "order", catalog, "Order", job.order)
+  check_list(loose, "no-route", catalog, "Can't supply", job.left_out)
 
   var unread = Unread(catalog, groups)
   for start in job.trails {
@@ -296,13 +312,25 @@ test "a job's picture reads back as its lists and its route" (seed: u32) {
     wanted =
       model.random_job(edit rng).map(((part, quantity)) => Item { part: "P{part}", quantity })
     serial = rng.below(model.serial_count)
-    check_job(parsed, job.bands(parsed, wanted, serials.Range { first: serial, last: serial })[0])
+    check_job(parsed, wanted, Range { first: serial, last: serial })
+    check_job(parsed, wanted, reader.random_serials(edit rng))
   }
+}
+
+test "a job's heading takes several rows if its serials need them" {
+  ranges = List.filled_by(20, n => "{n}10000..{n}19999").join(" or ")
+  parsed = parser.parse("stock A 1\nonly A for {ranges}")
+  check_job(parsed, [Item { part: "A" }], serials.every_serial)
+
+  possible = serials.every_serial
+  svg = of_job(parsed, job.bands(parsed, [Item { part: "A" }], possible), possible)
+  expect svg.contains("viewBox=\"0 0 {min_width} ")
 }
 
 test "a job's legend shows how a box on order looks, and a card's doesn't" {
   parsed = parser.parse("kit A = B + C\nstock B 1")
-  svg = of_job(parsed, job.bands(parsed, [Item { part: "A" }], serials.every_serial)[0])
+  possible = serials.every_serial
+  svg = of_job(parsed, job.bands(parsed, [Item { part: "A" }], possible), possible)
   expect boxes(svg, "B") == ["chosen stocked"] and boxes(svg, "C") == ["chosen ordered"]
   expect boxes(svg, "some or all on order") == ["chosen ordered"]
   expect not picture_of("kit A = B").contains("on order")

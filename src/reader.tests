@@ -36,6 +36,13 @@ pub fn ranges_named(heading: Str) -> List<Range> {
   list.split_text(" and ").map(range_named)
 }
 
+pub fn job_ranges(title: Str) -> List<Range> {
+  if title == "Job for all serials" { return [serials.every_serial] }
+
+  rest = title.strip_prefix("Job for serial") else panic("'{title}' isn't a job's title")
+  ranges_named("Serial{rest}")
+}
+
 fn range_named(phrase: Str) -> Range {
   match phrase.words().list() {
     ["up", "to", last] => Range { first: 0, last: number(last) }

@@ -62,6 +62,7 @@ expect_equal "a large loop" "$("$PROGRAM" show family P0 | grep -c '^ *[*o] ')" 
 
 expect_equal "a job with a long chain" "$("$PROGRAM" job chain P0:3 -s 1 -o job.svg | grep Order)" "  Order 2 x P10000"
 expect_equal "a job with a wide kit" "$("$PROGRAM" job wide K P7 -s 1 | grep Order)" "  Order 3 x SCREW"
+expect_equal "a job with many ranges" "$("$PROGRAM" job ranges A -s 500..999 -o job.svg | grep -c '^Job')" 500
 
 # Twenty pumps each have three ways to be replaced, which compete for screws, clamps, feet and knobs.
 # Each job takes well under a second. The limit leaves room for a slow machine.
