@@ -1,9 +1,10 @@
 // A whole repair: several parts for one machine, which share one stock.
-import ./catalog { Catalog, Item, Items, Rule }
+import ./catalog { Catalog, Item, Items, PartNumber, Rule }
 import ./likeness
 import ./network { Network }
 import ./ordering { is_current }
-import ./serials { Range, Restriction, Serial }
+import ./route
+import ./serials { Range, Restriction, Serial, covers }
 import ./soundness { is_sound }
 import ./trail { Stop, Trail }
 
@@ -27,13 +28,66 @@ pub data JobBand { ranges: List<Range>, job: Job }
 // Plans the job for every serial that the machine may have. The bands are alternatives, so each has
 // the whole stock. They're in order of their first serials.
 pub fn bands(catalog: Catalog, wanted: Items, possible: Range) -> List<JobBand> {
-  ahead = likeness.parts_ahead(catalog, wanted.map(item => item.part))
+  // Each possible serial is in exactly one band, and no other serial is in any.
+  claim if succeeds {
+    every serial: Int {
+      (any band in result { covers(band.ranges, serial) })
+        == (possible.first <= serial <= possible.last)
+    }
+  }
+
+  claim if succeeds {
+    every serial: Int {
+      every a, one in result {
+        every b, other in result {
+          if covers(one.ranges, serial) and covers(other.ranges, serial) { a == b }
+        }
+      }
+    }
+  }
+
+  // A band's job is right for all of its serials, and not only the one that it was planned for.
+  claim if succeeds {
+    every band in result {
+      every serial: Int {
+        if covers(band.ranges, serial) { is_right(catalog, wanted, serial, band.job) }
+      }
+    }
+  }
+
+  ahead = likeness.parts_ahead(catalog, wanted.map(item => item.part) + [kit_number])
   cuts = likeness.ranges_of(catalog, ahead)
   pieces = serials.split(possible, cuts)
 
   var ranges_by_job = Map<Job, List<Range>>()
-  for piece in pieces {
+  for at, piece in pieces {
+    invariant every serial: Int {
+      (any _, ranges in ranges_by_job { covers(ranges, serial) })
+        == (at > 0 and possible.first <= serial <= pieces[at - 1].last)
+    }
+
+    invariant every serial: Int {
+      every a, one in ranges_by_job {
+        every b, other in ranges_by_job {
+          if covers(one, serial) and covers(other, serial) { a == b }
+        }
+      }
+    }
+
+    invariant every each, ranges in ranges_by_job {
+      every serial: Int {
+        if covers(ranges, serial) { is_right(catalog, wanted, serial, each) }
+      }
+    }
+
     planned = Job(catalog, wanted, piece.first)
+    prove every serial: Int {
+      if piece.first <= serial <= piece.last { is_right(catalog, wanted, serial, planned) }
+    } by {
+      likeness.piece_is_alike(catalog, ahead, cuts, piece, serial)
+      stays_right(catalog, wanted, ahead, piece.first, serial, planned)
+    }
+
     serials.add_piece(edit ranges_by_job.get_or_insert(planned, []), piece)
   }
 
@@ -77,6 +131,47 @@ pub fn Job.new(catalog: Catalog, wanted: Items, serial: Serial) -> Job {
   Job { picks, order, left_out, trails: contents.stops }
 }
 
+// Whether the job is exact at this serial, orders only what's current there, and picks all that it
+// can from the shelf but no more.
+spec fn is_right(catalog: Catalog, wanted: [Item], serial: Int, job: Job) -> Bool {
+  is_exact(catalog, wanted, serial, job)
+    and (every pick in job.picks { pick.quantity <= (catalog.stock.get(pick.part) else 0) })
+    and every item in job.order {
+      is_current(catalog, item.part, serial)
+        and total(job.picks, item.part) >= (catalog.stock.get(item.part) else 0)
+    }
+}
+
+// A job that's right at one serial is right at any other that's alike for all the parts ahead.
+proof fn stays_right(
+  catalog: Catalog,
+  wanted: [Item],
+  ahead: Set<PartNumber>,
+  a: Serial,
+  b: Serial,
+  job: Job,
+) {
+  require ahead.has(kit_number), every item in wanted { ahead.has(item.part) }
+  require route.is_closed(catalog, ahead), route.are_alike(catalog, ahead, a, b)
+  require is_right(catalog, wanted, a, job)
+  claim is_right(catalog, wanted, b, job)
+
+  prove every delivered: Catalog {
+    every kit: Trail {
+      if adds_kit(catalog, delivered)
+          and (every item in delivered.rules[catalog.rules.size].items { wanted.has(item) })
+          and is_sound(delivered, kit_number, a, kit) {
+        is_sound(delivered, kit_number, b, kit) and every pick in kit.picks { ahead.has(pick.part) }
+      }
+    }
+  } by {
+    soundness.stays_sound(delivered, kit_number, ahead, a, b, kit)
+    soundness.picks_are_ahead(delivered, kit_number, ahead, a, kit)
+  }
+
+  prove every item in job.order { ahead.has(item.part) }
+}
+
 // Whether the job has the trails of a valid route for all that isn't left out, and its picks and
 // its order add up to just what that route needs.
 spec fn is_exact(catalog: Catalog, wanted: [Item], serial: Int, job: Job) -> Bool {
@@ -110,6 +205,7 @@ spec fn adds_kit(before: Catalog, after: Catalog) -> Bool {
   after.rules.size == before.rules.size + 1
     and after.rules[..before.rules.size] == before.rules
     and after.rules[before.rules.size].old_part == kit_number
+    and after.rules[before.rules.size].serials.ranges == [serials.every_serial]
     and after.restrictions == before.restrictions
 }
 

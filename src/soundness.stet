@@ -141,3 +141,24 @@ pub proof fn stays_sound(
     route.stays_valid(catalog, start, ahead, a, b, checked)
   }
 }
+
+pub proof fn picks_are_ahead(
+  catalog: Catalog,
+  start: Str,
+  ahead: Set<PartNumber>,
+  serial: Int,
+  trail: Trail,
+) {
+  require ahead.has(start), route.is_closed(catalog, ahead), is_sound(catalog, start, serial, trail)
+  claim every pick in trail.picks { ahead.has(pick.part) }
+
+  prove every checked: Route {
+    every part, _ in checked.picks {
+      if route.is_valid(catalog, start, serial, checked) { ahead.has(part) }
+    }
+  } by {
+    if not ahead.has(part) {
+      route.never_goes_backward(catalog, start, serial, checked.steps, ahead, part)
+    }
+  }
+}
