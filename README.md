@@ -16,6 +16,7 @@ are needed.
     tmp/main save examples/washer.txt --out tmp/cards           # a card for each old part
     tmp/main draw examples/washer.txt 3363394 > tmp/pump.svg    # one card
     tmp/main show examples/washer.txt 3363394 --serial 50000    # the same as text, for one serial
+    tmp/main show examples/washer.txt 661600 --serial 40000..69999    # or for a range
     tmp/main job examples/washer.txt 3363394 HOSE-22:11 --serial 50000 --out tmp/job.svg
 
 `--serial` works with every command, and `show` covers all the old parts if none is named. In text,
@@ -23,12 +24,17 @@ are needed.
 if the catalog has mistakes, which are listed by line, and 2 for a wrong argument or a file that
 can't be read or written. A part with no route to stock isn't an error.
 
+If a serial can't all be read, give `--serial` one range, written as in the catalog: `40000..49999`,
+`..49999`, `40000..`, or `..` for all serials. Both ends are included. A card then has just those
+serials, with each heading cut down to them. A range that ends before it begins is a wrong argument.
+
 `save` also redraws the card of any other part in the catalog whose file is already in the folder. It
 never removes a file, so the card of a part that has left the catalog stays as it was.
 
 ## A job
 
     trails job CATALOG PART[:COUNT]... --serial N [--out FILE]
+    trails job CATALOG PART[:COUNT]... --serial FIRST..LAST [--out FILE]
 
 A job is filled as a kit of its parts would be, in the order that they're named. A count is 1 if it's
 left off, and a part that's named again adds to its first mention. The job lists what to pick, what
@@ -44,8 +50,12 @@ to order and what it can't supply, and then has the highlighted lines of each ke
 - Each part is kept if its whole count can be filled along with those kept before it, by ordering if
   need be. Any other is left out whole, and uses no stock.
 
-`--out` also saves the lists and the route as one picture, with what's on order in amber. It never
-overwrites the catalog. The exit code is 0 even if something is ordered or left out.
+A job names its serials in a card's words, as in "Job for serials 40000 to 49999". If the serials of
+a range need different plans, each plan is given under its own serials. They're alternatives, which
+each have the whole stock, so pick and order for just one of them.
+
+`--out` also saves every plan's lists and route as one picture, with what's on order in amber. It
+never overwrites the catalog. The exit code is 0 even if something is ordered or left out.
 
 ## The catalog
 
@@ -72,7 +82,8 @@ slip that spells another real part can't be caught.
 
 The proofs begin with the catalog as it was read, and end with the card or the job before it's
 written as text or SVG. So it's only tested that each line is read with the right direction, serials
-and counts, that a good catalog is accepted, and that a job's arguments are read rightly.
+and counts, that a good catalog is accepted, and that `--serial` and a job's arguments are read
+rightly.
 
 A *band* is a part of a card: some serial ranges, with their trail and their picks.
 
@@ -90,7 +101,7 @@ shares, have to add up to exactly what it says is missing.
 
 **Proved** of every card:
 
-- Each serial that was asked for is in exactly one band.
+- Each serial that was asked for is in exactly one band, and no other serial is in any.
 - A band's picks are exactly those of a route that keeps the rules above at *every* serial in the
   band. A band with no route picks nothing and highlights nothing.
 - A highlighted branch is one that this route takes, and each part on it needs exactly what the
@@ -116,30 +127,33 @@ equivalent. So these are compared with a slow model, on random catalogs of seven
 
 Other random tests check that the rest of a band's trail is right for each of its serials, that
 serials which behave alike share a band however their lines are worded, that loops of 24 parts are
-searched in good time when no branches compete, that the commands give the right cards, and that
-`save` leaves no stale card of a part in the catalog. They also read the text and the SVG back,
-following the picture's lines and brackets, and compare them with the card. Reading the catalog is
-tested by all of those and by examples. No test renders the SVG, so the widths of its text are
-estimates.
+searched in good time when no branches compete, that a card for a range is the whole card cut down,
+that the commands give the right cards, and that `save` leaves no stale card of a part in the
+catalog. They also read the text and the SVG back, following the picture's lines and brackets, and
+compare them with the card. Reading the catalog is tested by all of those and by examples. No test
+renders the SVG, so the widths of its text are estimates.
 
 ### Jobs
 
 A job's route goes through the same check on every run, against the stock with the order in it.
 It's also checked on every run that the route needs every piece of the order.
 
-**Proved** of every job:
+**Proved** of every job: each serial that was asked for has exactly one plan, and no other serial has
+any. The picture is only saved to a file that was found not to be the catalog. And of each plan, at
+*every* one of its serials:
 
 - Its trails are those of a checked route for just the parts that aren't left out, in their full
   counts.
 - For each part, the picks and the order add up to exactly what that route needs.
 - No pick is more than the stock, and no part is ordered while some of it is left on the shelf.
 - Each part that's ordered fits the serial, and has no `replace` line or list of contents.
-- Its picture is only saved to a file that was found not to be the catalog.
 
 **Only tested.** The proofs would allow a job that left everything out, or took a route with a
 larger order than another. So which parts are kept, that the order is the smallest, and how ties are
 broken are compared with a slow model, on random catalogs of seven parts. The route is compared with
-a kit's card once the order is in stock, and the picture is read back. The text only has examples.
+a kit's card once the order is in stock, and the picture is read back. A range is checked to give each
+serial just the plan and the text that it gets alone, with the same plans merged. The rest of the
+text only has examples.
 
 ## Size
 
@@ -166,6 +180,10 @@ These take 5 to 10 seconds:
 A job of 20 parts with trails like the sample's, sharing screws and clamps, takes about 0.01 seconds,
 with or without an order, and with counts in the millions. If each part has three lines that compete
 for four scarce parts, it takes about 0.1 seconds, and the slowest of 1,500 such jobs took 0.8.
+
+A job for a range is planned again wherever a restriction along its trails begins or ends. In a
+catalog of 100,000 lines, 21 plans for 20 parts take 0.8 seconds. A part with 2,000 lines for
+different serials gives its 2,001 plans in 8 seconds.
 
 A job has a card's limits, and finding the smallest order is a hard problem too:
 
