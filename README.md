@@ -85,7 +85,8 @@ written as text or SVG. So it's only tested that each line is read with the righ
 and counts, that a good catalog is accepted, and that `--serial` and a job's arguments are read
 rightly.
 
-A *band* is a part of a card: some serial ranges, with their trail and their picks.
+A *band* is one section of a card: some serial ranges, with their trail and their picks. A *rule* is
+a `replace` or `kit` line, or one direction of a `pair`.
 
 **Checked on every run.** The search for a route isn't proved. Each route that it finds is followed
 against the catalog, and the program stops if the route fails that check. These are proved of any
@@ -96,16 +97,18 @@ route that passes it:
 - Every part of a kit is picked, or is itself replaced, in the full quantity.
 - The quantities to pick are exact, and none is more than the stock.
 
-Each box of a card is checked too, as it's built: the highlighted branches that leave it, or its
-shares, have to add up to exactly what it says is missing.
+A card is checked too, as it's built. Where a box's branches are drawn, the highlighted ones, or its
+shares, have to add up to exactly what the box says is missing.
 
 **Proved** of every card:
 
 - Each serial that was asked for is in exactly one band, and no other serial is in any.
-- A band's picks are exactly those of a route that keeps the rules above at *every* serial in the
+- A band's picks are exactly those of a route that would pass that check at *every* serial in the
   band. A band with no route picks nothing and highlights nothing.
 - A highlighted branch is one that this route takes, and each part on it needs exactly what the
-  route asks of that branch. The highlight has no gap, and covers all of a kit or none of it.
+  route asks of that branch.
+- Whatever is highlighted is joined to the old part by the highlight, which covers all of a kit or
+  none of it. That the highlight goes on as far as the stock is only tested.
 - Each highlighted branch, and the first part in each highlighted box, suits every serial in the band.
 - Every branch, even a faded one, is a catalog rule read forward from a part in its box, with all of
   that rule's parts and quantities.
@@ -113,9 +116,9 @@ shares, have to add up to exactly what it says is missing.
 It's also proved that no catalog holds stock of a kit's own number, or two lists of a kit's contents
 for one serial.
 
-**Only tested.** The proofs would allow a card that found no routes, whose highlight stopped at a
-wrong "see above", that left a dead end unfaded, or that put an older part in a box as an
-equivalent. So these are compared with a slow model, on random catalogs of seven parts:
+**Only tested.** The proofs would allow a card that found no routes, left a dead end unfaded, or put
+an older part in a box as an equivalent. So these are compared with a slow model, which works the
+answers out separately, on random catalogs of seven parts:
 
 - No route is missed, however its shortfalls have to be shared.
 - The highlight goes all the way to stock, and asks for each part in the quantity that's picked.
@@ -125,35 +128,47 @@ equivalent. So these are compared with a slow model, on random catalogs of seven
 - Nothing is shared if some route shares nothing. A shared fork has no single line that would do, and
   no line that could cover more, by a change to what's below it.
 
-Other random tests check that the rest of a band's trail is right for each of its serials, that
-serials which behave alike share a band however their lines are worded, that loops of 24 parts are
-searched in good time when no branches compete, that a card for a range is the whole card cut down,
-that the commands give the right cards, and that `save` leaves no stale card of a part in the
-catalog. They also read the text and the SVG back, following the picture's lines and brackets, and
-compare them with the card. Reading the catalog is tested by all of those and by examples. No test
-renders the SVG, so the widths of its text are estimates.
+Other random tests check that:
+
+- The rest of a band's trail is right for each of its serials.
+- Serials that behave alike share a band, however their lines are worded.
+- A card for a range is the whole card, cut down.
+- Loops of 24 parts are searched in good time when no branches compete.
+- The commands give the right cards, and `save` leaves no stale card of a part in the catalog.
+- The text and the SVG say what the card does, when they're read back.
+
+Reading the catalog is tested by all of those and by examples. No test renders the SVG, so the widths
+of its text are estimates.
 
 ### Jobs
 
 A job's route goes through the same check on every run, against the stock with the order in it.
 It's also checked on every run that the route needs every piece of the order.
 
-**Proved** of every job: each serial that was asked for has exactly one plan, and no other serial has
-any. The picture is only saved to a file that was found not to be the catalog. And of each plan, at
-*every* one of its serials:
+**Proved** of every job:
 
-- Its trails are those of a checked route for just the parts that aren't left out, in their full
-  counts.
+- Each serial that was asked for has exactly one plan, and no other serial has any.
+- The picture is only saved to a file that was found not to be the catalog.
+
+**Proved** of each plan, at *every* one of its serials:
+
+- Its trails come from a checked route for just the parts that aren't left out, in their full counts.
 - For each part, the picks and the order add up to exactly what that route needs.
-- No pick is more than the stock, and no part is ordered while some of it is left on the shelf.
+- No "Pick" line asks for more than is in stock, and no part is ordered while some of it is left on
+  the shelf.
 - Each part that's ordered fits the serial, and has no `replace` line or list of contents.
 
-**Only tested.** The proofs would allow a job that left everything out, or took a route with a
-larger order than another. So which parts are kept, that the order is the smallest, and how ties are
-broken are compared with a slow model, on random catalogs of seven parts. The route is compared with
-a kit's card once the order is in stock, and the picture is read back. A range is checked to give each
-serial just the plan and the text that it gets alone, with the same plans merged. The rest of the
-text only has examples.
+**Only tested.** The proofs would allow a job that left everything out, or ordered more than another
+route needs. So these are checked on random catalogs of seven parts:
+
+- Which parts are kept, that the order is the smallest, and how ties are broken, against the slow model.
+- No part is planned twice over, or picked beyond its stock by two "Pick" lines.
+- The trails are those of a kit's card, once the order is in stock. What's only tested of a card,
+  such as its equivalents and the stock that a box shows, is only tested of a job too.
+- Each serial of a range gets just the plan and the text that it gets alone, and equal plans are merged.
+- The picture says what the job does, when it's read back.
+
+The rest of a job's text only has examples.
 
 ## Size
 
