@@ -90,3 +90,70 @@ I saw each of these. They're deliberate or unspecified, but could hurt a user.
 5. **Should a catalog with carriage returns alone for line ends be refused?** It's read as one line.
    examples/washer.txt, saved that way, is all one comment: `save` says "saved 0 cards" and exits 0.
    If the first line is `part A Pump`, A's card says "No route to stock" whatever follows.
+
+## 2027-01-09, second review, at 59c23c8
+
+One bug: a card for a part with a large replacement can take minutes. I found no wrong route, pick,
+order or picture. The code is the same as at the first review, so its bug and its questions stand.
+
+### What I tried
+The first review looked mostly at jobs and ranges, so I looked at cards, pictures and files.
+
+- 320,000 random cards of 7 to 14 parts, without loops, against a separate brute-force program. It
+  agreed on the line taken at *every* fork, the shares (1,300 cards had some), which branches are
+  faded, the "not enough stock" notes, and that the highlight reaches stock and matches the picks.
+- 79,000 catalogs built from a known route, with counts of up to a million. None said "No route".
+- 17,000 jobs in catalogs of 15 to 40 parts. Each order was enough, and one piece fewer of any part
+  wasn't, even with the lines shuffled. The picture's picks and orders matched the text's.
+- The time of cards: 16,000 whole catalogs of up to 200 parts, 28,000 kits whose parts compete for
+  hardware, and a restriction that lists 50,000 single serials (9 seconds).
+- 700 characters in descriptions, including controls and U+FFFF. Every SVG was well formed. I also
+  looked at a card with shares, equivalents and several scripts in a browser.
+- `save` into a folder with links, a pipe, a name that isn't UTF-8 and a folder under a card's name;
+  six saves at once; a full standard output; an empty or UTF-16 catalog; and `show`'s text as a catalog.
+
+### Bug: a card can take minutes when the hardware is a little short
+
+**Input.** OLD is replaced by 36 parts. Each has three lines, which take 2 to 14 each of two of six
+kinds of hardware. The catalog has 115 lines, and no loops or restrictions:
+
+    awk -v n=36 -v s=48 'BEGIN {
+      printf "replace OLD -> P0"; for (i = 1; i < n; i++) printf " + P" i; print ""
+      for (i = 0; i < n; i++) for (j = 0; j < 3; j++) {
+        a = (i + j) % 6; b = (a + 1 + (i * i + j) % 5) % 6
+        print "replace P" i " -> " 2 + (3 * i + 5 * j) % 7 * 2 " x H" a " + " 2 + (5 * i + 2 * j) % 4 * 2 " x H" b
+      }
+      for (h = 0; h < 6; h++) print "stock H" h, s
+    }' > catalog.txt
+    trails show catalog.txt OLD
+
+**The right answer** is "No route to stock", within a second or so. It takes only addition: the
+smallest lines of the 36 parts need 302 pieces between them, and there are 288 in stock.
+
+**The program** had printed nothing after **9 minutes**, when I stopped it.
+
+- It depends on the stock alone, so a card that's quick today can stall as the bins run down. With
+  `s=66` or `s=20` it takes under 0.2 seconds. With `s=60` it finds a route after a minute.
+- With `n=30` and `s=43`, it says "No route to stock" after 3 minutes.
+- One such card holds up `save`. I saved with `s=66` and a PUMP that's replaced by PUMP2, and again
+  with `s=48` and no PUMP2 in stock. When I stopped it after a minute, it had said nothing, and
+  PUMP.svg still said "Pick 1 × PUMP2".
+- I chose the stock to be near the edge. Of random kits with two or three lines for each part, those
+  that took over 10 seconds were none of 21,800 with up to 20 parts, 6 of 5,500 with 30, and 24 of
+  1,000 with 40 to 60. The eight that I ran to the end took under a minute each.
+- README.md warns that competing branches are hard, but its examples compete for single spares, loop,
+  or have hundreds of parts. Unlike the first review's bug, this needs no job and no order.
+
+### For the owner to decide
+I saw each of these. They're deliberate or documented, but could hurt a user.
+
+1. **Should a part that doesn't fit a serial still lead to a replacement that's written for that
+   serial?** Staff might well write `only A for ..999` and `replace A -> B for 1000..`. With
+   `stock B 5`, A's card says "No route to stock" from 1000 on and never mentions B, and a job says
+   "Can't supply 1 x A". The `replace` line can never apply, and nothing says so.
+2. **Should a long search say so, or give up?** README.md's kit of 15 parts that compete for 14 single
+   spares takes 6 seconds. With 17 for 16 it takes over 2 minutes, and I stopped 18 for 17 after 5.
+   Nothing is printed meanwhile, so a user of `save` can't tell which part is the cause.
+3. **Should `save --serial` replace full cards?** It uses the same file names. So saving for one
+   customer's `40000..49999` into the usual folder cuts every card there down to that range, and
+   only says "saved 5 cards".
