@@ -261,6 +261,32 @@ fn expect_shown(text: Str, parts: Str, expected: Str) {
   })
 }
 
+test "a carriage return alone ends a line" with scenarios {
+  text = "part PUMP Drain pump\r\nreplace PUMP -> P2\nstock P2 1\n"
+    + "# late machines\ronly P2 for 5000..\r"
+  expected = """
+    PUMP  Drain pump
+
+    Serial 100
+      No route to stock
+      - PUMP: need 1
+        - replaced by P2: doesn't fit these serials
+
+    """
+  expect_shown(text, "PUMP --serial 100", expected)
+
+  with_tool(() => {
+    write_file("catalog", "# pumps\r\nreplace PUMP -> P2\r\rpart P2 New pump\rstock P2 many\r")
+    expect run_command("show catalog") == CommandResult {
+      exit_code: 1,
+      stderr: "trails: line 5: 'many' isn't a whole number from 0 to {Int.max_value()}\n",
+    }
+
+    write_file("catalog", washer.replace("\n", "\r"))
+    expect run_command("save catalog -o cards") == CommandResult { stdout: "saved 5 cards\n" }
+  })
+}
+
 const three_pumps = """
   replace PUMP -> P2 for ..19999
   replace PUMP -> P3 for 20000..49999
