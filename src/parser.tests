@@ -173,3 +173,21 @@ test "an 'only' line is a mistake exactly when no other line names its part" (se
   mistakes = mistakes_in(lines.map(((line, _)) => line).join("\n"))
   expect mistakes.map(each => each.cut(':').0.to_int() else 0) == expected
 }
+
+test "a catalog has the same meaning and mistakes, whichever line ends it has" (seed: u32) {
+  var rng = random.new(seed)
+  var lines = World.random(edit rng).written().lines().map(line => Text(line))
+  others: List<Text> = ["", "", " ", "# note", "part Q Hose, #8", "stock R 1 # low", "stock S"]
+  for other in others {
+    if rng.below(2) == 0 { lines.insert(rng.below(lines.size + 1), other) }
+  }
+
+  var text = ""
+  for line in lines {
+    // A line feed here would join the carriage return before it, as one line end.
+    can_feed = not (line.is_empty() and text.ends_with("\r"))
+    text.add(line + ["\r", "\r\n", "\n"][rng.below(if can_feed { 3 } else { 2 })])
+  }
+
+  expect reading_of(text) == reading_of(lines.join("\n"))
+}
