@@ -22,6 +22,7 @@
     needs.
 11. A card or a job for a range names no serial outside it, and gives each serial in it just what that
     serial gets alone.
+12. A catalog means the same, whichever line ends it has.
 
 ## Other rules
 - A part is old, and gets a card, if it has a `replace` line, or if it's in a `pair` and has no stock.

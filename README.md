@@ -59,7 +59,8 @@ never overwrites the catalog. The exit code is 0 even if something is ordered or
 
 ## The catalog
 
-A catalog is a text file with one statement on each line, in any order.
+A catalog is a text file with one statement on each line, in any order. A line ends in a line feed, a
+carriage return, or a carriage return and then a line feed, and a file may mix them.
 
     replace P1 -> P2                         # one way: P2 can be fitted in place of P1
     replace P1 -> KIT-7 for 5000..           # a second line for P1 is a choice

@@ -24,7 +24,7 @@ fn Spellings.unify(edit self, take rule: Rule) -> Rule {
 pub fn parse(text: Str) -> Catalog {
   var parsed = Catalog.new(), spellings = Spellings {}, mistakes = List<Mistake>()
   var only_lines = Map<PartNumber, Int>(), on_bad_lines = Set<PartNumber>()
-  for index, statement in text.trim_prefix("\u{feff}").lines() {
+  for index, statement in with_line_feeds(text).trim_prefix("\u{feff}").lines() {
     line = index + 1
     add_statement(edit parsed, edit spellings, edit only_lines, statement, line) catch e {
       message: Text = match e {
@@ -49,6 +49,9 @@ pub fn parse(text: Str) -> Catalog {
 
   parsed
 }
+
+// `lines` doesn't take a carriage return by itself for the end of a line.
+fn with_line_feeds(text: Str) -> Text { text.replace("\r\n", "\n").replace("\r", "\n") }
 
 // Returns what may be part numbers on a line that can't be read, so that its mistake isn't blamed
 // on a good `only` line too.
