@@ -786,6 +786,39 @@ test "a part that's on no rule's line can be ordered" with scenarios {
   expect_job("part A Belt", "A -s 1", expected)
 }
 
+test "a count that runs into its part is refused, and isn't ordered" with scenarios {
+  message = "'4xSCREW' runs a count into its part (write COUNT x PART, as in '4 x SCREW')"
+  with_tool(() => {
+    write_file("catalog", "replace PUMP -> P2 + 4xSCREW\nstock P2 1\nstock SCREW 50\n")
+    expect run_command(each("job catalog PUMP --serial 100", "show catalog"))
+      == CommandResult { exit_code: 1, stderr: "trails: line 1: {message}\n" }
+  })
+}
+
+test "a real part number may look like a count and a part" with scenarios {
+  text = """
+    replace PUMP -> 8X32 + 2X32 + 4X100 + 32
+    part 8X32 Machine screw
+    stock 2X32 3
+    stock 32 5
+    """
+  expected = """
+    Job for serial 100
+      Pick 1 x 2X32
+      Pick 1 x 32
+      Order 1 x 4X100
+      Order 1 x 8X32  Machine screw
+      * PUMP: need 1
+        * replaced by all of
+          * 8X32: need 1, 0 in stock + 1 to order
+          * 2X32: need 1, 3 in stock
+          * 4X100: need 1, 0 in stock + 1 to order
+          * 32: need 1, 5 in stock
+
+    """
+  expect_job(text, "PUMP --serial 100", expected)
+}
+
 test "a job that's wrongly given is refused, and says why" with scenarios {
   most = Int.max_value()
   var refusals: List<(Text, Text)> = [
