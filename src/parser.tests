@@ -191,3 +191,52 @@ test "a catalog has the same meaning and mistakes, whichever line ends it has" (
 
   expect reading_of(text) == reading_of(lines.join("\n"))
 }
+
+// Lines that each have one word, which is written as ?, with whether it's in a list of parts.
+const places: List<(Text, Bool)> = [
+  ("replace OLD -> ?", true),
+  ("replace OLD->NEW+?+NUT for 5..", true),
+  ("replace OLD -> 2 x ? # two", true),
+  ("kit K-?=NEW + ?", true),
+  ("replace ? -> NEW", false),
+  ("pair OTHER <-> ?", false),
+  ("replace OLD -> NEW # or ?", false),
+]
+
+test "a listed word is a mistake exactly when it's a count and a part, with no line of its own" (
+  seed: u32,
+) {
+  counts: List<Text> = ["4x", "12X", "007x", "0x", "99999999999999999999X"]
+  others: List<Text> = ["x", "4", "4xx", "A4x", "4.5x", "4-x"]
+  own_lines: List<Text> = ["part ? Screw", "stock ? 0", "stock ? many"]
+
+  // Each line has the word that it should be blamed for, if any.
+  var rng = random.new(seed), lines = List<(Text, Text?)>()
+  for number in 0..20 {
+    (is_count, is_named, is_real) = (rng.below(3) > 0, rng.below(3) > 0, rng.below(3) == 0)
+    part = ["p-{number}", "{100 + number}", "8x{number}B"][rng.below(3)]
+    word = one_of(edit rng, if is_count { counts } else { others }) + part
+    (place, is_listed) = one_of(edit rng, places)
+    is_mistake = is_listed and is_count and is_named and not is_real
+    lines.push((place.replace("?", word), if is_mistake { some(word) } else { none }))
+
+    forms = (if is_named { namings } else { mentions }).filter(((_, is_bad)) => not is_bad)
+    lines.push((one_of(edit rng, forms).0.replace("?", part.upper_ascii()), none))
+    if is_real {
+      lines.push((one_of(edit rng, own_lines).replace("?", word.lower_ascii()), none))
+    }
+  }
+
+  rng.shuffle(edit lines)
+
+  var expected = List<Text>()
+  for index, (line, blamed) in lines {
+    if line.ends_with(" many") { expected.push("{index + 1}: 'many'") }
+    if blamed is some(word) { expected.push("{index + 1}: '{word}'") }
+  }
+
+  mistakes = mistakes_in(lines.map(((line, _)) => line).join("\n"))
+  expect mistakes.map(each => each.words().list()[..2].join(" ")) == expected
+}
+
+fn one_of<T: Copy>(edit rng: random.Rng, choices: [T]) -> T { choices[rng.below(choices.size)] }
