@@ -65,6 +65,9 @@
 - A kit has one list of contents for each serial. A part has at most one `stock`, `only` and `part`
   line, and can't replace itself. All the stock together has to be below 2^63 - 1.
 - A comment or a description doesn't name a part for an `only` line, but a line with a mistake does.
+- A word such as `4xSCREW` is only refused if a line with no other mistake names SCREW, and an `only`
+  line doesn't. A `part` or `stock` line makes the word a real part even if that line has a mistake,
+  but being replaced, or having a list of contents, doesn't.
 - `save` writes a `/` in a part number as `+`. It saves nothing if the catalog itself is in the
   folder under the name of any part's card.
 - A box is drawn as partly picked if the route takes all of its stock and goes on for the rest.

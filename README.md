@@ -79,6 +79,11 @@ that begins the line or stands alone. Any other word that begins with `#`, such 
 An `only` line is a mistake if no other line names its part. That catches a mistyped number, but a
 slip that spells another real part can't be caught.
 
+In the list of parts on a `replace` or `kit` line, a word such as `4xSCREW` is a mistake: digits, then
+`x` or `X`, then the number of a part in the catalog. Write `4 x SCREW`. If such a word is a real part
+number, as `8X32` may be, give it a `part` or `stock` line of its own. **Any other mistyped number is
+taken for a new part, and may be ordered.**
+
 ## What's proved, and what's tested
 
 The proofs begin with the catalog as it was read, and end with the card or the job before it's

@@ -24,7 +24,9 @@ fn Spellings.unify(edit self, take rule: Rule) -> Rule {
 pub fn parse(text: Str) -> Catalog {
   var parsed = Catalog.new(), spellings = Spellings {}, mistakes = List<Mistake>()
   var only_lines = Map<PartNumber, Int>(), on_bad_lines = Set<PartNumber>()
-  for index, statement in with_line_feeds(text).trim_prefix("\u{feff}").lines() {
+  plain = with_line_feeds(text)
+  statements = plain.trim_prefix("\u{feff}").lines()
+  for index, statement in statements {
     line = index + 1
     add_statement(edit parsed, edit spellings, edit only_lines, statement, line) catch e {
       message: Text = match e {
@@ -43,6 +45,7 @@ pub fn parse(text: Str) -> Catalog {
     }
   }
 
+  mistakes += run_in_counts(parsed, statements)
   if not mistakes.is_empty() {
     fail BadCatalog { mistakes: mistakes.sorted_by(each => each.line) }
   }
@@ -52,6 +55,46 @@ pub fn parse(text: Str) -> Catalog {
 
 // `lines` doesn't take a carriage return by itself for the end of a line.
 fn with_line_feeds(text: Str) -> Text { text.replace("\r\n", "\n").replace("\r", "\n") }
+
+// Finds the words such as 4xSCREW in the lists of parts, which would be taken for new parts.
+fn run_in_counts(parsed: Catalog, statements: [Str]) -> List<Mistake> {
+  // A line with a mistake counts here, so that it isn't blamed on a good list too.
+  real = Set.of(statements.filter_map(statement => {
+    ["part" | "stock", number, ..] = statement.words().list() else return none
+    number.upper_ascii()
+  }))
+
+  var mistakes = List<Mistake>()
+  for rule in parsed.rules {
+    if rule.kind is :interchange { continue }
+    for word in listed_words(rule.kind, statements[rule.line - 1]) {
+      (count, part) = cut_count(word) else continue
+      if parsed.parts.has(part.upper_ascii()) and not real.has(word.upper_ascii()) {
+        advice = "write COUNT x PART, as in '{count} x {part}'"
+        message = "'{word}' runs a count into its part ({advice})"
+        mistakes.push(Mistake { line: rule.line, message })
+      }
+    }
+  }
+
+  mistakes
+}
+
+// Returns the words after a rule's symbol, as they're written.
+fn listed_words(kind: Kind, statement: Str) -> List<Text> {
+  text = before_comment(statement.words().list()).join(" ")
+  list = text.cut_text(syntax_of(kind).symbol).1 else panic("a rule's line has its symbol")
+  list.replace("+", " ").words().map(word => Text(word))
+}
+
+const digits = ascii_set("0123456789")
+
+// Returns the digits that `word` begins with and the rest of it, if there's an x between them.
+fn cut_count(word: Str) -> (Str, Str)? {
+  end = word.bytes.skip(0, digits)
+  if end == 0 or word.bytes.get(end) is not some('x' | 'X') { return none }
+  (word[..end], word[end + 1..])
+}
 
 // Returns what may be part numbers on a line that can't be read, so that its mistake isn't blamed
 // on a good `only` line too.
