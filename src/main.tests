@@ -932,6 +932,8 @@ test "a job for a range of one serial" with scenarios {
 
 test "serials that need different plans each get their own, from the whole stock" with scenarios {
   expected = """
+    3 plans for different serials. Pick and order for just one of them.
+
     Job for serials up to 9999
       Pick 1 x LID
       Pick 5 x P2
@@ -958,6 +960,33 @@ test "serials that need different plans each get their own, from the whole stock
 
     """
   expect_job(pump_and_lid, "PUMP:5 LID --serial ..20000", expected)
+}
+
+test "a job with several plans says that they're alternatives, in its picture too" with scenarios {
+  notice = "2 plans for different serials. Pick and order for just one of them."
+  expected = """
+    {notice}
+
+    Job for serials 40000 to 44999
+      Pick 1 x P2
+      * PUMP: need 1
+        * replaced by P2: need 1, 1 in stock
+
+    Job for serials 45000 to 49999
+      Order 1 x P3
+      * PUMP: need 1
+        * replaced by P3: need 1, 0 in stock + 1 to order
+
+    """
+  with_tool(() => {
+    write_file(
+      "pumps",
+      "replace PUMP -> P2 for ..44999\nreplace PUMP -> P3 for 45000..\nstock P2 1",
+    )
+    expect run_command("job pumps PUMP --serial 40000..49999 --out job.svg")
+      == CommandResult { stdout: expected }
+    expect (read_file("job.svg") else "").contains(">{notice}</text>")
+  })
 }
 
 test "a job's picture names its serials as its text does" with scenarios {
