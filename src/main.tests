@@ -1016,7 +1016,11 @@ test "a job for a range prints for each of its serials what that serial gets alo
     names = List.filled_by(model.part_count, part => "part P{part} Spare\n").join("")
     write_file("world", names + world.written())
     printed = run_command("job world {parts} -s {possible.first}..{possible.last}").stdout
-    plans = printed.split_text("\n\n").map(plan => {
+    blocks = printed.split_text("\n\n").map(block => Text(block))
+    notices = reader.notices_for(printed.count("Job for"))
+    expect blocks[..notices.size] == notices
+
+    plans = blocks[notices.size..].map(plan => {
       (title, rest) = plan.trim_end().cut('\n')
       (reader.job_ranges(title), Text(rest else ""))
     })

@@ -278,7 +278,14 @@ fn check_job(catalog: Catalog, wanted: Items, possible: Range) {
 
   // A band has all that's drawn from its banner down to the next.
   tops = all.filter(shape => shape.class == "banner").map(banner => banner.start().y)
-  expect tops.size == bands.size and tops[0] == 0
+  expect tops.size == bands.size
+
+  // Only a notice is above the first, and its words are inside its frame.
+  above = all[1..].filter(shape => shape.start().y < tops[0])
+  words = above.filter(shape => shape.tag == "text")
+  expect words.map(shape => shape.text) == reader.notices_for(bands.size)
+  expect words.all(shape => above[0].holds(shape)) and frames[0].start().y == 0
+
   for at, band in bands {
     end = tops.get(at + 1) else Int.max_value()
     own = groups.filter(group => group.shapes.any(shape => tops[at] <= shape.start().y < end))

@@ -43,6 +43,12 @@ pub fn job_ranges(title: Str) -> List<Range> {
   ranges_named("Serial{rest}")
 }
 
+// Returns what a job with this many plans should say before the first of them.
+pub fn notices_for(plans: Int) -> List<Text> {
+  if plans == 1 { return [] }
+  ["{plans} plans for different serials. Pick and order for just one of them."]
+}
+
 fn range_named(phrase: Str) -> Range {
   match phrase.words().list() {
     ["up", "to", last] => Range { first: 0, last: number(last) }
