@@ -1,11 +1,7 @@
 # Notes
 
 ## Open questions
-- **What should a job do if the serials of its range need different plans?** The ticket only shows
-  ranges with one plan. A plan for one serial could send another the wrong part (rule 2), and one that
-  had to suit them all could miss a route or order too much (rules 6 and 10). So the range is split
-  as a card's is, and each plan is given under its own serials, such as "Job for serials 40000 to
-  44999". They're alternatives: each has the whole stock, and only one is to be picked and ordered.
+None.
 
 ## Rules that must always hold
 1. I'm never sent backward along a one-way replacement.

@@ -52,7 +52,9 @@ to order and what it can't supply, and then has the highlighted lines of each ke
 
 A job names its serials in a card's words, as in "Job for serials 40000 to 49999". If the serials of
 a range need different plans, each plan is given under its own serials. They're alternatives, which
-each have the whole stock, so pick and order for just one of them.
+each have the whole stock, so the text and the picture then begin with a line such as this:
+
+    2 plans for different serials. Pick and order for just one of them.
 
 `--out` also saves every plan's lists and route as one picture, with what's on order in amber. It
 never overwrites the catalog. The exit code is 0 even if something is ordered or left out.

@@ -19,7 +19,8 @@ pub fn outline(catalog: Catalog, card: Card) -> Text {
 }
 
 pub fn of_job(catalog: Catalog, bands: [JobBand]) -> Text {
-  bands.map(band => of_job_band(catalog, band)).join("\n")
+  plans = bands.map(band => of_job_band(catalog, band)).join("\n")
+  if wording.job_notice(bands.size) is some(notice) { "{notice}\n\n{plans}" } else { plans }
 }
 
 fn of_job_band(catalog: Catalog, band: JobBand) -> Text {

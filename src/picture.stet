@@ -60,6 +60,7 @@ pub fn of_job(catalog: Catalog, bands: [JobBand], possible: Range) -> Text {
 
   lists = bands.map(band => job_lists(catalog, band.job))
   var sheet = Sheet(columns, lists.flat_map(own => own.flat_map(list => list.chips)))
+  if wording.job_notice(bands.size) is some(notice) { sheet.add_warning(notice) }
   for at, band in bands {
     sheet.add_heading(wording.job_title(band.ranges), none)
     sheet.add_job(catalog, lists[at], band.job.trails)
@@ -114,6 +115,15 @@ fn Sheet.document(self, title: Str) -> Text {
 
     """
   document.xml()
+}
+
+// Adds a strip across the sheet, in the red of a part that can't be had.
+fn Sheet.add_warning(edit self, words: Str) {
+  lines = lettering.wrap(:subheading, words, @width - 2 * margin)
+  strip = Rect { left: 0, top: @bottom, width: @width, height: lettering.height_of(lines) + 24 }
+  @svg.add(shapes.rectangle("no-route", strip, 0))
+  @svg.add(shapes.text(lines, margin, strip.top + 12))
+  @bottom = strip.bottom() + chip_gap
 }
 
 // This widens the sheet if a word wouldn't fit.

@@ -8,6 +8,12 @@ pub const contested = "not enough stock for all of these together"
 
 pub fn job_title(ranges: [Range]) -> Text { "Job for {serials_of(ranges).lower_ascii()}" }
 
+// Returns what a job with this many plans says before the first, so that nobody fills them all.
+pub fn job_notice(plans: Int) -> Text? {
+  if plans == 1 { return none }
+  "{plans} plans for different serials. Pick and order for just one of them."
+}
+
 pub fn serials_of(ranges: [Range]) -> Text {
   if ranges == [serials.every_serial] { return "All serials" }
   if ranges is [only] and only.first == only.last { return "Serial {only.first}" }
