@@ -62,3 +62,49 @@ test "the parts that are kept, and their order, are the model's" (seed: u32) {
 fn numbered(items: [Item]) -> List<(Int, Int)> {
   items.map(item => (number_of(item.part), Int(item.quantity)))
 }
+
+// Each part's lines, which only lead to later parts. An item is a part and its quantity.
+type Lines = List<List<List<(Int, Int)>>>
+
+// Returns the fewest pieces to order for the parts from `part` on, by trying every way to give each
+// missing piece to a line. Those before `first_line` have had their share.
+fn fewest_pieces(lines: Lines, edit missing: [Int], part: Int, first_line: Int) -> Int {
+  own = lines.get(part) else return 0
+  if own.is_empty() or missing[part] <= 0 {
+    return max(missing[part], 0) + fewest_pieces(lines, edit missing, part + 1, 0)
+  }
+
+  var fewest = Int.max_value()
+  for at in first_line..own.size {
+    times = if at == own.size - 1 { missing[part] } else { 1 }
+    change = own[at] + [(part, -1)]
+    for (each, quantity) in change { missing[each] += times * quantity }
+    fewest = min(fewest, fewest_pieces(lines, edit missing, part, at))
+    for (each, quantity) in change { missing[each] -= times * quantity }
+  }
+
+  fewest
+}
+
+test "the order is the smallest when lines take many pieces of scarce hardware" (seed: u32) {
+  var rng = random.new(seed), lines: Lines = List.filled(12, [])
+  var text = "kit ALL = P0 + P1 + P2 + P3 + P4 + P5\n", missing = List.filled(12, 0)
+  for part in 0..7 {
+    for _ in 0..if part == 6 { 1 } else { 2 + rng.below(2) } {
+      first = max(part + 1, 6)
+      items = List.filled_by(2, _ => (first + rng.below(12 - first), 1 + rng.below(24)))
+      lines[part].push(items)
+      text.add("replace P{part} -> {items.map(((each, count)) => "{count} x P{each}").join("+")}\n")
+    }
+  }
+
+  for part in 0..12 {
+    missing[part] = if part < 6 { 1 + rng.below(2) } else { -rng.below(50) }
+    if part >= 6 { text.add("stock P{part} {-missing[part]}\n") }
+  }
+
+  parsed = parser.parse(text)
+  wanted = List.filled_by(6, part => Item { part: "P{part}", quantity: missing[part] })
+  expect smallest(Network(parsed, "ALL", 0), wanted)?.sum(item => item.quantity)
+    == fewest_pieces(lines, edit missing, 0, 0)
+}

@@ -57,3 +57,38 @@ expect_equal "six parts for a range" "$(pieces_ordered)" 43
 { cat two; stock P3 42482 P6 44204; } > catalog
 answer job catalog P0:2934 P1:1007 --serial 1
 expect_equal "two parts" "$(pieces_ordered)" 19212282
+
+# Prints rows of random numbers. Each is up to its argument, times a scale that's drawn for the row.
+draws() {
+  awk -v rows="$1" -v scales="$2" -v sizes="$3" '
+    function draw(size) { seed = seed * 16807 % 2147483647; return int(seed / 2147483647 * size) }
+    BEGIN {
+      seed = 12345
+      scale_count = split(scales, scale); size_count = split(sizes, size)
+      for (row = 0; row < rows; row++) {
+        by = scale[1 + draw(scale_count)]
+        for (at = 1; at <= size_count; at++) printf "%.0f ", 1 + draw(size[at] * by)
+        print ""
+      }
+    }'
+}
+
+# The same shapes, with other stock and counts, and with some restrictions.
+draws 300 "1 1 1 2 10 1000 1000000" "4 4 2 5 4 2 9 2 45 22 90 42 40 80" > rows
+while read -r p0 p2 p3 p4 p5 p6 n2c n4b screw clip clamp seal bolt nut; do
+  {
+    cat six
+    stock N2C $n2c N4B $n4b SCREW $screw CLIP $clip CLAMP $clamp SEAL $seal BOLT $bolt NUT $nut
+    printf 'only N0B for ..4\nreplace P5 -> N5B + 6 x BOLT for 8..\n'
+  } > catalog
+  answer job catalog P0:$p0 P2:$p2 P3:$p3 P4:$p4 P5:$p5 P6:$p6 --serial ..
+done < rows
+
+draws 300 "1 1 1 10 1000 1000000" "5000 3000 90000 90000 9000 90000 900000" > rows
+while read -r p0 p1 p3 p6 p2 p5 p7; do
+  { cat two; stock P3 $p3 P6 $p6; } > catalog
+  answer job catalog P0:$p0 P1:$p1 --serial 1
+
+  { stock P2 $p2 P5 $p5 P7 $p7; echo 'only P2 for ..4'; } >> catalog
+  answer job catalog P0:$p0 P1:$p1 --serial ..
+done < rows
