@@ -3,7 +3,7 @@
 // This is Gomory's cutting-plane method. The dual simplex method finds the best answer in
 // fractions. While that isn't whole, a cut adds an inequality that it breaks and that every whole
 // answer keeps. All the arithmetic is exact.
-import big { Integer }
+import ./whole { Whole }
 
 // A constant, plus a multiple of some of the unknowns. Each term is an unknown and its factor.
 pub data Sum { constant: Int = 0, terms: List<(Size, Int)> }
@@ -30,29 +30,25 @@ pub fn least(count: Size, goals: [Sum], limits: [Sum]) -> List<Int>? {
   }
 
   rows[first_unknown..first_limit].map(row => {
-    divide(row.constant, row.divisor).quotient.to_int()
+    row.constant.floor_div(row.divisor).to_int()
       else panic("the limits keep each unknown within an Int")
   })
 }
 
 // A sum in terms of the *columns*, all over a positive divisor. The columns are at first the
 // unknowns. Each stands for a whole number that can't be negative, and is 0 in the current answer.
-data Row { constant: Integer, terms: Map<Size, Integer>, divisor: Integer }
+data Row { constant: Whole, terms: Map<Size, Whole>, divisor: Whole }
 
 fn Row.new(sum: Sum) -> Row {
-  var row = Row {
-    constant: Integer.from_int(sum.constant),
-    terms: Map(),
-    divisor: Integer.from_int(1),
-  }
+  var row = Row { constant: Whole(sum.constant), terms: Map(), divisor: Whole(1) }
 
-  for (column, factor) in sum.terms { row.add(column, Integer.from_int(factor)) }
+  for (column, factor) in sum.terms { row.add(column, Whole(factor)) }
   row
 }
 
-fn Row.factor(self, column: Size) -> Integer { @terms.get(column) else Integer.from_int(0) }
+fn Row.factor(self, column: Size) -> Whole { @terms.get(column) else Whole(0) }
 
-fn Row.add(edit self, column: Size, factor: Integer) {
+fn Row.add(edit self, column: Size, factor: Whole) {
   sum = @factor(column).add(factor)
   if sum.is_zero() { _ = @terms.swap_remove(column) } else { @terms[column] = sum }
 }
@@ -84,19 +80,19 @@ fn remove_forced(edit rows: [Row], goal_count: Size, first_limit: Size) {
 
 // Returns the columns whose factors are positive.
 fn Row.raisers(self) -> List<Size> {
-  @terms.filter_map((column, factor) => if factor.negative { none } else { some(column) })
+  @terms.filter_map((column, factor) => if factor.sign() < 0 { none } else { some(column) })
 }
 
 // Returns a further limit that whole numbers keep if they keep this one: its mixed-integer
 // rounding. If a kit has two hoses and one is in stock, this rules out half a kit that needs no
 // more hoses. Cuts alone would go through the combinations of such halves.
 fn Row.rounding(self) -> Row? {
-  var step = Integer.from_int(1)
+  var step = Whole(1)
   for _, factor in @terms {
-    if factor.neg().compare(step) > 0 { step = factor.neg() }
+    if step.is_below(factor.neg()) { step = factor.neg() }
   }
 
-  left = divide(@constant, step).remainder
+  left = @constant.floor_mod(step)
   if left.is_zero() { return none }
 
   var row = Row { constant: rounded(@constant, step, left), terms: Map(), divisor: @divisor }
@@ -105,26 +101,26 @@ fn Row.rounding(self) -> Row? {
 }
 
 // Counts up to `number`, skipping the first `left` of every `step`.
-fn rounded(number: Integer, step: Integer, left: Integer) -> Integer {
-  steps = divide(number, step)
-  whole = steps.quotient.mul(step.sub(left))
-  if steps.remainder.compare(left) > 0 { whole.add(steps.remainder.sub(left)) } else { whole }
+fn rounded(number: Whole, step: Whole, left: Whole) -> Whole {
+  steps = number.floor_div(step).mul(step.sub(left))
+  over = number.floor_mod(step).sub(left)
+  if over.sign() > 0 { steps.add(over) } else { steps }
 }
 
 // Returns a row that has to be at least 0 but isn't, or none if the current answer will do. The
 // rows before `first_unknown` may be negative.
 fn first_broken(rows: [Row], first_unknown: Size) -> Row? {
-  if rows[first_unknown..].first_where(row => row.constant.negative) is some(row) { return row }
+  if rows[first_unknown..].first_where(row => row.constant.sign() < 0) is some(row) { return row }
 
   // This cut rounds the first fraction up. With any other, the search might never end.
-  row = try rows.first_where(row => not divide(row.constant, row.divisor).remainder.is_zero())
+  row = try rows.first_where(row => not row.constant.floor_mod(row.divisor).is_zero())
   var cut = Row {
-    constant: divide(row.constant.neg(), row.divisor).remainder.neg(),
+    constant: row.constant.neg().floor_mod(row.divisor).neg(),
     terms: Map(),
     divisor: row.divisor,
   }
 
-  for column, factor in row.terms { cut.add(column, divide(factor, row.divisor).remainder) }
+  for column, factor in row.terms { cut.add(column, factor.floor_mod(row.divisor)) }
   cut
 }
 
@@ -145,7 +141,8 @@ fn cheapest(columns: [Size], row: Row, broken: Row) -> List<Size> {
   for column in columns[1..] {
     order = row.factor(column)
       .mul(broken.factor(best[0]))
-      .compare(row.factor(best[0]).mul(broken.factor(column)))
+      .sub(row.factor(best[0]).mul(broken.factor(column)))
+      .sign()
     if order < 0 { best.clear() }
     if order <= 0 { best.push(column) }
   }
@@ -166,19 +163,13 @@ fn Row.substitute(edit self, column: Size, other: Row) {
 
   if @divisor.to_int() == 1 { return }
 
-  var common = @divisor.magnitude.gcd(@constant.magnitude)
-  for _, factor in @terms { common = common.gcd(factor.magnitude) }
-
-  shared = common.to_integer()
-  @update(number => divide(number, shared).quotient)
+  var common = @divisor.gcd(@constant)
+  for _, factor in @terms { common = common.gcd(factor) }
+  @update(number => number.floor_div(common))
 }
 
-fn Row.update(edit self, change: fn(Integer) -> Integer) {
+fn Row.update(edit self, change: fn(Whole) -> Whole) {
   @constant = change(@constant)
   @divisor = change(@divisor)
   for _, edit factor in @terms { factor = change(factor) }
-}
-
-fn divide(number: Integer, divisor: Integer) -> big.Division {
-  number.div_rem_floor(divisor) else panic("a divisor is positive")
 }
