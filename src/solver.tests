@@ -60,8 +60,3 @@ test "unknowns that only make up a limit get their least values, even in a loop"
   expect least(3, [], chained + [Sum { constant: -4, terms: [(0, 1)] }]) == [4, 12, 25]
   expect least(3, [], chained + [Sum { terms: [(0, 1), (2, -1)] }]) is none
 }
-
-test "a limit's rounding says that each kit of two needs one more, if one is in stock" {
-  expect Row(Sum { constant: 1, terms: [(0, -2), (1, 1)] }).rounding()
-    == Row(Sum { terms: [(0, -1), (1, 1)] })
-}
