@@ -41,11 +41,27 @@ pub fn Row.raisers(self) -> List<Size> {
 // These are about the row's value in the current answer.
 pub fn Row.is_whole(self) -> Bool { @constant.floor_mod(@divisor).is_zero() }
 pub fn Row.ceiling(self) -> Whole { @constant.neg().floor_div(@divisor).neg() }
+pub fn Row.value(self) -> F64 { @constant.to_float() / @divisor.to_float() }
+
+// Returns how far the row's value is above `number`, times its divisor.
+pub inline fn Row.excess(self, number: Whole) -> Whole { @constant.sub(number.mul(@divisor)) }
+
+pub fn Row.neg(self) -> Row { @mapped(@constant.neg(), factor => factor.neg()) }
 
 fn Row.mapped(self, take constant: Whole, change: fn(Whole) -> Whole) -> Row {
   var terms = @terms.map(term => Term { column: term.column, factor: change(term.factor) })
   terms.retain(term => not term.factor.is_zero())
   Row { constant, terms, divisor: @divisor }
+}
+
+// Returns a limit that whole numbers keep just when they keep this one, and that fewer fractions
+// do. If screws are only taken in pairs, an odd one is no use.
+pub fn Row.reduced(take self) -> Row {
+  var common = Whole(0)
+  for term in @terms { common = common.gcd(term.factor) }
+  if common.is_zero() { return self }
+
+  @mapped(@constant.floor_div(common), factor => factor.floor_div(common))
 }
 
 // Returns a further limit that whole numbers keep if they keep this one: its mixed-integer

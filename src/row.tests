@@ -19,3 +19,8 @@ test "a limit's rounding says that each kit of two needs one more, if one is in 
   expect Row(Sum { constant: 1, terms: [(0, -2), (1, 1)] }).rounding()
     == Row(Sum { terms: [(0, -1), (1, 1)] })
 }
+
+test "a limit on pairs is reduced to a whole number of pairs" {
+  expect row_of(53, [-2, -6]).reduced() == row_of(26, [-1, -3])
+  expect row_of(-5, [2, -6]).reduced() == row_of(-3, [1, -3])
+}

@@ -22,6 +22,14 @@ test "an odd number isn't the sum of even ones, however large it is" {
   expect least(3, [], [at_least, at_most]) is none
 }
 
+// The least total, and then the least of each unknown in turn.
+const tie_breaks: List<Sum> = [
+  Sum { terms: [(0, 1), (1, 1), (2, 1)] },
+  Sum { terms: [(0, 1)] },
+  Sum { terms: [(1, 1)] },
+  Sum { terms: [(2, 1)] },
+]
+
 fn check_random_problems(seed: u32) {
   var rng = random.new(seed)
   for _ in 0..10 {
@@ -41,7 +49,15 @@ fn check_random_problems(seed: u32) {
       .filter(values => limits.all(limit => limit.at(values) >= 0))
       .sorted_by(values => (goals.map(goal => goal.at(values)), values.sum(), values))
       .first()
-    expect least(3, goals, limits) == best
+    expect least(3, goals + tie_breaks, limits) == best
+
+    // Without those, any of the answers that tie will do.
+    found = least(3, goals, limits)
+    expect found.map(values => goals.map(goal => goal.at(values)))
+      == best.map(values => goals.map(goal => goal.at(values)))
+    if found is some(values) {
+      expect values.all(value => value >= 0) and limits.all(limit => limit.at(values) >= 0)
+    }
   }
 }
 

@@ -22,6 +22,11 @@ pub fn Whole.to_int(self) -> Int? {
   if self is :small(number) { number } else { none }
 }
 
+// Returns roughly how long it takes to work with the number, where a small one takes 1.
+pub fn Whole.cost(self) -> Int {
+  if self is :large(number) { 20 * (1 + number.magnitude.limbs.size) } else { 1 }
+}
+
 pub fn Whole.sign(self) -> Int {
   match self {
     :small(number) => number.sign()
@@ -80,4 +85,12 @@ pub fn Whole.gcd(self, other: Whole) -> Whole {
   }
 
   narrowed(@widened().magnitude.gcd(other.widened().magnitude).to_integer())
+}
+
+// This is only approximate, and stops at the largest float.
+pub fn Whole.to_float(self) -> F64 {
+  match self {
+    :small(number) => F64(number)
+    :large(number) => number.to_float() else F64(number.sign()) * F64.max_value()
+  }
 }
