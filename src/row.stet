@@ -43,6 +43,10 @@ pub fn Row.is_whole(self) -> Bool { @constant.floor_mod(@divisor).is_zero() }
 pub fn Row.ceiling(self) -> Whole { @constant.neg().floor_div(@divisor).neg() }
 pub fn Row.value(self) -> F64 { @constant.to_float() / @divisor.to_float() }
 
+pub fn Row.is_nearer_ceiling(self) -> Bool {
+  not @constant.floor_mod(@divisor).mul(Whole(2)).is_below(@divisor)
+}
+
 // Returns how far the row's value is above `number`, times its divisor.
 pub inline fn Row.excess(self, number: Whole) -> Whole { @constant.sub(number.mul(@divisor)) }
 

@@ -1,4 +1,9 @@
 // Finds whole numbers that satisfy some linear inequalities, without counting through them.
+//
+// There are two methods, and both are exact. Cuts are quick on most problems, even large ones, but
+// can creep for minutes on a small one. Branching is quick on those, and slow on some others. So
+// they take turns, with equal work, until one of them has the answer.
+import ./branching
 import ./tableau { Tableau }
 
 // A constant, plus a multiple of some of the unknowns. Each term is an unknown and its factor.
@@ -9,6 +14,34 @@ pub data Sum { constant: Int = 0, terms: List<(Size, Int)> }
 // unknown's factor has to be positive in the first goal that has it, and the limits have to bound
 // the total.
 pub fn least(count: Size, goals: [Sum], limits: [Sum]) -> List<Int>? {
-  var cutting = Tableau(count, goals, limits)
-  if cutting.cut_until(Int.max_value()) is :solved { cutting.answer() } else { none }
+  var start = Tableau(count, goals, limits)
+  order = branching_order(start)
+  if not start.relax() { return none }
+
+  var cutting = copy start, allowed = 2 * start.work
+  found = branching.least(start, order, work => {
+    allowed += work
+    match cutting.cut_until(allowed) {
+      :solved => fail Finished { answer: cutting.answer() }
+      :impossible => fail Finished { answer: none }
+      :unfinished => {}
+    }
+  }) catch Finished(finished) {
+    return finished.answer
+  }
+
+  found?.answer()
+}
+
+// The cuts got there first.
+data Finished { answer: List<Int>? }
+
+// Returns the unknowns' rows, with those that move the limits most first. Once the kits are whole,
+// the screws tend to be whole too, or are easily rounded.
+fn branching_order(start: Tableau) -> List<Size> {
+  weights = start.weights()
+  List
+    .filled_by(weights.size, unknown => Size(unknown))
+    .sorted_by(unknown => -weights[unknown])
+    .map(unknown => start.row_of(unknown))
 }

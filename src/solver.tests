@@ -22,6 +22,18 @@ test "an odd number isn't the sum of even ones, however large it is" {
   expect least(3, [], [at_least, at_most]) is none
 }
 
+test "neither method counts through a long line of fractions" {
+  // x and y are equal, and x + y is 2z + 1. No one limit shows that this can't be.
+  limits: List<Sum> = [
+    Sum { terms: [(0, 1), (1, -1)] },
+    Sum { terms: [(0, -1), (1, 1)] },
+    Sum { constant: -1, terms: [(0, 1), (1, 1), (2, -2)] },
+    Sum { constant: 1, terms: [(0, -1), (1, -1), (2, 2)] },
+    Sum { constant: Int.max_value(), terms: [(0, -1)] },
+  ]
+  expect each(Method.all).least(3, [], limits) is none
+}
+
 // The least total, and then the least of each unknown in turn.
 const tie_breaks: List<Sum> = [
   Sum { terms: [(0, 1), (1, 1), (2, 1)] },
@@ -30,7 +42,19 @@ const tie_breaks: List<Sum> = [
   Sum { terms: [(2, 1)] },
 ]
 
-fn check_random_problems(seed: u32) {
+type Method = both | cuts | branching
+
+// Either method may be the first to finish, so each has to be right alone.
+fn Method.least(self, count: Size, goals: [Sum], limits: [Sum]) -> List<Int>? {
+  var start = Tableau(count, goals, limits)
+  match self {
+    :both => least(count, goals, limits)
+    :cuts => if start.cut_until(Int.max_value()) is :solved { start.answer() } else { none }
+    :branching => branching.least(start, branching_order(start), _ => {})?.answer()
+  }
+}
+
+fn check_random_problems(method: Method, seed: u32) {
   var rng = random.new(seed)
   for _ in 0..10 {
     var limits = List.filled_by(1 + rng.below(4), _ => Sum {
@@ -49,10 +73,10 @@ fn check_random_problems(seed: u32) {
       .filter(values => limits.all(limit => limit.at(values) >= 0))
       .sorted_by(values => (goals.map(goal => goal.at(values)), values.sum(), values))
       .first()
-    expect least(3, goals + tie_breaks, limits) == best
+    expect method.least(3, goals + tie_breaks, limits) == best
 
     // Without those, any of the answers that tie will do.
-    found = least(3, goals, limits)
+    found = method.least(3, goals, limits)
     expect found.map(values => goals.map(goal => goal.at(values)))
       == best.map(values => goals.map(goal => goal.at(values)))
     if found is some(values) {
@@ -62,10 +86,12 @@ fn check_random_problems(seed: u32) {
 }
 
 test "the answer is the one that trying every number finds" (seed: u32) {
-  check_random_problems(seed)
+  for method in Method.all { check_random_problems(method, seed) }
 }
 
-test "a problem that never ends if cuts round down is solved" { check_random_problems(176397895) }
+test "a problem that never ends if cuts round down is solved" {
+  check_random_problems(each(Method.all), 176397895)
+}
 
 test "unknowns that only make up a limit get their least values, even in a loop" {
   // y is at least 3x, z is at least 2y + 1, and x is at least 4.

@@ -15,6 +15,10 @@ fn Span.narrow(edit self, other: Span) {
   if other.most is some(new) and not (@most is some(own) and own.is_below(new)) { @most = new }
 }
 
+fn Span.is_empty(self) -> Bool {
+  @least is some(low) and @most is some(high) and high.is_below(low)
+}
+
 // If `row` is outside the span, returns a row that's below 0, and has to be raised to bring it in.
 fn Span.broken_by(self, row: Row) -> Row? {
   if @least is some(end) and row.excess(end).sign() < 0 {
@@ -108,11 +112,42 @@ fn remove_forced(edit rows: [Row], goal_count: Size, first_limit: Size) {
 
 pub fn Tableau.row_of(self, unknown: Size) -> Size { @goal_count + 1 + unknown }
 
+// Returns how much each unknown moves the limits. This is only right before anything is solved.
+pub fn Tableau.weights(self) -> List<F64> {
+  var weights = List.filled(@first_limit - @row_of(0), 0.0)
+  for row in @rows[@first_limit..] {
+    for term in row.terms { weights[term.column] += term.factor.to_float().abs() }
+  }
+
+  weights
+}
+
 // Returns the unknowns, which have to be whole by now.
 pub fn Tableau.answer(self) -> List<Int> {
   @rows[@row_of(0)..@first_limit].map(row => {
     row.ceiling().to_int() else panic("the limits keep each unknown within an Int")
   })
+}
+
+// Keeps a row within `span` too. The answer is out of date until `relax` is called.
+pub fn Tableau.narrow(edit self, at: Size, span: Span) {
+  @spans[at].narrow(span)
+  @gaps[at] = @spans[at].gap_to(@rows[at])
+}
+
+// Whether a row may still have any value in `span`.
+pub fn Tableau.allows(self, at: Size, take span: Span) -> Bool {
+  span.narrow(@spans[at])
+  not span.is_empty()
+}
+
+// Finds the best answer in fractions, or returns false if there's none.
+pub fn Tableau.relax(edit self) -> Bool {
+  while @most_broken() is some(broken) {
+    if not @pivot(broken) { return false }
+  }
+
+  true
 }
 
 // Goes on toward the best whole answer, until `work` has been done in all.

@@ -58,6 +58,10 @@ expect_equal "six parts for a range" "$(pieces_ordered)" 43
 answer job catalog P0:2934 P1:1007 --serial 1
 expect_equal "two parts" "$(pieces_ordered)" 19212282
 
+# Branching has to hold an unknown at one number here. If it only bounds it, it creeps as cuts do.
+{ cat two; stock P3 926054 P6 5248 P2 475 P5 36 P7 789532; } > catalog
+answer job catalog P0:2910 P1:2268 --serial 1
+
 # Prints rows of random numbers. Each is up to its argument, times a scale that's drawn for the row.
 draws() {
   awk -v rows="$1" -v scales="$2" -v sizes="$3" '
