@@ -96,3 +96,18 @@ while read -r p0 p1 p3 p6 p2 p5 p7; do
   { stock P2 $p2 P5 $p5 P7 $p7; echo 'only P2 for ..4'; } >> catalog
   answer job catalog P0:$p0 P1:$p1 --serial ..
 done < rows
+
+# OLD is replaced by 36 parts, which each have three lines for two of six kinds of hardware.
+awk 'BEGIN {
+  printf "replace OLD -> P0"; for (i = 1; i < 36; i++) printf " + P" i; print ""
+  for (i = 0; i < 36; i++) for (j = 0; j < 3; j++) {
+    a = (i + j) % 6; b = (a + 1 + (i * i + j) % 5) % 6
+    print "replace P" i " -> " 2 + (3 * i + 5 * j) % 7 * 2 " x H" a " + " 2 + (5 * i + 2 * j) % 4 * 2 " x H" b
+  }
+}' > hardware
+
+for count in $(seq 20 66); do
+  { cat hardware; stock H0 $count H1 $count H2 $count H3 $count H4 $count H5 $count; } > catalog
+  answer show catalog OLD
+  expect_equal "no route with $count of each" "$(grep -c 'No route to stock' out)" $((count < 54))
+done
