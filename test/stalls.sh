@@ -111,3 +111,36 @@ for count in $(seq 20 66); do
   answer show catalog OLD
   expect_equal "no route with $count of each" "$(grep -c 'No route to stock' out)" $((count < 54))
 done
+
+draws 30 1 "23 23 23 23 23 23" > rows
+while read -r a b c d e f; do
+  {
+    cat hardware
+    stock H0 $((43 + a)) H1 $((43 + b)) H2 $((43 + c)) H3 $((43 + d)) H4 $((43 + e)) H5 $((43 + f))
+  } > catalog
+  answer show catalog OLD
+done < rows
+
+# Other kits, with one or two of each part. The stock is just what each part's smallest line needs,
+# so there's a route. With one piece fewer there's none.
+for size in 20 28 36 44 52 60; do
+  for short in 0 1; do
+    draws $size 1 "2 6 5 14 8 6 5 14 8 6 5 14 8" | awk -v short=$short '
+      {
+        kit = kit (NR > 1 ? " + " : "") $1 " x P" NR
+        best = 2
+        for (at = 2; at < NF; at += 4) {
+          print "replace P" NR " -> " $(at + 2) " x H" $at % 6 " + " $(at + 3) " x H" ($at + $(at + 1)) % 6
+          if ($(at + 2) + $(at + 3) < $(best + 2) + $(best + 3)) best = at
+        }
+        stock[$best % 6] += $1 * $(best + 2)
+        stock[($best + $(best + 1)) % 6] += $1 * $(best + 3)
+      }
+      END {
+        print "replace OLD -> " kit
+        for (h = 0; h < 6; h++) print "stock H" h, stock[h] - (h == 0) * short
+      }' > catalog
+    answer show catalog OLD
+    expect_equal "no route for $size parts" "$(grep -c 'No route to stock' out)" $short
+  done
+done
