@@ -50,6 +50,11 @@ pub fn Network.new(catalog: Catalog, start: Str, serial: Serial) -> Network {
 
 pub fn Network.group_of(self, part: Str) -> GroupId { id_in(@group_ids, part) }
 
+pub fn Network.is_in_loop(self, id: GroupId) -> Bool {
+  group = @groups[id]
+  group.exits.any(exit => exit.needs.any(need => @groups[need.group].level == group.level))
+}
+
 // Returns `ids` by level, so that the groups that an exit leads to come no later than its own.
 pub fn Network.deepest_first(self, ids: [GroupId]) -> List<List<GroupId>> {
   sorted = ids.sorted_by(id => -@groups[id].level)

@@ -37,13 +37,13 @@ pub type Search {
 }
 
 pub fn Search.new(network: Network) -> Search {
-  Search { network, ceilings: ceilings.of(network, :one_exit), sharer: Sharer(network) }
+  Search { network, ceilings: ceilings.of(network, :one_exit), sharer: Sharer(network, :all_exits) }
 }
 
 // Returns a way to meet all of `demands` together that keeps out of the `avoided` groups, or none
 // if there isn't one. Each decision comes after all those that ask for its group.
 pub fn Search.fill(edit self, demands: [Demand], avoided: Set<GroupId>) -> List<Decision>? {
-  @fill_unshared(demands, avoided) else @sharer.fill(demands, avoided)
+  @fill_unshared(demands, avoided) else @sharer.fill(demands, avoided, _ => {})
 }
 
 fn Search.fill_unshared(edit self, demands: [Demand], avoided: Set<GroupId>) -> List<Decision>? {

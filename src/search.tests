@@ -153,3 +153,30 @@ test "models that each replace all the others supply as many as they have betwee
   expect total == 0 or can_fill(tangle(exits, stock), 0, total, avoided)
   expect not can_fill(tangle(exits, stock), 0, total + 1, avoided)
 }
+
+// Returns a kit A whose parts compete for three kinds of hardware, some by way of each other.
+fn competing_kit(edit rng: random.Rng) -> Text {
+  var text = "kit A = {List.filled_by(6, part => "{1 + rng.below(3)} x P{part}").join(" + ")}\n"
+  for part in 0..9 {
+    text.add("stock P{part} {if part < 6 { rng.below(4) / 3 } else { 5 + rng.below(25) }}\n")
+    if part >= 6 { continue }
+    for _ in 0..2 + rng.below(2) {
+      (other, hardware) = (part + 1 + rng.below(8 - part), 6 + rng.below(3))
+      text.add("replace P{part} -> P{other} + {1 + rng.below(5)} x P{hardware}\n")
+    }
+  }
+
+  text
+}
+
+test "without loops, the search and the solver choose the same line at every fork" (seed: u32) {
+  var rng = random.new(seed)
+  for _ in 0..5 {
+    parsed = parser.parse(competing_kit(edit rng))
+    parts = Network(parsed, "A", 0)
+    var search = Search(parts), by_solver = Sharer(parts, :one_exit)
+    demands = [Demand { group: parts.group_of("A"), count: 1 }]
+    expect by_solver.fill(demands, Set(), _ => {})?.sorted_by(decision => decision.group)
+      == search.fill_unshared(demands, Set())?.sorted_by(decision => decision.group)
+  }
+}

@@ -2,15 +2,19 @@
 //
 // The groups are covered from the top down, and no choice is taken back. Ceilings alone say which
 // choices can be completed, unless branches compete for stock or loop. There the solver is asked.
+//
+// It can also be held to one exit for each group, for when `search` is slow to find such a route.
 import graph
 import sorted { SortedSet }
-import ./ceilings { most_sets }
+import ./catalog { more_than_any_stock }
+import ./ceilings { Cover, most_sets }
 import ./network { Exit, GroupId, Network }
 import ./search { Decision, Demand, Share }
 import ./solver { Sum }
 
 pub type Sharer {
   network: read Network,
+  allowed: Cover,
   ceilings: List<Int>,
   // The lower ceilings that the last search found. A loop's dead ends often avoid the same groups.
   last_avoided: Set<GroupId>,
@@ -20,6 +24,7 @@ pub type Sharer {
 // A route that's partly decided.
 type Draft {
   network: read Network,
+  allowed: Cover,
   room: List<Int>,  // The most that each group could still be asked for.
   asked: Map<GroupId, Int> = Map(),
   covered: Map<GroupId, Int> = Map(),
@@ -35,34 +40,49 @@ type Draft {
 // How many times a group takes each of some of its exits.
 data Choice { group: GroupId, exits: List<(Exit, Int)> }
 
-pub fn Sharer.new(network: Network) -> Sharer {
-  most = ceilings.of(network, :all_exits)
-  Sharer { network, ceilings: most, last_avoided: Set(), last_ceilings: most }
+// How many more times an exit is taken, for the solver to find. It's counted in steps.
+data Unknown {
+  owner: GroupId,
+  exit: Exit,
+  most: Int,
+  step: Int = 1,
+  could_share: Bool = false,  // Whether a step could leave some pieces for another exit to cover.
 }
 
-// Does what `Search.fill` does, but with no preference for routes that share nothing.
-pub fn Sharer.fill(edit self, demands: [Demand], avoided: Set<GroupId>) -> List<Decision>? {
+pub fn Sharer.new(network: Network, allowed: Cover) -> Sharer {
+  most = ceilings.of(network, allowed)
+  Sharer { network, allowed, ceilings: most, last_avoided: Set(), last_ceilings: most }
+}
+
+// Does what `Search.fill` does, but with no preference for routes that share nothing. `report` is
+// told of the solver's work, and may fail to stop it.
+pub fn Sharer.fill<E>(
+  edit self,
+  demands: [Demand],
+  avoided: Set<GroupId>,
+  report: fn(Int) fails E,
+) -> List<Decision>? {
   if demands.any(demand => avoided.has(demand.group)) or exceeds(demands, @ceilings) { return none }
   if exceeds(demands, @last_ceilings) and avoided.has_all(@last_avoided) { return none }
 
-  var draft = Draft { network: @network, room: copy @ceilings }
+  var draft = Draft { network: @network, allowed: @allowed, room: copy @ceilings }
   for id in avoided { draft.room[id] = 0 }
 
   starts = demands.map(demand => demand.group)
   levels =
     @network.deepest_first(graph.reachable(starts, id => draft.needs_of(id)).keys().reversed())
   for level in levels {
-    ceilings.set_level(edit draft.room, @network, level, :all_exits)
+    ceilings.set_level(edit draft.room, @network, level, @allowed)
   }
 
   (@last_avoided, @last_ceilings) = (avoided, draft.room)
 
   // Ceilings never rule out a good choice, so if they lead to a route, the solver would agree.
   var by_ceilings = copy draft
-  if by_ceilings.settle(demands) { return by_ceilings.decisions() }
+  if by_ceilings.settle(demands, report) { return by_ceilings.decisions() }
 
   draft.tangled = draft.find_tangled(starts, levels)
-  if draft.settle(demands) { draft.decisions() } else { none }
+  if draft.settle(demands, report) { draft.decisions() } else { none }
 }
 
 fn exceeds(demands: [Demand], most: [Int]) -> Bool {
@@ -87,7 +107,7 @@ fn Draft.find_tangled(self, starts: [GroupId], levels: [List<GroupId>]) -> Set<G
 }
 
 // Asks for `demands` and covers every group that's left short, or returns false if it can't.
-fn Draft.settle(edit self, demands: [Demand]) -> Bool {
+fn Draft.settle<E>(edit self, demands: [Demand], report: fn(Int) fails E) -> Bool {
   if not @ask(demands) { return false }
 
   while not @short.is_empty() {
@@ -99,7 +119,7 @@ fn Draft.settle(edit self, demands: [Demand]) -> Bool {
     // Ceilings can't tell whether a loop that has come back to a group will ever be left.
     if rivals.any(id => @settled.has(id) and not @tangled.has(id)) { return false }
 
-    choice = @choose(rivals) else return false
+    choice = @choose(rivals, report) else return false
     if not @cover(choice) { return false }
   }
 
@@ -118,17 +138,22 @@ fn Draft.next_rivals(self) -> List<GroupId> {
 }
 
 // Returns the first exit that can cover one of `rivals` alone, or else the first rival's shares.
-fn Draft.choose(self, rivals: [GroupId]) -> Choice? {
+fn Draft.choose<E>(self, rivals: [GroupId], report: fn(Int) fails E) -> Choice? {
   first = rivals[0]
   if not @settled.has(first) and @exits_of(first) is [only] {
     return Choice { group: first, exits: [(only, -@spare(first))] }
   }
 
-  shared = try @divide(first, @exits_of(first))
+  shared: Choice? = if @allowed is :one_exit {
+    none
+  } else {
+    try @divide(first, @exits_of(first), report)
+  }
+
   for id in rivals {
     for exit in @exits_of(id) {
       missing = -@spare(id)
-      if most_sets(exit, @room) >= missing and @divide(id, [exit]) is not none {
+      if most_sets(exit, @room) >= missing and @divide(id, [exit], report) is not none {
         return Choice { group: id, exits: [(exit, missing)] }
       }
     }
@@ -138,8 +163,8 @@ fn Draft.choose(self, rivals: [GroupId]) -> Choice? {
 }
 
 // Has each of `exits` in turn cover as many as it can of what the group is short of.
-fn Draft.divide(self, id: GroupId, exits: [Exit]) -> Choice? {
-  if @tangled.has(id) { return @solve(id, exits) }
+fn Draft.divide<E>(self, id: GroupId, exits: [Exit], report: fn(Int) fails E) -> Choice? {
+  if @tangled.has(id) { return @solve(id, exits, report) }
 
   var missing = -@spare(id), choice = Choice { group: id, exits: [] }
   for exit in exits {
@@ -153,9 +178,9 @@ fn Draft.divide(self, id: GroupId, exits: [Exit]) -> Choice? {
 
 // Divides a tangled group's shortfall so that all the rest can still be filled. In a loop, the
 // shares also cover what other groups will have to ask of it.
-fn Draft.solve(self, id: GroupId, exits: [Exit]) -> Choice? {
-  // Each unknown is how many more times an exit is taken. This group's come first.
-  var unknowns = exits.map(exit => (id, exit))
+fn Draft.solve<E>(self, id: GroupId, exits: [Exit], report: fn(Int) fails E) -> Choice? {
+  // This group's unknowns come first.
+  var unknowns = exits.map(exit => @unknown(id, exit))
   ahead = graph.reachable(@short.iter().map(((_, each)) => each), each => {
     if @tangled.has(each) { @needs_of(each) } else { [] }
   })
@@ -164,21 +189,98 @@ fn Draft.solve(self, id: GroupId, exits: [Exit]) -> Choice? {
   for each in ahead {
     is_tangled = @tangled.has(each)
     spares[each] = Sum { constant: if is_tangled { @spare(each) } else { @room[each] }, terms: [] }
-    if is_tangled and each != id { unknowns += @exits_of(each).map(exit => (each, exit)) }
+    if is_tangled and each != id {
+      unknowns += @exits_of(each).map(exit => @unknown(each, exit))
+    }
   }
 
+  forks = List
+    .filled_by(unknowns.size, at => Size(at))
+    .chunks_by(at => unknowns[at].owner)
+    .map(fork => copy fork)
+  @narrow(edit unknowns, forks)
+
   var bounds = List<Sum>()
-  for unknown, (owner, exit) in unknowns {
-    spares[owner].terms.push((unknown, 1))
-    for need in exit.needs { spares[need.group].terms.push((unknown, -need.quantity)) }
-    bounds.push(Sum { constant: most_sets(exit, @room), terms: [(unknown, -1)] })
+  for at, unknown in unknowns {
+    spares[unknown.owner].terms.push((at, unknown.step))
+    for need in unknown.exit.needs {
+      spares[need.group].terms.push((at, -need.quantity * unknown.step))
+    }
+
+    bounds.push(Sum { constant: unknown.most, terms: [(at, -1)] })
   }
 
   // The group covers no more than it has to, and then each exit takes as many as it can.
-  own = List.filled_by(exits.size, unknown => (Size(unknown), 1))
-  goals = [Sum { terms: own }] + own.map(((unknown, _)) => Sum { terms: [(unknown, -1)] })
-  times = try solver.least(unknowns.size, goals, spares.values() + bounds)
-  Choice { group: id, exits: List.filled_by(exits.size, at => (exits[at], times[at])) }
+  own = List.filled_by(exits.size, at => (Size(at), 1))
+  goals = [Sum { terms: own }] + own.map(((at, _)) => Sum { terms: [(at, -1)] })
+  switches = if @allowed is :one_exit { add_switches(edit bounds, unknowns, forks) } else { 0 }
+  steps = try solver.least_reporting(
+    unknowns.size + switches,
+    goals,
+    spares.values() + bounds,
+    switches,
+    report,
+  )
+  Choice {
+    group: id,
+    exits: List.filled_by(exits.size, at => (exits[at], steps[at] * unknowns[at].step)),
+  }
+}
+
+fn Draft.unknown(self, owner: GroupId, exit: Exit) -> Unknown {
+  Unknown { owner, exit, most: most_sets(exit, @room) }
+}
+
+// Limits each exit to the most that its group could be short of. Each of `forks` has the places of
+// one group's unknowns.
+fn Draft.narrow(self, edit unknowns: [Unknown], forks: [List<Size>]) {
+  var most_asked = Map<GroupId, i128>(), uncertain = Set<GroupId>()
+  for fork in forks.sorted_by(fork => @key(unknowns[fork[0]].owner)) {
+    id = unknowns[fork[0]].owner
+    is_looped = @network.is_in_loop(id)
+    is_certain = not is_looped and not uncertain.has(id)
+    missing = if is_looped { more_than_any_stock } else { (most_asked.get(id) else 0) - @spare(id) }
+    for at in fork {
+      edit unknown = unknowns[at]
+      unknown.most = Int(missing.clamp(0, unknown.most))
+      for need in unknown.exit.needs {
+        most_asked.get_or_insert(need.group, 0) += unknown.most * need.quantity
+        if fork.size > 1 or not is_certain { uncertain.add(need.group) }
+      }
+
+      // It covers all that's missing or nothing, and the solver is far quicker if it's told so.
+      if @allowed is :one_exit and is_certain and unknown.most > 0 {
+        (unknown.step, unknown.most) = if unknown.most == missing {
+          (unknown.most, 1)
+        } else {
+          (1, 0)
+        }
+      }
+
+      unknown.could_share = unknown.most > 0 and unknown.step < missing
+    }
+  }
+}
+
+// Holds each fork to one exit, by giving each exit a switch, which is 1 if it may be taken. Returns
+// the number of switches, which come after the unknowns.
+fn add_switches(edit limits: List<Sum>, unknowns: [Unknown], forks: [List<Size>]) -> Size {
+  var switches = 0
+  for fork in forks {
+    if fork.size == 1 or not fork.any(at => unknowns[at].could_share) { continue }
+
+    var just_one = Sum { constant: 1, terms: [] }
+    for at in fork {
+      switch = unknowns.size + switches
+      limits.push(Sum { terms: [(switch, unknowns[at].most), (at, -1)] })
+      just_one.terms.push((switch, -1))
+      switches += 1
+    }
+
+    limits.push(just_one)
+  }
+
+  switches
 }
 
 // Carries out the choice, or returns false if that asks too much of a group.

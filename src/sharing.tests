@@ -206,3 +206,26 @@ test "shares add up, are only used if they must be, and are as large as they can
     }
   }
 }
+
+test "held to one exit each, it finds a route just when the model has one" (seed: u32) {
+  var rng = random.new(seed)
+  for _ in 0..20 {
+    world = World.random(edit rng)
+    (parsed, serial) = (parser.parse(world.written()), rng.below(model.serial_count))
+    (parts, view) = (Network(parsed, "P0", serial), world.at(serial))
+    avoided = List.filled_by(rng.below(2), _ => GroupId(rng.below(parts.groups.size)))
+    var sharer = Sharer(parts, :one_exit)
+    for count in 1..8 {
+      start = Demand { group: parts.group_of("P0"), count }
+      found = sharer.fill([start], Set.of(avoided), _ => {})
+      outcome = Outcome { network: parts, view, start, decisions: found else [] }
+      expect (found is not none)
+        == view.can_supply_unshared([(0, count)], avoided.map(id => outcome.part(id)))
+      for decision in outcome.decisions {
+        expect decision.shares.size <= 1
+        expect outcome.total(outcome.needs_after(outcome.decisions), decision.group)
+          == min(decision.count, view.pooled(outcome.part(decision.group)))
+      }
+    }
+  }
+}

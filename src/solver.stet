@@ -14,12 +14,27 @@ pub data Sum { constant: Int = 0, terms: List<(Size, Int)> }
 // unknown's factor has to be positive in the first goal that has it, and the limits have to bound
 // the total.
 pub fn least(count: Size, goals: [Sum], limits: [Sum]) -> List<Int>? {
+  least_reporting(count, goals, limits, 0, _ => {})
+}
+
+// The same, but `report` is told of the work as it's done, and may fail to stop it. The last few
+// unknowns may be `switches`, which turn others on or off, and so are settled first.
+pub fn least_reporting<E>(
+  count: Size,
+  goals: [Sum],
+  limits: [Sum],
+  switches: Size,
+  report: fn(Int) fails E,
+) -> List<Int>? {
   var start = Tableau(count, goals, limits)
-  order = branching_order(start)
-  if not start.relax() { return none }
+  order = branching_order(start, switches)
+  is_possible = start.relax()
+  report(start.work)
+  if not is_possible { return none }
 
   var cutting = copy start, allowed = 2 * start.work
   found = branching.least(start, order, work => {
+    report(2 * work)
     allowed += work
     match cutting.cut_until(allowed) {
       :solved => fail Finished { answer: cutting.answer() }
@@ -38,10 +53,10 @@ data Finished { answer: List<Int>? }
 
 // Returns the unknowns' rows, with those that move the limits most first. Once the kits are whole,
 // the screws tend to be whole too, or are easily rounded.
-fn branching_order(start: Tableau) -> List<Size> {
+fn branching_order(start: Tableau, switches: Size = 0) -> List<Size> {
   weights = start.weights()
   List
     .filled_by(weights.size, unknown => Size(unknown))
-    .sorted_by(unknown => -weights[unknown])
+    .sorted_by(unknown => (unknown < weights.size - switches, -weights[unknown]))
     .map(unknown => start.row_of(unknown))
 }
