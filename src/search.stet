@@ -4,6 +4,9 @@
 // Branches can't be judged apart, since two of them may want the same few screws. So this is a
 // backtracking search. It settles a group only after all that could still ask for more of it, and
 // it remembers why each attempt failed, so that it doesn't retry choices that had no part in that.
+//
+// It can't add up, though. If many branches are a little short of stock between them, it may try
+// every combination. So a search that goes on for long takes turns with the solver, which can.
 import graph
 import sorted { SortedMap }
 import ./catalog { more_than_any_stock }
@@ -23,10 +26,17 @@ pub data Share { rule: Size, times: Int }
 // can't be met either.
 data Shortage { demands: Map<GroupId, Int> = Map(), closed: Set<GroupId> = Set() }
 
+// The search's turn is over. It keeps what it has learned.
+data OutOfTime {}
+
+// The search got there before the solver.
+data Finished { decisions: List<Decision>? }
+
 pub type Search {
   network: read Network,
   ceilings: List<Int>,
   sharer: Sharer,
+  exit_count: Int,
   // The demands that are still to be settled, by level and group.
   pending: SortedMap<(Int, GroupId), Int> = SortedMap.new(),
   // The groups that may not be asked for more.
@@ -34,10 +44,17 @@ pub type Search {
   decisions: List<Decision> = [],
   // What has been learned in any call, by the group whose turn it was.
   shortages: Map<GroupId, List<Shortage>> = Map(),
+  // What's left of this turn. A unit of work is about the time that it takes to check one shortage.
+  work_left: Int = 0,
 }
 
 pub fn Search.new(network: Network) -> Search {
-  Search { network, ceilings: ceilings.of(network, :one_exit), sharer: Sharer(network, :all_exits) }
+  Search {
+    network,
+    ceilings: ceilings.of(network, :one_exit),
+    sharer: Sharer(network, :all_exits),
+    exit_count: network.groups.sum(group => group.exits.size),
+  }
 }
 
 // Returns a way to meet all of `demands` together that keeps out of the `avoided` groups, or none
@@ -46,8 +63,48 @@ pub fn Search.fill(edit self, demands: [Demand], avoided: Set<GroupId>) -> List<
   @fill_unshared(demands, avoided) else @sharer.fill(demands, avoided, _ => {})
 }
 
+// These only balance the two methods' time, and were found by measuring it.
+const first_turn = 1_000_000
+const work_per_decision = 20
+const solver_work_per_unit = 4
+
 fn Search.fill_unshared(edit self, demands: [Demand], avoided: Set<GroupId>) -> List<Decision>? {
+  // In a large network, the solver takes a long time just to begin.
+  turn = first_turn + @exit_count.pow(2)
+  @backtrack(demands, avoided, turn) catch _ { @take_turns(demands, avoided, turn) }
+}
+
+// Asks the solver. Whenever that has had twice as long as the search, the search catches up.
+fn Search.take_turns(
+  edit self,
+  demands: [Demand],
+  avoided: Set<GroupId>,
+  had: Int,
+) -> List<Decision>? {
+  var by_solver = Sharer(@network, :one_exit), searched = had, solved = 0
+  by_solver.fill(demands, avoided, work => {
+    solved += work
+    if solved < 2 * searched * solver_work_per_unit { return }
+
+    turn = searched
+    searched += turn
+    decisions = @backtrack(demands, avoided, turn) catch _ { return }
+    fail Finished { decisions }
+  }) catch finished {
+    finished.decisions
+  }
+}
+
+// Searches from the start, and fails if that takes more than `work`.
+fn Search.backtrack(
+  edit self,
+  demands: [Demand],
+  avoided: Set<GroupId>,
+  work: Int,
+) -> List<Decision>? {
+  @work_left = work
   @pending.clear()
+  @decisions.clear()
   @closed = avoided
   if @obstacle(demands) is not none { return none }
 
@@ -68,6 +125,9 @@ pub fn demands_of(exit: Exit, times: Int) -> List<Demand> {
 // Settles everything that's pending. If it can't, it changes no decision and returns the reason.
 fn Search.settle(edit self) -> Shortage? {
   (level, first) = (try @pending.first()).key
+  @work_left -= work_per_decision + (@shortages.get(first)?.size else 0)
+  if @work_left < 0 { fail OutOfTime {} }
+
   if @shortages.get(first) is some(known)
       and known.first_where(each => @is_facing(each)) is some(found) {
     return found

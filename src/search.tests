@@ -177,6 +177,31 @@ test "without loops, the search and the solver choose the same line at every for
     var search = Search(parts), by_solver = Sharer(parts, :one_exit)
     demands = [Demand { group: parts.group_of("A"), count: 1 }]
     expect by_solver.fill(demands, Set(), _ => {})?.sorted_by(decision => decision.group)
-      == search.fill_unshared(demands, Set())?.sorted_by(decision => decision.group)
+      == search.backtrack(demands, Set(), Int.max_value())?.sorted_by(decision => decision.group)
   }
+}
+
+// Returns a kit A of 36 parts, which need at least 302 pieces of six kinds of hardware.
+fn hardware_kit(stock: Int) -> Text {
+  var text = "kit A = {List.filled_by(36, part => "P{part}").join(" + ")}\n"
+  for i in 0..36 {
+    for j in 0..3 {
+      (a, b) = ((i + j) % 6, (i + j + 1 + (i * i + j) % 5) % 6)
+      (x, y) = (2 + (3 * i + 5 * j) % 7 * 2, 2 + (5 * i + 2 * j) % 4 * 2)
+      text.add("replace P{i} -> {x} x H{a} + {y} x H{b}\n")
+    }
+  }
+
+  text + List.filled_by(6, kind => "stock H{kind} {stock}\n").join("")
+}
+
+test "hardware that's a little short is added up, and not tried in every combination" {
+  set_time_limit(120s)
+  expect lines_taken(hardware_kit(each(48, 53))) is none
+}
+
+test "with just enough hardware, each fork takes one line" {
+  set_time_limit(120s)
+  lines = lines_taken(hardware_kit(54)) else []
+  expect lines.map(line => (line + 1) / 3) == List.filled_by(37, fork => fork)
 }
