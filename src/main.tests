@@ -763,6 +763,139 @@ test "a job shares millions of pieces if that makes its order smaller" with scen
   expect_job(text, "RACK:3000 --serial 1", expected)
 }
 
+test "six parts that compete for six kinds of hardware get the smallest order" with scenarios {
+  text = """
+    replace P0 -> N0A + 8 x BOLT + 8 x NUT
+    replace P0 -> N0B + 4 x BOLT + 16 x SEAL
+    replace P0 -> N0C + 12 x NUT
+    replace P2 -> N2A + 10 x SCREW + 24 x SEAL
+    replace P2 -> N2B + 16 x SCREW
+    replace P2 -> N2C + 6 x SEAL + 24 x CLAMP
+    stock N2C 6
+    replace P3 -> N3A + 2 x NUT + 24 x SCREW
+    replace P3 -> N3B + 12 x NUT + 1 x SEAL
+    replace P4 -> N4A + 6 x BOLT + 1 x CLIP
+    replace P4 -> N4B + 10 x NUT + 1 x SEAL
+    stock N4B 1
+    replace P5 -> N5A + 2 x SEAL + 10 x CLIP
+    replace P6 -> N6A + 8 x CLAMP
+    replace P6 -> N6B + 4 x NUT + 12 x BOLT
+    stock SCREW 22
+    stock CLIP 11
+    replace CLIP -> 2 x CLIP0 + 2 x CLAMP
+    stock CLAMP 45
+    stock SEAL 21
+    stock BOLT 20
+    stock NUT 39
+    """
+  expected = """
+    Job for serial 1
+      Pick 20 x BOLT
+      Pick 45 x CLAMP
+      Pick 11 x CLIP
+      Pick 1 x N2C
+      Pick 1 x N4B
+      Pick 39 x NUT
+      Pick 16 x SCREW
+      Pick 12 x SEAL
+      Order 9 x CLAMP
+      Order 22 x CLIP0
+      Order 1 x N0A
+      Order 1 x N0C
+      Order 1 x N2B
+      Order 1 x N3B
+      Order 2 x N4A
+      Order 2 x N5A
+      Order 1 x N6A
+      Order 3 x NUT
+      * 2 x P0: need 2
+        * replaced by all of
+          * N0A: need 1, 0 in stock + 1 to order
+          * 8 x BOLT: need 8 (20 in all), 20 in stock
+          * 8 x NUT: need 8 (42 in all), 39 in stock + 3 to order
+        * and replaced by all of
+          * N0C: need 1, 0 in stock + 1 to order
+          * 12 x NUT: need 12 (42 in all), 39 in stock + 3 to order
+      * 2 x P2: need 2
+        * replaced by all of
+          * N2B: need 1, 0 in stock + 1 to order
+          * 16 x SCREW: need 16, 22 in stock
+        * and replaced by all of
+          * N2C: need 1, 6 in stock
+          * 6 x SEAL: need 6 (12 in all), 21 in stock
+          * 24 x CLAMP: need 24 (54 in all), 45 in stock + 9 to order
+      * P3: need 1
+        * replaced by all of
+          * N3B: need 1, 0 in stock + 1 to order
+          * 12 x NUT: need 12 (42 in all), 39 in stock + 3 to order
+          * SEAL: need 1 (12 in all), 21 in stock
+      * 3 x P4: need 3
+        * replaced by all of
+          * N4A: need 2, 0 in stock + 2 to order
+          * 6 x BOLT: need 12 (20 in all), 20 in stock
+          * CLIP: need 2 (22 in all), only 11 in stock
+            * replaced by all of
+              * 2 x CLIP0: need 22, 0 in stock + 22 to order
+              * 2 x CLAMP: need 22 (54 in all), 45 in stock + 9 to order
+        * and replaced by all of
+          * N4B: need 1, 1 in stock
+          * 10 x NUT: need 10 (42 in all), 39 in stock + 3 to order
+          * SEAL: need 1 (12 in all), 21 in stock
+      * 2 x P5: need 2
+        * replaced by all of
+          * N5A: need 2, 0 in stock + 2 to order
+          * 2 x SEAL: need 4 (12 in all), 21 in stock
+          * 10 x CLIP: need 20 (22 in all), only 11 in stock, see above
+      * P6: need 1
+        * replaced by all of
+          * N6A: need 1, 0 in stock + 1 to order
+          * 8 x CLAMP: need 8 (54 in all), 45 in stock + 9 to order
+
+    """
+  expect_job(text, "P0:2 P2:2 P3 P4:3 P5:2 P6 --serial 1", expected)
+}
+
+test "two parts in large counts get the smallest order" with scenarios {
+  text = """
+    replace P0 -> 100 x P2 + 1 x P8
+    replace P0 -> 100 x P6
+    replace P6 -> 100 x P7 + 1 x P8
+    replace P0 -> 4 x P6 + 1 x P8 + 100 x P5
+    kit P1 = 1 x P5
+    replace P1 -> 24 x P3
+    replace P7 -> 24 x P8
+    replace P2 -> 250 x P3
+    replace P5 -> 1 x P7 + 50 x P8
+    stock P3 42482
+    stock P6 44204
+    """
+  expected = """
+    Job for serial 1
+      Pick 42482 x P3
+      Pick 44180 x P6
+      Order 6686 x P3
+      Order 19205596 x P8
+      * 2934 x P0: need 2934
+        * replaced by all of
+          * 100 x P2: need 100
+            * replaced by 250 x P3: need 25000 (49168 in all), 42482 in stock + 6686 to order
+          * P8: need 1 (19205596 in all), 0 in stock + 19205596 to order
+        * and replaced by all of
+          * 4 x P6: need 10380 (44180 in all), 44204 in stock
+          * P8: need 2595 (19205596 in all), 0 in stock + 19205596 to order
+          * 100 x P5: need 259500
+            * replaced by all of
+              * P7: need 259500
+                * replaced by 24 x P8: need 6228000 (19205596 in all), 0 in stock + 19205596 to order
+              * 50 x P8: need 12975000 (19205596 in all), 0 in stock + 19205596 to order
+        * and replaced by 100 x P6: need 33800 (44180 in all), 44204 in stock, see above
+      * 1007 x P1: need 1007
+        * replaced by 24 x P3: need 24168 (49168 in all), 42482 in stock + 6686 to order
+
+    """
+  expect_job(text, "P0:2934 P1:1007 --serial 1", expected)
+}
+
 test "a box can be picked from, ordered and replaced at once" with scenarios {
   text = "pair A <-> B\nreplace A -> C\nreplace C -> D for 9\nstock A 1\nstock C 2"
   expected = """
