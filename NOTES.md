@@ -19,6 +19,7 @@ None.
 11. A card or a job for a range names no serial outside it, and gives each serial in it just what that
     serial gets alone.
 12. A catalog means the same, whichever line ends it has.
+13. Speed never costs me a route, or the smallest order.
 
 ## Other rules
 - A part is old, and gets a card, if it has a `replace` line, or if it's in a `pair` and has no stock.
@@ -36,7 +37,8 @@ None.
   wouldn't.
 - Where two forks want the same stock, one of them gives way, to a later line or by sharing.
 - Where forks loop into each other, one may pass over a line that could be filled, and which one
-  depends on the order of a kit's parts.
+  depends on the order of a kit's parts and on how hard the route is to find. It never depends on the
+  machine's speed.
 - A fork's shares are listed before its other branches, and each needs only its share.
 - A branch off the route is judged on the whole shortfall, with the stock to itself. So one that's
   "also possible" may need the last of a part that the route picks elsewhere.
@@ -66,6 +68,8 @@ None.
   but being replaced, or having a list of contents, doesn't.
 - `save` writes a `/` in a part number as `+`. It saves nothing if the catalog itself is in the
   folder under the name of any part's card.
+- `save --serial` uses the same file names, so it replaces full cards with cut-down ones. `save` gives
+  no warning of that, or of any other file that it replaces or leaves.
 - A box is drawn as partly picked if the route takes all of its stock and goes on for the rest.
 - A kit's own number can't be ordered, even at a serial for which it has no contents.
 - Ties between orders go by every `replace`, `pair` and `kit` line, read from left to right, even one

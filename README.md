@@ -142,6 +142,12 @@ Other random tests check that:
 - Serials that behave alike share a band, however their lines are worded.
 - A card for a range is the whole card, cut down.
 - Loops of 24 parts are searched in good time when no branches compete.
+- A hard search gets the same answer whichever of its methods ends first. Each is tried alone, against
+  the slow model or against every number. Only where forks loop may they take different routes.
+- Kits of up to 60 parts with just enough hardware get a route, and with one piece fewer get none,
+  within 10 seconds.
+- A catalog means the same with any mixture of line ends, and just the right words are refused as a
+  count that runs into its part.
 - The commands give the right cards, and `save` leaves no stale card of a part in the catalog.
 - The text and the SVG say what the card does, when they're read back.
 
@@ -176,7 +182,9 @@ route needs. So these are checked on random catalogs of seven parts:
 - Each serial of a range gets just the plan and the text that it gets alone, and equal plans are merged.
 - The picture says what the job does, when it's read back.
 
-The rest of a job's text only has examples.
+Jobs whose lines take many pieces of scarce hardware are compared with every way to fill them, and
+timed with random stock and counts. The line about several plans is read back from random jobs' text
+and pictures. The rest of a job's text only has examples.
 
 ## Size
 
@@ -186,31 +194,43 @@ replacements long, but one of 100,000 runs out of stack.
 Shares are worked out, and not counted through, so quantities in the millions don't slow a card. One
 with 10,000 shared forks takes under a second.
 
-Where branches compete for the same stock, finding a route is a hard problem, and the search never
-guesses. So these take several seconds, and each further part multiplies that:
-
-- a kit of 15 parts that all compete for the same 14 single spares
-- a kit that needs two of 15 models, which each replace all the others with an adapter, when there's
-  only one in stock between them
-
-Where such branches, or loops, also have to share, the time grows steeply with the number of parts.
-These take 5 to 10 seconds:
-
-- a family of 24 such models, in which a shortfall has to be shared among 23 of them
-- 150 forks in a row, whose two sides each meet again, with too little stock at the end
-- a kit of 500 parts that each have to share, and each have a loop
-
-A job of 20 parts with trails like the sample's, sharing screws and clamps, takes about 0.01 seconds,
-with or without an order, and with counts in the millions. If each part has three lines that compete
-for four scarce parts, it takes about 0.1 seconds, and the slowest of 1,500 such jobs took 0.8.
-
 A job for a range is planned again wherever a restriction along its trails begins or ends. In a
 catalog of 100,000 lines, 21 plans for 20 parts take 0.8 seconds. A part with 2,000 lines for
 different serials gives its 2,001 plans in 8 seconds.
 
-A job has a card's limits, and finding the smallest order is a hard problem too:
+Where branches compete for the same stock, finding a route or the smallest order is a hard problem.
+The program never guesses or gives up, and prints nothing while it works. One slow card holds up
+`save`. These are quick:
 
-- 14 parts that compete for 13 single spares can take a second, and 16 for 15 over 20 seconds.
-- An order within a family of 160 models that each replace all the others takes 5 seconds.
-- A job of 1,000 parts whose forks share screws takes 15 seconds, and one kit of 10,000 shared forks
-  takes 30.
+| Shape | Time |
+|-|-|
+| A job of 6 parts with up to three lines each, which share six kinds of hardware, in counts up to billions | 0.01 s, and under 1 s in all of 70,000 |
+| A job of 2 parts with about ten lines of up to 250 pieces, in counts up to billions | 0.01 s, and under 1 s in all of 60,000 |
+| A card for a kit of 36 parts with three lines each, and 20 to 66 each of six kinds of hardware | under 0.5 s, or up to 2 s if the six stocks differ |
+| A job of 1,000 parts whose forks share screws | 0.1 s |
+
+### What's still slow
+
+These were measured on one core. The random kits have their stock near the least that would do, and
+are quick with much more or much less. The time grows steeply with each shape's size.
+
+| A card for | Time |
+|-|-|
+| Other random kits of 36 parts like that one | usually 0.1 s, and the slowest of 100 took 8 s |
+| The same with 60 parts | usually 1 s, but 1 in 20 takes over 10 s, and 1 in 100 over 30 s |
+| Such kits with a second fork above some of the parts, and a few loops | with 20 parts, 1 in 100 takes over 10 s, and with 36, nearly half do |
+| A kit of 30 parts that all compete for the same 29 single spares | 4 s, and 21 s for 40 |
+| A kit that needs two of 40 models, which each replace all the others with an adapter, with one in stock between them | 5 s, and 45 s for 60 |
+| 300 forks in a row, whose two sides each meet again, with too little stock at the end | 3 s |
+| A kit of 1,000 parts that each have to share, and each have a loop | 10 s |
+
+A job has a card's limits, and these too:
+
+| A job for | Time |
+|-|-|
+| 8 to 20 parts that share six kinds of hardware, with up to 24 pieces on a line | usually 0.01 s, and the slowest of 1,500 took 3.5 s |
+| 40 such parts | usually 0.01 s, but 1 in 200 takes over 10 s |
+| Up to 6 parts in a random catalog of up to 60, with deep trails or with loops | usually 0.01 s, but about 1 in 10,000 takes over 10 s, and one with loops took over 40 s |
+| Two of the kit of 36 parts above, with 105 of each kind of hardware | 8 s |
+| 100 parts that all compete for the same 99 single spares | 15 s |
+| One kit of 10,000 shared forks | 7 s |
