@@ -212,9 +212,9 @@ test "a listed word is a mistake exactly when it's a count and a part, with no l
 
   // Each line has the word that it should be blamed for, if any.
   var rng = random.new(seed), lines = List<(Text, Text?)>()
-  for number in 0..20 {
+  for number in 10..30 {  // With two digits each, no mention of one part spells another.
     (is_count, is_named, is_real) = (rng.below(3) > 0, rng.below(3) > 0, rng.below(3) == 0)
-    part = ["p-{number}", "{100 + number}", "8x{number}B"][rng.below(3)]
+    part = ["p-{number}", "{number}", "8x{number}B"][rng.below(3)]
     word = one_of(edit rng, if is_count { counts } else { others }) + part
     (place, is_listed) = one_of(edit rng, places)
     is_mistake = is_listed and is_count and is_named and not is_real
