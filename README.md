@@ -231,6 +231,7 @@ A job has a card's limits, and these too:
 | 8 to 20 parts that share six kinds of hardware, with up to 24 pieces on a line | usually 0.01 s, and the slowest of 1,500 took 3.5 s |
 | 40 such parts | usually 0.01 s, but 1 in 200 takes over 10 s |
 | Up to 6 parts in a random catalog of up to 60, with deep trails or with loops | usually 0.01 s, but about 1 in 10,000 takes over 10 s, and one with loops took over 40 s |
+| 2 parts in a catalog of ten lines, with billions of pieces on a line | usually 0.01 s, but 1 in 10,000 took over 20 s |
 | Two of the kit of 36 parts above, with 105 of each kind of hardware | 8 s |
 | 100 parts that all compete for the same 99 single spares | 15 s |
 | One kit of 10,000 shared forks | 7 s |
