@@ -7,19 +7,16 @@ None.
 1. I'm never sent backward along a one-way replacement.
 2. A highlighted route suits my serial number at every step.
 3. A kit is only offered when I can have all of its parts. In a job, they may be picked or ordered.
-4. The quantities that I'm told to pick are exact, however deeply the kits nest.
-5. I'm never told to pick more than is in stock, even if several kits need the same part.
-6. If there's any route to stock for my serial, I'm shown one.
-7. My serial number is in exactly one of a card's branches, and that branch is right for it.
-8. The shares at a fork add up to exactly what's missing there.
-9. A job's picks and order together are exactly what its route needs, and its picks never exceed the
-   stock.
-10. I'm never told to order a discontinued part, one that doesn't fit, or more pieces than the job
-    needs.
-11. A card or a job for a range names no serial outside it, and gives each serial in it just what that
-    serial gets alone.
-12. A catalog means the same, whichever line ends it has.
-13. Speed never costs me a route, or the smallest order.
+4. What I'm told to pick and to order is exactly what my route needs, however deeply the kits nest.
+5. I'm never told to pick more than is in stock, even if several kits or a job's parts need the same
+   part.
+6. The shares at a fork add up to exactly what's missing there.
+7. If there's any route to stock for my serial, I'm shown one, however long it takes to find.
+8. I'm never told to order a discontinued part, one that doesn't fit, or more pieces than the job
+   needs, however long the smallest order takes to find.
+9. Each serial that I ask about is in exactly one of a card's bands or a job's plans, and gets there
+   just what it gets alone. No other serial is named.
+10. A catalog means the same, whichever line ends it has.
 
 ## Other rules
 - A part is old, and gets a card, if it has a `replace` line, or if it's in a `pair` and has no stock.
@@ -35,10 +32,9 @@ None.
 - Once a serial has to share somewhere, each other fork still takes its first line that can be filled,
   even if that makes a fork below it, or one that wants the same stock, share where a later line
   wouldn't.
-- Where two forks want the same stock, one of them gives way, to a later line or by sharing.
-- Where forks loop into each other, one may pass over a line that could be filled, and which one
-  depends on the order of a kit's parts and on how hard the route is to find. It never depends on the
-  machine's speed.
+- Where two forks want the same stock, one of them gives way, to a later line or by sharing. Where
+  they loop into each other, one may pass over a line that could be filled. Which one depends on the
+  order of a kit's parts and on how hard the route is to find, but never on the machine's speed.
 - A fork's shares are listed before its other branches, and each needs only its share.
 - A branch off the route is judged on the whole shortfall, with the stock to itself. So one that's
   "also possible" may need the last of a part that the route picks elsewhere.
@@ -48,20 +44,23 @@ None.
 - Each card is for one repair, so cards don't use up each other's stock. A job's parts do.
 - A part that doesn't fit a serial is a dead end there, even if it has a replacement.
 - A branch that needs the very part that it replaces, or one before that on its trail, is a dead end.
-- Ranges with the same trail share a branch of the card, even if they aren't next to each other.
+- Serials share a band if their trails are the same, and a plan if their lists are too, even if they
+  aren't next to each other. So two plans may have the same picks, and differ only in how they get
+  there. Bands and plans are in order of their first serials within the range.
 - Lines that call for the same parts are all drawn as the first of them lists its parts, so
   `B + 2 x C` and `C + B + C` are alike.
 - A part that comes up again says "see above" in place of its branches, unless they were drawn less
-  prominently there. If it's lacking, it also says "can't be supplied". If the route reaches it more
-  than once, its branches are for the total. Otherwise they may be for another quantity, so they can
-  be faded or shared there but not here, or the other way round.
-- A card's branches, and a job's plans, are in order of their first serials within the range.
+  prominently there. If it's lacking, it also says "can't be supplied". The branches above are for the
+  total if the route reaches the part more than once, and otherwise may be for another quantity. A job
+  says "see above" wherever a kit's card would, even if it shows none of those branches.
 - Serial numbers are whole numbers, and one with letters is refused. On the command line, a serial by
   itself may have a sign, as in `+5`, but the ends of a range are digits alone, as in the catalog.
 - A `--serial` that's empty, or is neither a serial nor one range, is refused before the catalog is read.
 - A boxed kit can't be in stock by itself, so a stock count for a kit's own number is refused.
 - A kit has one list of contents for each serial. A part has at most one `stock`, `only` and `part`
-  line, and can't replace itself. All the stock together has to be below 2^63 - 1.
+  line, and can't replace itself.
+- All the stock together has to be below 2^63 - 1, even with a job's order in it. A job that would
+  break that at any serial of its range is refused whole, with exit code 2.
 - A comment or a description doesn't name a part for an `only` line, but a line with a mistake does.
 - A word such as `4xSCREW` is only refused if a line with no other mistake names SCREW, and an `only`
   line doesn't. A `part` or `stock` line makes the word a real part even if that line has a mistake,
@@ -75,10 +74,5 @@ None.
 - Ties between orders go by every `replace`, `pair` and `kit` line, read from left to right, even one
   for other serials or other parts.
 - A box with a part on order never says "only", even if a replacement covers some more of its need.
-- A job's trail says "see above" wherever the kit's would, even if none of those branches is shown.
 - A count is written in digits alone, and a part's counts together have to be below 2^63.
-- A job whose order would take the total stock to 2^63 - 1 or more is refused with exit code 2. With a
-  range, the whole job is refused if that's so at any of its serials.
-- Serials share a job's plan if its lists and its trails are the same, even if they aren't next to each
-  other. So two plans may have the same picks, and differ only in how they get there.
 - A job saves its picture before it prints, so it prints nothing if that fails. It makes no folder.
