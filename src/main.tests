@@ -578,6 +578,125 @@ test "a branch that sharing can fill is also possible, and shows its shares" wit
   expect_shown(text, "DRUM", expected)
 }
 
+test "replacements that come full circle are equivalents, even inside nested kits" with scenarios {
+  text = """
+    \u{feff}# pumps
+    replace OLDER -> pump
+    replace pump -> 2 × kit-a
+    kit KIT-A = 3 x KIT-B + SEAL
+    kit KIT-B = 5 x SCREW + SEAL
+    replace SEAL -> S2
+    replace S2 -> S3
+    replace S3 -> SEAL
+    stock OLDER 9
+    stock SCREW 30
+    stock SEAL 1
+    stock S2 4
+    stock S3 9
+    """
+  expected = """
+    PUMP
+
+    All serials
+      Pick 4 x S2
+      Pick 3 x S3
+      Pick 30 x SCREW
+      Pick 1 x SEAL
+      * PUMP: need 1
+        * replaced by 2 x KIT-A: need 2
+          * contains all of
+            * 3 x KIT-B: need 6
+              * contains all of
+                * 5 x SCREW: need 30, 30 in stock
+                * SEAL = S2 = S3: need 6 (8 in all), 14 in stock
+            * SEAL = S2 = S3: need 2 (8 in all), 14 in stock
+
+    """
+  expect_shown(text, "pump", expected)
+}
+
+test "a branch that loops back, or needs more of a part above, is a dead end" with scenarios {
+  text = """
+    replace DOOR -> HINGE
+    replace DOOR -> 5 x HINGE + PIN
+    replace HINGE -> H2
+    replace HINGE -> DOOR + PIN
+    stock H2 2
+    stock PIN 1
+    """
+  expected = """
+    DOOR
+
+    All serials
+      Pick 1 x H2
+      * DOOR: need 1
+        * replaced by HINGE: need 1
+          * replaced by H2: need 1, 2 in stock
+          - or replaced by all of
+            - DOOR: need 1, loops back
+            - PIN: need 1, 1 in stock
+        - or replaced by all of
+          - 5 x HINGE: need 5, can't be supplied, see above
+          - PIN: need 1, 1 in stock
+
+    """
+  expect_shown(text, "DOOR", expected)
+}
+
+test "a pair only holds where both parts fit, and a dead end's need may be huge" with scenarios {
+  text = """
+    replace RACK -> 4294967296 x TRAY
+    kit TRAY = 4294967296 x PIN
+    stock PIN 7
+    pair BELT <-> BELT2 for ..99
+    only BELT2 for 50..
+    stock BELT2 1
+    """
+  expected = """
+    BELT
+
+    Serials up to 49
+      No route to stock
+      - BELT: need 1
+        - swaps with BELT2: doesn't fit these serials
+
+    Serials 50 to 99
+      Pick 1 x BELT2
+      * BELT = BELT2: need 1, 1 in stock
+
+    Serials from 100
+      No route to stock
+      - BELT: need 1, none in stock
+
+
+    RACK
+
+    All serials
+      No route to stock
+      - RACK: need 1
+        - replaced by 4294967296 x TRAY: need 4294967296
+          - contains 4294967296 x PIN: need 18446744073709551616, only 7 in stock
+
+    """
+  expect_shown(text, "", expected)
+}
+
+const pump_card: [u8] = embed "../test/expected/pump.svg"
+
+test "a card with a route and a dead end is drawn exactly" with scenarios {
+  text = """
+    part PUMP Pump <old> & hose
+    replace PUMP -> P2
+    replace PUMP -> P3 + 2 x CLIP
+    stock P3 1
+    stock CLIP 5
+    """
+  with_tool(() => {
+    write_file("catalog", text)
+    expect run_command("draw catalog PUMP") == CommandResult { stdout: pump_card.utf8_lossy() }
+  })
+}
+
 fn expect_job(text: Str, arguments: Str, expected: Str) {
   with_tool(() => {
     write_file("catalog", text)
@@ -1164,6 +1283,69 @@ test "a job for a range prints for each of its serials what that serial gets alo
       alone = run_command("job world {parts} -s {serial}").stdout
       expect holding.map(((_, lines)) => "Job for serial {serial}\n{lines}\n")
         == if possible.has(serial) { [alone] } else { [] }
+    }
+  })
+}
+
+test "two plans may have the same picks, and a plan's serials may be apart" with scenarios {
+  text = """
+    replace PUMP -> P2 for ..99 or 300..
+    replace PUMP -> KIT for 100..199
+    kit KIT = P2
+    replace PUMP -> P3 for 200..299
+    stock P2 1
+    """
+  expected = """
+    3 plans for different serials. Pick and order for just one of them.
+
+    Job for serials up to 99 and from 300
+      Pick 1 x P2
+      * PUMP: need 1
+        * replaced by P2: need 1, 1 in stock
+
+    Job for serials 100 to 199
+      Pick 1 x P2
+      * PUMP: need 1
+        * replaced by KIT: need 1
+          * contains P2: need 1, 1 in stock
+
+    Job for serials 200 to 299
+      Order 1 x P3
+      * PUMP: need 1
+        * replaced by P3: need 1, 0 in stock + 1 to order
+
+    """
+  expect_job(text, "PUMP --serial ..", expected)
+}
+
+test "a count that runs into its part is only refused in a list of parts" with scenarios {
+  message = "'4xSCREW' runs a count into its part (write COUNT x PART, as in '4 x SCREW')"
+  with_tool(() => {
+    write_file("catalog", "replace 4xSCREW -> BOLT\nkit K=P2+4xSCREW # four\nstock SCREW 50\n")
+    expect run_command("show catalog")
+      == CommandResult { exit_code: 1, stderr: "trails: line 2: {message}\n" }
+  })
+}
+
+test "save saves nothing if the catalog has the name of any part's card" with scenarios {
+  text = "replace PUMP -> P2\nstock P2 1\n"
+  with_tool(() => {
+    write_file("cards/P2.svg", text)
+    expect run_command("save cards/P2.svg --out cards") == CommandResult {
+      exit_code: 2,
+      stderr: "trails: the card for P2 would overwrite the catalog\n",
+    }
+
+    expect read_file("cards/P2.svg") == text and read_file("cards/PUMP.svg") is none
+  })
+}
+
+test "a job is refused whole if its order is too large at one of its serials" with scenarios {
+  with_tool(() => {
+    write_file("catalog", "replace RACK -> PIN for ..8\nreplace RACK -> 2 x PIN for 9..\n")
+    expect run_command("job catalog RACK:4611686018427387904 --serial 0..9") == CommandResult {
+      exit_code: 2,
+      stderr: "trails: with this job's order, the total stock is too large to count\n",
     }
   })
 }
