@@ -205,3 +205,14 @@ test "with just enough hardware, each fork takes one line" {
   lines = lines_taken(hardware_kit(54)) else []
   expect lines.map(line => (line + 1) / 3) == List.filled_by(37, fork => fork)
 }
+
+const solver_ends_first: [u8] = embed "../test/catalogs/solver_ends_first.txt"
+const search_ends_first: [u8] = embed "../test/catalogs/search_ends_first.txt"
+
+// Either route would do, but a change to the turns would change the cards that users have.
+test "where forks loop, the turns decide the route, and always fall the same way" {
+  set_time_limit(120s)
+  expect lines_taken(solver_ends_first.utf8_lossy()) == [3, 9, 10, 15, 19, 21, 24, 28, 32, 35, 40]
+  expect lines_taken(search_ends_first.utf8_lossy())
+    == [3, 5, 6, 9, 15, 20, 30, 34, 36, 39, 43, 45, 47]
+}

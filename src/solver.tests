@@ -102,3 +102,13 @@ test "unknowns that only make up a limit get their least values, even in a loop"
   expect least(3, [], chained + [Sum { constant: -4, terms: [(0, 1)] }]) == [4, 12, 25]
   expect least(3, [], chained + [Sum { terms: [(0, 1), (2, -1)] }]) is none
 }
+
+test "a problem always takes the same work, since that decides the turns" {
+  limits: List<Sum> = [
+    Sum { constant: -1000003, terms: [(0, 101), (1, 173), (2, 59)] },
+    Sum { constant: 1000003, terms: [(0, -101), (1, -173), (2, -59)] },
+  ]
+  var reports = List<Int>()
+  expect least_reporting(3, tie_breaks, limits, 0, work => reports.push(work)) is not none
+  expect reports == [58, 66, 122, 120, 232, 66, 232]
+}
