@@ -50,6 +50,11 @@ pub fn Network.new(catalog: Catalog, start: Str, serial: Serial) -> Network {
 
 pub fn Network.group_of(self, part: Str) -> GroupId { id_in(@group_ids, part) }
 
+// A group's level and its id. Outside a loop, a group ranks after all that can ask for it.
+pub type Rank = (Int, GroupId)
+
+pub fn Network.rank(self, id: GroupId) -> Rank { (@groups[id].level, id) }
+
 pub fn Network.is_in_loop(self, id: GroupId) -> Bool {
   group = @groups[id]
   group.exits.any(exit => exit.needs.any(need => @groups[need.group].level == group.level))

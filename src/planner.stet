@@ -1,8 +1,9 @@
 // Turns the search's decisions, which are about groups, into a route between part numbers.
 import ./catalog { PartNumber }
+import ./demand { Decision, Demand }
 import ./network { Network }
 import ./route { Route, Step }
-import ./search { Decision, Demand, Search }
+import ./search { Search }
 
 // Returns the way to supply one of the network's start, or none if there's no route to stock.
 pub fn plan(network: Network, edit search: Search) -> Route? {

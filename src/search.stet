@@ -11,16 +11,9 @@ import graph
 import sorted { SortedMap }
 import ./catalog { more_than_any_stock }
 import ./ceilings
-import ./network { Exit, GroupId, Network }
+import ./demand { Decision, Demand, Share, demands_of }
+import ./network { Exit, GroupId, Network, Rank }
 import ./sharing { Sharer }
-
-pub data Demand { group: GroupId, count: Int }
-
-// A group gives what it has in stock toward `count`, and `shares` cover the rest, if there is any.
-pub data Decision { group: GroupId, count: Int, shares: List<Share> }
-
-// How many of a group's missing pieces one of its exits covers.
-pub data Share { rule: Size, times: Int }
 
 // Demands that can't all be met without going back to one of the `closed` groups. Larger demands
 // can't be met either.
@@ -37,8 +30,8 @@ pub type Search {
   ceilings: List<Int>,
   sharer: Sharer,
   exit_count: Int,
-  // The demands that are still to be settled, by level and group.
-  pending: SortedMap<(Int, GroupId), Int> = SortedMap.new(),
+  // The demands that are still to be settled.
+  pending: SortedMap<Rank, Int> = SortedMap.new(),
   // The groups that may not be asked for more.
   closed: Set<GroupId> = Set(),
   decisions: List<Decision> = [],
@@ -112,14 +105,6 @@ fn Search.backtrack(
   if @settle() is not none { return none }
 
   replace(edit @decisions, [])
-}
-
-// Returns what an exit needs when it's taken `times` times.
-pub fn demands_of(exit: Exit, times: Int) -> List<Demand> {
-  exit.needs.map(need => Demand {
-    group: need.group,
-    count: times.checked_mul(need.quantity) else more_than_any_stock,
-  })
 }
 
 // Settles everything that's pending. If it can't, it changes no decision and returns the reason.
@@ -224,7 +209,7 @@ fn Search.choices(self, id: GroupId, count: Int) -> List<Exit?> {
 
 // Makes one decision and settles the rest, or else undoes it and returns the reason.
 fn Search.attempt(edit self, decision: Decision, further: [Demand]) -> Shortage? {
-  _ = @pending.remove(@key(decision.group))
+  _ = @pending.remove(@network.rank(decision.group))
   @closed.add(decision.group)
 
   var cause = @obstacle(further)
@@ -294,11 +279,9 @@ fn Search.absorb(self, edit shortage: Shortage, cause: Shortage, further: [Deman
   }
 }
 
-fn Search.key(self, group: GroupId) -> (Int, GroupId) { (@network.groups[group].level, group) }
-
-fn Search.pending_for(self, group: GroupId) -> Int { @pending.get(@key(group)) else 0 }
+fn Search.pending_for(self, group: GroupId) -> Int { @pending.get(@network.rank(group)) else 0 }
 
 fn Search.set_pending(edit self, demand: Demand) {
-  key = @key(demand.group)
-  _ = if demand.count == 0 { @pending.remove(key) } else { @pending.put(key, demand.count) }
+  rank = @network.rank(demand.group)
+  _ = if demand.count == 0 { @pending.remove(rank) } else { @pending.put(rank, demand.count) }
 }

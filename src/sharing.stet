@@ -8,8 +8,8 @@ import graph
 import sorted { SortedSet }
 import ./catalog { more_than_any_stock }
 import ./ceilings { Cover, most_sets }
-import ./network { Exit, GroupId, Network }
-import ./search { Decision, Demand, Share }
+import ./demand { Decision, Demand, Share, demands_of }
+import ./network { Exit, GroupId, Network, Rank }
 import ./solver { Sum }
 
 pub type Sharer {
@@ -29,8 +29,8 @@ type Draft {
   asked: Map<GroupId, Int> = Map(),
   covered: Map<GroupId, Int> = Map(),
   taken: Map<Size, Int> = Map(),  // By rule.
-  // The groups that have been asked for more than they have or cover, by level and group.
-  short: SortedSet<(Int, GroupId)> = SortedSet.new(),
+  // The groups that have been asked for more than they have or cover.
+  short: SortedSet<Rank> = SortedSet.new(),
   // The exits that each covered group may still take. Only a loop can ask it for more.
   settled: Map<GroupId, List<Exit>> = Map(),
   // The groups whose choices are left to the solver.
@@ -235,7 +235,7 @@ fn Draft.unknown(self, owner: GroupId, exit: Exit) -> Unknown {
 // one group's unknowns.
 fn Draft.narrow(self, edit unknowns: [Unknown], forks: [List<Size>]) {
   var most_asked = Map<GroupId, i128>(), uncertain = Set<GroupId>()
-  for fork in forks.sorted_by(fork => @key(unknowns[fork[0]].owner)) {
+  for fork in forks.sorted_by(fork => @network.rank(unknowns[fork[0]].owner)) {
     id = unknowns[fork[0]].owner
     is_looped = @network.is_in_loop(id)
     is_certain = not is_looped and not uncertain.has(id)
@@ -291,8 +291,8 @@ fn Draft.cover(edit self, choice: Choice) -> Bool {
     @covered.get_or_insert(choice.group, 0) += times
   }
 
-  _ = @short.remove(@key(choice.group))
-  choice.exits.all(((exit, times)) => times == 0 or @ask(search.demands_of(exit, times)))
+  _ = @short.remove(@network.rank(choice.group))
+  choice.exits.all(((exit, times)) => times == 0 or @ask(demands_of(exit, times)))
 }
 
 fn Draft.ask(edit self, demands: [Demand]) -> Bool {
@@ -302,7 +302,7 @@ fn Draft.ask(edit self, demands: [Demand]) -> Bool {
 
     @room[id] -= demand.count
     @asked.get_or_insert(id, 0) += demand.count
-    if @spare(id) < 0 { _ = @short.add(@key(id)) }
+    if @spare(id) < 0 { _ = @short.add(@network.rank(id)) }
   }
 
   true
@@ -338,8 +338,6 @@ fn Draft.needs_of(self, id: GroupId) -> List<GroupId> {
 fn Draft.allowed_exits(self, id: GroupId) -> [Exit] {
   if @settled.get(id) is some(left) { left } else { @network.groups[id].exits }
 }
-
-fn Draft.key(self, id: GroupId) -> (Int, GroupId) { (@network.groups[id].level, id) }
 
 fn Draft.decisions(self) -> List<Decision> {
   var askers = List<(GroupId, GroupId)>()

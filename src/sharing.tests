@@ -57,7 +57,7 @@ test "a line isn't counted on once the rest of the kit has used up what it needs
   parsed = parser.parse(text)
   parts = Network(parsed, "A", 0)
   var finder = Search(parts)
-  contents = search.demands_of(parts.groups[parts.group_of("A")].exits[0], 1)
+  contents = demands_of(parts.groups[parts.group_of("A")].exits[0], 1)
   expect finder.fill(contents, Set()) is not none
   expect shares_for_a(text) == "1:1 3:3 2:4"
 }

@@ -1,10 +1,11 @@
 // The tree of all that one part leads to at one serial, with each branch judged.
 import big { Integer }
 import ./catalog { Catalog, Item, Kind, PartNumber, Quantity, more_than_any_stock }
+import ./demand { Decision, Demand, demands_of }
 import ./network { Group, GroupId, Network }
 import ./planner
 import ./route { Route }
-import ./search { Decision, Demand, Search }
+import ./search { Search }
 import ./serials { Serial }
 import ./soundness { is_in_step, is_sound, is_traced, shows }
 
@@ -219,7 +220,7 @@ fn Tracer.branches(
     if used == 0 and @extent is :route_only { continue }
 
     rule = @network.catalog.rules[exit.rule]
-    demands = search.demands_of(exit, as_count(times))
+    demands = demands_of(exit, as_count(times))
     filled = if standing is :dead or used > 0 { none } else { @search.fill(demands, @ancestors) }
     judged: Standing = if used > 0 { standing } else if filled is none { :dead } else { :open }
     sets = if used > 0 { Integer.from_int(used) } else { times }
