@@ -1,4 +1,5 @@
 import random
+import ./demand { demands_of }
 import ./model { View, World, number_of }
 import ./parser
 import ./search { Search }
