@@ -14,6 +14,7 @@ import ./ceilings
 import ./demand { Decision, Demand, Share, demands_of }
 import ./network { Exit, GroupId, Network, Rank }
 import ./sharing { Sharer }
+import ./unshared
 
 // Demands that can't all be met without going back to one of the `closed` groups. Larger demands
 // can't be met either.
@@ -45,7 +46,7 @@ pub fn Search.new(network: Network) -> Search {
   Search {
     network,
     ceilings: ceilings.of(network, :one_exit),
-    sharer: Sharer(network, :all_exits),
+    sharer: Sharer(network),
     exit_count: network.groups.sum(group => group.exits.size),
   }
 }
@@ -53,7 +54,7 @@ pub fn Search.new(network: Network) -> Search {
 // Returns a way to meet all of `demands` together that keeps out of the `avoided` groups, or none
 // if there isn't one. Each decision comes after all those that ask for its group.
 pub fn Search.fill(edit self, demands: [Demand], avoided: Set<GroupId>) -> List<Decision>? {
-  @fill_unshared(demands, avoided) else @sharer.fill(demands, avoided, _ => {})
+  @fill_unshared(demands, avoided) else @sharer.fill(demands, avoided)
 }
 
 // These only balance the two methods' time, and were found by measuring it.
@@ -74,8 +75,8 @@ fn Search.take_turns(
   avoided: Set<GroupId>,
   had: Int,
 ) -> List<Decision>? {
-  var by_solver = Sharer(@network, :one_exit), searched = had, solved = 0
-  by_solver.fill(demands, avoided, work => {
+  var searched = had, solved = 0
+  unshared.fill(@network, demands, avoided, work => {
     solved += work
     if solved < 2 * searched * solver_work_per_unit { return }
 

@@ -174,9 +174,9 @@ test "without loops, the search and the solver choose the same line at every for
   for _ in 0..5 {
     parsed = parser.parse(competing_kit(edit rng))
     parts = Network(parsed, "A", 0)
-    var search = Search(parts), by_solver = Sharer(parts, :one_exit)
+    var search = Search(parts)
     demands = [Demand { group: parts.group_of("A"), count: 1 }]
-    expect by_solver.fill(demands, Set(), _ => {})?.sorted_by(decision => decision.group)
+    expect unshared.fill(parts, demands, Set(), _ => {})?.sorted_by(decision => decision.group)
       == search.backtrack(demands, Set(), Int.max_value())?.sorted_by(decision => decision.group)
   }
 }

@@ -3,6 +3,7 @@ import ./demand { demands_of }
 import ./model { View, World, number_of }
 import ./parser
 import ./search { Search }
+import ./unshared
 
 // Returns the shares that supply one A, each as its number of times and its line.
 fn shares_for_a(text: Str) -> Text? {
@@ -208,17 +209,18 @@ test "shares add up, are only used if they must be, and are as large as they can
   }
 }
 
-test "held to one exit each, it finds a route just when the model has one" (seed: u32) {
+test "with one exit for each group, the solver finds a route just when the model has one" (
+  seed: u32,
+) {
   var rng = random.new(seed)
   for _ in 0..20 {
     world = World.random(edit rng)
     (parsed, serial) = (parser.parse(world.written()), rng.below(model.serial_count))
     (parts, view) = (Network(parsed, "P0", serial), world.at(serial))
     avoided = List.filled_by(rng.below(2), _ => GroupId(rng.below(parts.groups.size)))
-    var sharer = Sharer(parts, :one_exit)
     for count in 1..8 {
       start = Demand { group: parts.group_of("P0"), count }
-      found = sharer.fill([start], Set.of(avoided), _ => {})
+      found = unshared.fill(parts, [start], Set.of(avoided), _ => {})
       outcome = Outcome { network: parts, view, start, decisions: found else [] }
       expect (found is not none)
         == view.can_supply_unshared([(0, count)], avoided.map(id => outcome.part(id)))
@@ -227,6 +229,24 @@ test "held to one exit each, it finds a route just when the model has one" (seed
         expect outcome.total(outcome.needs_after(outcome.decisions), decision.group)
           == min(decision.count, view.pooled(outcome.part(decision.group)))
       }
+    }
+  }
+}
+
+test "what a sharer remembers of one search doesn't change its answer to the next" (seed: u32) {
+  var rng = random.new(seed)
+  for _ in 0..20 {
+    world = World.random(edit rng)
+    (parsed, serial) = (parser.parse(world.written()), rng.below(model.serial_count))
+    (parts, view) = (Network(parsed, "P0", serial), world.at(serial))
+    var sharer = Sharer(parts)
+    for _ in 0..8 {
+      avoided = List.filled_by(rng.below(2), _ => GroupId(rng.below(parts.groups.size)))
+      start = Demand { group: parts.group_of("P0"), count: 1 + rng.below(4) }
+      expect (sharer.fill([start], Set.of(avoided)) is not none) == view.can_supply(
+        [(0, start.count)],
+        avoided.map(id => number_of(parts.groups[id].members[0])),
+      )
     }
   }
 }
