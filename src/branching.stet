@@ -2,6 +2,7 @@
 // nearest whole number, and if that leads nowhere, it's kept to one side of that or the other.
 import ./row { Row }
 import ./tableau { Span, Tableau }
+import ./turns
 import ./whole { Whole }
 
 // Returns a tableau with a whole answer that's best for each goal in turn, or none if there's none.
@@ -45,9 +46,6 @@ data Branch {
 // cuts get as much work as the run has had, whenever it has doubled in length.
 fn is_worth_cutting(misses: Int) -> Bool { misses >= 4 and misses.count_ones() == 1 }
 
-// The work that it takes to copy a row.
-const copy_work = 3
-
 fn any_answer<E>(take tableau: Tableau, order: [Size], report: fn(Int) fails E) -> Tableau? {
   var waiting: List<Branch> = [Branch { parent: Frozen.of(tableau) }], work = 0
   while waiting.pop() is some(Branch { parent, row, span, misses, began }) {
@@ -55,7 +53,7 @@ fn any_answer<E>(take tableau: Tableau, order: [Size], report: fn(Int) fails E) 
     before = own.work
     own.narrow(row, span)
     is_possible = own.relax()
-    spent = own.work - before + copy_work * own.rows.size
+    spent = own.work - before + own.rows.size * turns.work_per_copied_row
     work += spent
     report(spent)
     if not is_possible { continue }

@@ -14,6 +14,7 @@ import ./ceilings
 import ./demand { Decision, Demand, Share, demands_of }
 import ./network { Exit, GroupId, Network, Rank }
 import ./sharing { Sharer }
+import ./turns { Turn }
 import ./unshared
 
 // Demands that can't all be met without going back to one of the `closed` groups. Larger demands
@@ -21,10 +22,7 @@ import ./unshared
 data Shortage { demands: Map<GroupId, Int> = Map(), closed: Set<GroupId> = Set() }
 
 // The search's turn is over. It keeps what it has learned.
-data OutOfTime {}
-
-// The search got there before the solver.
-data Finished { decisions: List<Decision>? }
+data OutOfWork {}
 
 pub type Search {
   network: read Network,
@@ -38,8 +36,7 @@ pub type Search {
   decisions: List<Decision> = [],
   // What has been learned in any call, by the group whose turn it was.
   shortages: Map<GroupId, List<Shortage>> = Map(),
-  // What's left of this turn. A unit of work is about the time that it takes to check one shortage.
-  work_left: Int = 0,
+  work_left: Int = 0,  // Of this turn.
 }
 
 pub fn Search.new(network: Network) -> Search {
@@ -57,62 +54,55 @@ pub fn Search.fill(edit self, demands: [Demand], avoided: Set<GroupId>) -> List<
   @fill_unshared(demands, avoided) else @sharer.fill(demands, avoided)
 }
 
-// These only balance the two methods' time, and were found by measuring it.
-const first_turn = 1_000_000
-const work_per_decision = 20
-const solver_work_per_unit = 4
+// The search has the first turn, which is nearly always enough. In a large network, the solver
+// takes a long time just to begin, so that turn is longer.
+fn Search.first_turn(self) -> Int { 4_000_000 + 4 * @exit_count.pow(2) }
 
 fn Search.fill_unshared(edit self, demands: [Demand], avoided: Set<GroupId>) -> List<Decision>? {
-  // In a large network, the solver takes a long time just to begin.
-  turn = first_turn + @exit_count.pow(2)
-  @backtrack(demands, avoided, turn) catch _ { @take_turns(demands, avoided, turn) }
+  var searched = @first_turn(), solved = 0
+  if @backtrack(demands, avoided, searched) is :finished(decisions) { return decisions }
+
+  // Whenever the solver has done twice as much work as the search, the search catches up.
+  parts = @network
+  turns.race(
+    report => unshared.fill(parts, demands, avoided, report),
+    work => {
+      solved += work
+      if solved < 2 * searched { return :unfinished }
+
+      behind = searched
+      searched += behind
+      @backtrack(demands, avoided, behind)
+    },
+  )
 }
 
-// Asks the solver. Whenever that has had twice as long as the search, the search catches up.
-fn Search.take_turns(
-  edit self,
-  demands: [Demand],
-  avoided: Set<GroupId>,
-  had: Int,
-) -> List<Decision>? {
-  var searched = had, solved = 0
-  unshared.fill(@network, demands, avoided, work => {
-    solved += work
-    if solved < 2 * searched * solver_work_per_unit { return }
-
-    turn = searched
-    searched += turn
-    decisions = @backtrack(demands, avoided, turn) catch _ { return }
-    fail Finished { decisions }
-  }) catch finished {
-    finished.decisions
-  }
-}
-
-// Searches from the start, and fails if that takes more than `work`.
+// Searches from the start, for a turn of at most `work`.
 fn Search.backtrack(
   edit self,
   demands: [Demand],
   avoided: Set<GroupId>,
   work: Int,
-) -> List<Decision>? {
+) -> Turn<List<Decision>?> {
   @work_left = work
   @pending.clear()
   @decisions.clear()
   @closed = avoided
-  if @obstacle(demands) is not none { return none }
+  if @obstacle(demands) is not none { return :finished(none) }
 
   _ = @add_demands(demands)
-  if @settle() is not none { return none }
+  shortage = @settle() catch OutOfWork(_) { return :unfinished }
+  if shortage is not none { return :finished(none) }
 
-  replace(edit @decisions, [])
+  :finished(replace(edit @decisions, []))
 }
 
 // Settles everything that's pending. If it can't, it changes no decision and returns the reason.
 fn Search.settle(edit self) -> Shortage? {
   (level, first) = (try @pending.first()).key
-  @work_left -= work_per_decision + (@shortages.get(first)?.size else 0)
-  if @work_left < 0 { fail OutOfTime {} }
+  learned = @shortages.get(first)?.size else 0
+  @work_left -= turns.work_per_decision + learned * turns.work_per_shortage
+  if @work_left < 0 { fail OutOfWork {} }
 
   if @shortages.get(first) is some(known)
       and known.first_where(each => @is_facing(each)) is some(found) {

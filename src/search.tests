@@ -176,8 +176,10 @@ test "without loops, the search and the solver choose the same line at every for
     parts = Network(parsed, "A", 0)
     var search = Search(parts)
     demands = [Demand { group: parts.group_of("A"), count: 1 }]
+    :finished(searched) =
+      search.backtrack(demands, Set(), Int.max_value()) else panic("a turn that long never ends")
     expect unshared.fill(parts, demands, Set(), _ => {})?.sorted_by(decision => decision.group)
-      == search.backtrack(demands, Set(), Int.max_value())?.sorted_by(decision => decision.group)
+      == searched?.sorted_by(decision => decision.group)
   }
 }
 

@@ -5,6 +5,7 @@
 // they take turns, with equal work, until one of them has the answer.
 import ./branching
 import ./tableau { Tableau }
+import ./turns { Turn }
 
 // A constant, plus a multiple of some of the unknowns. Each term is an unknown and its factor.
 pub data Sum { constant: Int = 0, terms: List<(Size, Int)> }
@@ -32,24 +33,27 @@ pub fn least_reporting<E>(
   report(start.work)
   if not is_possible { return none }
 
-  var cutting = copy start, allowed = 2 * start.work
-  found = branching.least(start, order, work => {
-    report(2 * work)
-    allowed += work
-    match cutting.cut_until(allowed) {
-      :solved => fail Finished { answer: cutting.answer() }
-      :impossible => fail Finished { answer: none }
-      :unfinished => {}
-    }
-  }) catch Finished(finished) {
-    return finished.answer
-  }
-
-  found?.answer()
+  // The cuts go on from a copy, which has `start.work` on its count already. They get as much again
+  // as a head start, which the caller isn't told of.
+  var cutting = copy start, cut_limit = start.work + start.work
+  turns.race(
+    on_work => branching.least(start, order, on_work)?.answer(),
+    branched => {
+      // The cuts get as much work as branching has just done, so the caller is told of both.
+      cut_limit += branched
+      report(2 * branched)
+      cuts_turn(edit cutting, cut_limit)
+    },
+  )
 }
 
-// The cuts got there first.
-data Finished { answer: List<Int>? }
+fn cuts_turn(edit cutting: Tableau, limit: Int) -> Turn<List<Int>?> {
+  match cutting.cut_until(limit) {
+    :solved => :finished(cutting.answer())
+    :impossible => :finished(none)
+    :unfinished => :unfinished
+  }
+}
 
 // Returns the unknowns' rows, with those that move the limits most first. Once the kits are whole,
 // the screws tend to be whole too, or are easily rounded.

@@ -5,6 +5,7 @@
 // whole answer keeps. The arithmetic is exact. Floats only choose what to try first.
 import ./row { Row }
 import ./solver { Sum }
+import ./turns
 import ./whole { Whole }
 
 // The values that a row may have.
@@ -44,8 +45,7 @@ pub type Tableau {
   gaps: List<F64>,
   pub readonly goal_count: Size,
   first_limit: Size,
-  // Roughly how long it has all taken. Unlike a clock, this is the same in every run.
-  pub readonly work: Int = 0,
+  pub readonly work: Int = 0,  // All that its pivots have taken, as `turns` counts it.
 }
 
 pub type Progress = solved | impossible | unfinished
@@ -172,11 +172,11 @@ fn Tableau.most_broken(self) -> Row? {
 fn Tableau.pivot(edit self, broken: Row) -> Bool {
   column = cheapest_column(@rows, broken) else return false
   value = broken.solved_for(column)
-  @work += @rows.size
+  @work += @rows.size * turns.work_per_row
   for at, edit row in @rows {
     if not row.substitute(column, value) { continue }
     @gaps[at] = @spans[at].gap_to(row)
-    @work += row.terms.size * row.divisor.mul(value.divisor).cost()
+    @work += row.terms.size * turns.work_per_term(row.divisor.mul(value.divisor))
   }
 
   true

@@ -22,11 +22,6 @@ pub fn Whole.to_int(self) -> Int? {
   if self is :small(number) { number } else { none }
 }
 
-// Returns roughly how long it takes to work with the number, where a small one takes 1.
-pub fn Whole.cost(self) -> Int {
-  if self is :large(number) { 20 * (1 + number.magnitude.limbs.size) } else { 1 }
-}
-
 pub fn Whole.sign(self) -> Int {
   match self {
     :small(number) => number.sign()
