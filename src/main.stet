@@ -8,6 +8,7 @@ import ./outline
 import ./parser { BadCatalog }
 import ./picture
 import ./serials { Range, Serial }
+import ./syntax
 
 // Shows how discontinued parts were replaced, and the routes that end in stock.
 data Options {
@@ -75,7 +76,7 @@ fn wanted_serials(value: Str) -> Range {
     return Range { first: serial, last: serial }
   }
 
-  parser.range(value) catch e {
+  syntax.range(value) catch e {
     fail Refusal { message: "--serial '{value}' isn't a serial or one range: {e.message}" }
   }
 }

@@ -1,5 +1,6 @@
 import random
 import ./model { World }
+import ./serials { Range, Restriction }
 
 fn mistakes_in(text: Str) -> List<Text> {
   _ = parse(text) catch e { return e.mistakes.map(each => "{each.line}: {each.message}") }
@@ -78,6 +79,8 @@ test mistake_in {
   "stock A"                 => "expected the form 'stock NUMBER COUNT'"
   "stock A -1"              => "'-1' isn't a whole number from 0 to 9223372036854775807"
   "part A"                  => "expected the form 'part NUMBER DESCRIPTION'"
+  "part #"                  => "expected the form 'part NUMBER DESCRIPTION'"
+  "part # Pump"             => "'#' isn't a part number"
 }
 
 test "a part is described and restricted only once" {
