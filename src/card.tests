@@ -33,8 +33,8 @@ test "each serial is in one band, which shows that serial's own trail" (seed: u3
     bands = Card(parsed, "P0", serials.every_serial).bands
     for serial in [0, 1, 2, 3, 4, 5, serials.last_serial] {
       holding = bands.filter(band => band.ranges.any(range => range.has(serial)))
-      expect holding.map(band => band.trail) == [Trail(parsed, "P0", serial)]
-      expect holding[0].trail.picks.is_empty()
+      expect holding.map(band => band.content) == [Trail(parsed, "P0", serial)]
+      expect holding[0].content.picks.is_empty()
         != world.can_supply(0, 1, min(serial, model.serial_count - 1))
     }
   }
@@ -45,7 +45,7 @@ test "bands and their ranges are in order, and are merged as far as they can be"
   for _ in 0..5 {
     parsed = parser.parse(World.random(edit rng).written())
     bands = Card(parsed, "P0", serials.every_serial).bands
-    expect Set.of(bands.map(band => band.trail)).size == bands.size
+    expect Set.of(bands.map(band => band.content)).size == bands.size
     expect bands.map(band => band.ranges[0].first).is_sorted()
     for band in bands {
       for at in 1..band.ranges.size { expect band.ranges[at - 1].last + 1 < band.ranges[at].first }

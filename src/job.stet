@@ -1,4 +1,5 @@
 // A whole repair: several parts for one machine, which share one stock.
+import ./bands { Band, cover_once }
 import ./catalog { Catalog, Item, Items, PartNumber, Rule }
 import ./likeness
 import ./network { Network }
@@ -22,96 +23,41 @@ pub data Job {
 // With its order on the shelf, the total stock would be too large to count.
 pub data TooLarge {}
 
-// Serials that have the same job. The ranges are in rising order, and no two of them touch.
-pub data JobBand { ranges: List<Range>, job: Job }
-
 // Plans the job for every serial that the machine may have. The bands are alternatives, so each has
 // the whole stock. They're in order of their first serials.
-pub fn bands(catalog: Catalog, wanted: Items, possible: Range) -> List<JobBand> {
-  // Each possible serial is in exactly one band, and no other serial is in any.
-  claim if succeeds {
-    every serial: Int {
-      (any band in result { covers(band.ranges, serial) })
-        == (possible.first <= serial <= possible.last)
-    }
-  }
-
-  claim if succeeds {
-    every serial: Int {
-      every a, one in result {
-        every b, other in result {
-          if covers(one.ranges, serial) and covers(other.ranges, serial) { a == b }
-        }
-      }
-    }
-  }
+pub fn plans(catalog: Catalog, wanted: Items, possible: Range) -> List<Band<Job>> {
+  claim if succeeds { cover_once(result, possible) }
 
   // A band's job is right for all of its serials, and not only the one that it was planned for.
   claim if succeeds {
     every band in result {
       every serial: Int {
-        if covers(band.ranges, serial) { is_right(catalog, wanted, serial, band.job) }
+        if covers(band.ranges, serial) { is_right(catalog, wanted, serial, band.content) }
       }
     }
   }
 
   ahead = likeness.parts_ahead(catalog, wanted.map(item => item.part) + [kit_number])
-  cuts = likeness.ranges_of(catalog, ahead)
-  pieces = serials.split(possible, cuts)
-
-  var ranges_by_job = Map<Job, List<Range>>()
-  for at, piece in pieces {
-    invariant every serial: Int {
-      (any _, ranges in ranges_by_job { covers(ranges, serial) })
-        == (at > 0 and possible.first <= serial <= pieces[at - 1].last)
-    }
-
-    invariant every serial: Int {
-      every a, one in ranges_by_job {
-        every b, other in ranges_by_job {
-          if covers(one, serial) and covers(other, serial) { a == b }
+  planned = bands.of(catalog, ahead, possible, serial => Job(catalog, wanted, serial))
+  prove every band in planned {
+    every alike: Serial {
+      every serial: Serial {
+        if route.are_alike(catalog, ahead, alike, serial)
+            and is_right(catalog, wanted, alike, band.content) {
+          is_right(catalog, wanted, serial, band.content)
         }
       }
     }
-
-    invariant every each, ranges in ranges_by_job {
-      every serial: Int {
-        if covers(ranges, serial) { is_right(catalog, wanted, serial, each) }
-      }
-    }
-
-    planned = Job(catalog, wanted, piece.first)
-    prove every serial: Int {
-      if piece.first <= serial <= piece.last { is_right(catalog, wanted, serial, planned) }
-    } by {
-      likeness.piece_is_alike(catalog, ahead, cuts, piece, serial)
-      stays_right(catalog, wanted, ahead, piece.first, serial, planned)
-    }
-
-    serials.add_piece(edit ranges_by_job.get_or_insert(planned, []), piece)
+  } by {
+    stays_right(catalog, wanted, ahead, alike, serial, band.content)
   }
 
-  ranges_by_job.map((job, ranges) => JobBand { ranges, job })
+  planned
 }
 
 // No part may be `wanted` twice.
 pub fn Job.new(catalog: Catalog, wanted: Items, serial: Serial) -> Job {
-  claim if succeeds { is_exact(catalog, wanted, serial, result) }
-
-  claim if succeeds {
-    every pick in result.picks { pick.quantity <= (catalog.stock.get(pick.part) else 0) }
-  }
-
-  claim if succeeds {
-    every item in result.order { is_current(catalog, item.part, serial) }
-  }
-
-  // Nothing is ordered while some of it is left on the shelf.
-  claim if succeeds {
-    every item in result.order {
-      total(result.picks, item.part) >= (catalog.stock.get(item.part) else 0)
-    }
-  }
+  claim if succeeds { is_right(catalog, wanted, serial, result) }
 
   whole = with_kit(catalog, wanted, [])
   parts = Network(whole, kit_number, serial)
@@ -131,8 +77,8 @@ pub fn Job.new(catalog: Catalog, wanted: Items, serial: Serial) -> Job {
   Job { picks, order, left_out, trails: contents.stops }
 }
 
-// Whether the job is exact at this serial, orders only what's current there, and picks all that it
-// can from the shelf but no more.
+// Whether the job is exact at this serial, picks no more than is in stock, and orders only what's
+// current there. Nothing may be ordered while some of it is left on the shelf.
 spec fn is_right(catalog: Catalog, wanted: [Item], serial: Int, job: Job) -> Bool {
   is_exact(catalog, wanted, serial, job)
     and (every pick in job.picks { pick.quantity <= (catalog.stock.get(pick.part) else 0) })

@@ -73,7 +73,7 @@ test "each serial of a range is in one band, which has the model's order and tha
     (possible, wanted) = (reader.random_serials(edit rng), model.random_job(edit rng))
     parsed = parser.parse(world.written())
     items = wanted.map(((part, quantity)) => Item { part: "P{part}", quantity })
-    planned = bands(parsed, items, possible)
+    planned = plans(parsed, items, possible)
     for serial in [0, 1, 2, 3, 4, 5, serials.last_serial] {
       holding = planned.filter(band => band.ranges.any(range => range.has(serial)))
       if not possible.has(serial) {
@@ -81,14 +81,14 @@ test "each serial of a range is in one band, which has the model's order and tha
         continue
       }
 
-      expect holding.map(band => band.job) == [Job(parsed, items, serial)]
+      expect holding.map(band => band.content) == [Job(parsed, items, serial)]
       alike = min(serial, model.serial_count - 1)
       expect world.smallest_order(world.kept_of(wanted, alike), alike)
-        == numbered(holding[0].job.order)
+        == numbered(holding[0].content.order)
     }
 
     // The bands are in order, and are merged as far as they can be.
-    expect Set.of(planned.map(band => band.job)).size == planned.size
+    expect Set.of(planned.map(band => band.content)).size == planned.size
     expect planned.map(band => band.ranges[0].first).is_sorted()
     for band in planned {
       for at in 1..band.ranges.size { expect band.ranges[at - 1].last + 1 < band.ranges[at].first }
@@ -98,7 +98,7 @@ test "each serial of a range is in one band, which has the model's order and tha
 
 // Returns the serials of each band of a job for one A and one B.
 fn bands_of(text: Str) -> Text {
-  bands(parser.parse(text), [Item { part: "A" }, Item { part: "B" }], serials.every_serial)
+  plans(parser.parse(text), [Item { part: "A" }, Item { part: "B" }], serials.every_serial)
     .map(band => band.ranges.map(range => range.in_words()).join(", "))
     .join(" | ")
 }
@@ -117,6 +117,6 @@ test "a job isn't split by a restriction that's off its route" {
 test "a range is refused if the order is too large at any of its serials" {
   parsed = parser.parse("replace A -> B for ..8\nreplace A -> 2 x B for 9..")
   wanted: Items = [Item { part: "A", quantity: Int.max_value() - 1 }]
-  expect bands(parsed, wanted, Range { first: 0, last: 8 }).size == 1
-  expect bands(parsed, wanted, Range { first: 0, last: 9 }) fails TooLarge {}
+  expect plans(parsed, wanted, Range { first: 0, last: 8 }).size == 1
+  expect plans(parsed, wanted, Range { first: 0, last: 9 }) fails TooLarge {}
 }

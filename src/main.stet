@@ -139,7 +139,7 @@ fn card_name(part: Str) -> Text { "{part.replace("/", "+")}.svg" }
 fn plan_job(catalog: Catalog, source: Path, arguments: [Text], wanted: Range, out: Path?) {
   claim before io.save(path, _) { io.is_same_file(path, source) returned false }
 
-  planned = job.bands(catalog, wanted_items(catalog, arguments), wanted)
+  planned = job.plans(catalog, wanted_items(catalog, arguments), wanted)
   if out is some(path) {
     if io.is_same_file(path, source) {
       fail Refusal { message: "the picture would overwrite the catalog" }

@@ -1,8 +1,9 @@
 // A card or a job as plain text.
 import printf
+import ./bands { Band }
 import ./card { Card }
 import ./catalog { Catalog, Item }
-import ./job { JobBand }
+import ./job { Job }
 import ./trail { Standing, Stop }
 import ./wording
 
@@ -10,21 +11,21 @@ pub fn outline(catalog: Catalog, card: Card) -> Text {
   var text = "{described(catalog, card.part)}\n"
   for band in card.bands {
     text.add("\n{wording.serials_of(band.ranges)}\n")
-    if band.trail.picks.is_empty() { text.add("  {wording.no_route}\n") }
-    add_list(edit text, catalog, "Pick", band.trail.picks)
-    add_stop(edit text, band.trail.start, "", 1)
+    if band.content.picks.is_empty() { text.add("  {wording.no_route}\n") }
+    add_list(edit text, catalog, "Pick", band.content.picks)
+    add_stop(edit text, band.content.start, "", 1)
   }
 
   text
 }
 
-pub fn of_job(catalog: Catalog, bands: [JobBand]) -> Text {
+pub fn of_job(catalog: Catalog, bands: [Band<Job>]) -> Text {
   plans = bands.map(band => of_job_band(catalog, band)).join("\n")
   if wording.job_notice(bands.size) is some(notice) { "{notice}\n\n{plans}" } else { plans }
 }
 
-fn of_job_band(catalog: Catalog, band: JobBand) -> Text {
-  JobBand { ranges, job } = band
+fn of_job_band(catalog: Catalog, band: Band<Job>) -> Text {
+  Band { ranges, content: job } = band
   var text = "{wording.job_title(ranges)}\n"
   add_list(edit text, catalog, "Pick", job.picks)
   add_list(edit text, catalog, "Order", job.order)

@@ -1,8 +1,8 @@
 import random
-import ./card { Band }
 import ./parser
 import ./reader
 import ./serials { Range }
+import ./trail { Trail }
 
 // The lines of a band that haven't been read yet, last first.
 type Page { lines: List<Text> }
@@ -47,18 +47,18 @@ fn check_name(text: Str, catalog: Catalog, part: Str) {
   expect number == part and (description else "") == (catalog.descriptions.get(part) else "")
 }
 
-fn check_band(text: Str, catalog: Catalog, band: Band) {
+fn check_band(text: Str, catalog: Catalog, band: Band<Trail>) {
   var page = Page { lines: text.lines().map(line => Text(line)).reversed() }
   expect reader.ranges_named(page.next()) == band.ranges
-  if band.trail.picks.is_empty() { expect page.next() == "  No route to stock" }
-  for pick in band.trail.picks {
+  if band.content.picks.is_empty() { expect page.next() == "  No route to stock" }
+  for pick in band.content.picks {
     line = page.next()
     (count, name) = line.cut_text(" x ")
     expect count == "  Pick {pick.quantity}"
     check_name(name else "", catalog, pick.part)
   }
 
-  page.check_stop(band.trail.start, "", 1)
+  page.check_stop(band.content.start, "", 1)
   expect page.lines.is_empty()
 }
 

@@ -1,14 +1,15 @@
 // A card or a job as an SVG file. A trunk runs down from a heading, with a branch for each band
 // of a card, or for each of a job's lists and its route.
 import markup
-import ./card { Band, Card }
+import ./bands { Band }
+import ./card { Card }
 import ./catalog { Catalog, Item }
-import ./job { Job, JobBand }
+import ./job { Job }
 import ./layout { Layout, Rect }
 import ./lettering { Line }
 import ./serials { Range }
 import ./shapes
-import ./trail { Stop }
+import ./trail { Stop, Trail }
 import ./wording
 
 const style: Html = embed "style.html"
@@ -33,7 +34,7 @@ type Chip = List<Line>
 pub fn picture(catalog: Catalog, card: Card) -> Text {
   var columns = List<Int>()
   for band in card.bands {
-    layout.widen_columns(edit columns, catalog, band.trail.start)
+    layout.widen_columns(edit columns, catalog, band.content.start)
   }
 
   var sheet = Sheet(columns, card.bands.flat_map(band => pick_chips(band)))
@@ -41,7 +42,7 @@ pub fn picture(catalog: Catalog, card: Card) -> Text {
   for band in card.bands {
     sheet.add_tag(wording.serials_of(band.ranges))
     sheet.add_picks(band)
-    sheet.add_trail(catalog, band.trail.start)
+    sheet.add_trail(catalog, band.content.start)
     sheet.add_divider()
   }
 
@@ -52,18 +53,18 @@ pub fn picture(catalog: Catalog, card: Card) -> Text {
 data JobList { tag: Text, class: Text, chips: List<Chip> }
 
 // Each band has a heading of its own, so that no plan is under serials that it doesn't suit.
-pub fn of_job(catalog: Catalog, bands: [JobBand], possible: Range) -> Text {
+pub fn of_job(catalog: Catalog, bands: [Band<Job>], possible: Range) -> Text {
   var columns = List<Int>()
   for band in bands {
-    for start in band.job.trails { layout.widen_columns(edit columns, catalog, start) }
+    for start in band.content.trails { layout.widen_columns(edit columns, catalog, start) }
   }
 
-  lists = bands.map(band => job_lists(catalog, band.job))
+  lists = bands.map(band => job_lists(catalog, band.content))
   var sheet = Sheet(columns, lists.flat_map(own => own.flat_map(list => list.chips)))
   if wording.job_notice(bands.size) is some(notice) { sheet.add_warning(notice) }
   for at, band in bands {
     sheet.add_heading(wording.job_title(band.ranges), none)
-    sheet.add_job(catalog, lists[at], band.job.trails)
+    sheet.add_job(catalog, lists[at], band.content.trails)
   }
 
   sheet.add_legend([(sample_box("chosen ordered"), "some or all on order")])
@@ -159,7 +160,9 @@ fn Sheet.add_tag(edit self, name: Str) {
   @trunk_end = bend
 }
 
-fn pick_chips(band: Band) -> List<Chip> { band.trail.picks.map(pick => [item_line("Pick", pick)]) }
+fn pick_chips(band: Band<Trail>) -> List<Chip> {
+  band.content.picks.map(pick => [item_line("Pick", pick)])
+}
 
 // These have descriptions, since a part that's left out has no box to give its own.
 fn job_chips(catalog: Catalog, verb: Str, items: [Item]) -> List<Chip> {
@@ -175,8 +178,8 @@ fn item_line(verb: Str, item: Item) -> Line {
 
 fn chip_width(chip: Chip) -> Int { lettering.width_of(chip) + 2 * chip_padding }
 
-fn Sheet.add_picks(edit self, band: Band) {
-  if band.trail.picks.is_empty() {
+fn Sheet.add_picks(edit self, band: Band<Trail>) {
+  if band.content.picks.is_empty() {
     @add_chips("no-route", [[Line { font: :number, text: wording.no_route }]])
   } else {
     @add_chips("pick", pick_chips(band))

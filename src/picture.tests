@@ -178,11 +178,11 @@ fn Unread.check_branch(edit self, branch: Branch, index: Int, link: Group) {
   }
 }
 
-fn check_band(groups: [Group], catalog: Catalog, band: Band) {
+fn check_band(groups: [Group], catalog: Catalog, band: Band<Trail>) {
   loose = loose_shapes(groups)
   expect reader.ranges_named(loose.texts("serials").join(" ")) == band.ranges
 
-  picks = band.trail.picks.map(pick => "Pick {pick.quantity} × {pick.part}")
+  picks = band.content.picks.map(pick => "Pick {pick.quantity} × {pick.part}")
   expect loose.texts("number") == if picks.is_empty() { ["No route to stock"] } else { picks }
   chips = loose.all(if picks.is_empty() { "no-route" } else { "pick" })
   for at, text in loose.all("number") {
@@ -198,7 +198,7 @@ fn check_band(groups: [Group], catalog: Catalog, band: Band) {
 
   leftmost = unread.boxes.find_min_by(group => group.all("box")[0].start().x) else panic("no boxes")
   expect chips.all(chip => chip.end().y < unread.boxes[leftmost].all("box")[0].start().y)
-  unread.check_stop(band.trail.start, leftmost)
+  unread.check_stop(band.content.start, leftmost)
   expect unread.boxes.is_empty() and unread.links.is_empty()
 }
 
@@ -268,7 +268,7 @@ fn are_apart(one: Shape, other: Shape) -> Bool {
 }
 
 fn check_job(catalog: Catalog, wanted: Items, possible: Range) {
-  bands = job.bands(catalog, wanted, possible)
+  bands = job.plans(catalog, wanted, possible)
   groups = drawing.groups_in(of_job(catalog, bands, possible))
   all = groups.flat_map(group => group.shapes)
   expect all.all(shape => all[0].holds(shape)) and all[0].class == "paper"
@@ -293,8 +293,8 @@ fn check_job(catalog: Catalog, wanted: Items, possible: Range) {
   }
 }
 
-fn check_job_band(catalog: Catalog, groups: [Group], band: JobBand) {
-  JobBand { ranges, job } = band
+fn check_job_band(catalog: Catalog, groups: [Group], band: Band<Job>) {
+  Band { ranges, content: job } = band
   loose = loose_shapes(groups)
   expect reader.job_ranges(loose.texts("heading").join(" ")) == ranges
   expect loose.all("heading").all(line => loose.all("banner")[0].holds(line))
@@ -330,14 +330,14 @@ test "a job's heading takes several rows if its serials need them" {
   check_job(parsed, [Item { part: "A" }], serials.every_serial)
 
   possible = serials.every_serial
-  svg = of_job(parsed, job.bands(parsed, [Item { part: "A" }], possible), possible)
+  svg = of_job(parsed, job.plans(parsed, [Item { part: "A" }], possible), possible)
   expect svg.contains("viewBox=\"0 0 {min_width} ")
 }
 
 test "a job's legend shows how a box on order looks, and a card's doesn't" {
   parsed = parser.parse("kit A = B + C\nstock B 1")
   possible = serials.every_serial
-  svg = of_job(parsed, job.bands(parsed, [Item { part: "A" }], possible), possible)
+  svg = of_job(parsed, job.plans(parsed, [Item { part: "A" }], possible), possible)
   expect boxes(svg, "B") == ["chosen stocked"] and boxes(svg, "C") == ["chosen ordered"]
   expect boxes(svg, "some or all on order") == ["chosen ordered"]
   expect not picture_of("kit A = B").contains("on order")
