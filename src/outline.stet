@@ -12,7 +12,7 @@ pub fn outline(catalog: Catalog, card: Card) -> Text {
   for band in card.bands {
     text.add("\n{wording.serials_of(band.ranges)}\n")
     if band.content.picks.is_empty() { text.add("  {wording.no_route}\n") }
-    add_list(edit text, catalog, "Pick", band.content.picks)
+    add_list(edit text, catalog, wording.pick, band.content.picks)
     add_stop(edit text, band.content.start, "", 1)
   }
 
@@ -27,9 +27,9 @@ pub fn of_job(catalog: Catalog, bands: [Band<Job>]) -> Text {
 fn of_job_band(catalog: Catalog, band: Band<Job>) -> Text {
   Band { ranges, content: job } = band
   var text = "{wording.job_title(ranges)}\n"
-  add_list(edit text, catalog, "Pick", job.picks)
-  add_list(edit text, catalog, "Order", job.order)
-  add_list(edit text, catalog, "Can't supply", job.left_out)
+  add_list(edit text, catalog, wording.pick, job.picks)
+  add_list(edit text, catalog, wording.order, job.order)
+  add_list(edit text, catalog, wording.left_out, job.left_out)
   for start in job.trails { add_stop(edit text, start, "", 1) }
   text
 }

@@ -73,12 +73,20 @@ pub fn of_job(catalog: Catalog, bands: [Band<Job>], possible: Range) -> Text {
 
 fn job_lists(catalog: Catalog, job: Job) -> List<JobList> {
   [
-    JobList { tag: "On the shelf", class: "pick", chips: job_chips(catalog, "Pick", job.picks) },
-    JobList { tag: "To order", class: "order", chips: job_chips(catalog, "Order", job.order) },
+    JobList {
+      tag: "On the shelf",
+      class: "pick",
+      chips: job_chips(catalog, wording.pick, job.picks),
+    },
+    JobList {
+      tag: "To order",
+      class: "order",
+      chips: job_chips(catalog, wording.order, job.order),
+    },
     JobList {
       tag: "Left out",
       class: "no-route",
-      chips: job_chips(catalog, "Can't supply", job.left_out),
+      chips: job_chips(catalog, wording.left_out, job.left_out),
     },
   ]
 }
@@ -161,7 +169,7 @@ fn Sheet.add_tag(edit self, name: Str) {
 }
 
 fn pick_chips(band: Band<Trail>) -> List<Chip> {
-  band.content.picks.map(pick => [item_line("Pick", pick)])
+  band.content.picks.map(pick => [item_line(wording.pick, pick)])
 }
 
 // These have descriptions, since a part that's left out has no box to give its own.

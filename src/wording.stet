@@ -3,6 +3,11 @@ import ./catalog { Kind }
 import ./serials { Range }
 import ./trail { Branch, Stop }
 
+// What to do with the parts in each kind of list.
+pub const pick = "Pick"
+pub const order = "Order"
+pub const left_out = "Can't supply"
+
 pub const no_route = "No route to stock"
 pub const contested = "not enough stock for all of these together"
 
