@@ -3,10 +3,11 @@ import io
 import system
 import ./card { Card }
 import ./catalog { Catalog, Item, Items, PartNumber, Quantity }
-import ./job { TooLarge }
+import ./job { Job }
 import ./outline
 import ./parser { BadCatalog }
 import ./picture
+import ./plan { TooLarge }
 import ./serials { Range, Serial }
 import ./syntax
 
@@ -139,16 +140,16 @@ fn card_name(part: Str) -> Text { "{part.replace("/", "+")}.svg" }
 fn plan_job(catalog: Catalog, source: Path, arguments: [Text], wanted: Range, out: Path?) {
   claim before io.save(path, _) { io.is_same_file(path, source) returned false }
 
-  planned = job.plans(catalog, wanted_items(catalog, arguments), wanted)
+  job = Job(catalog, wanted_items(catalog, arguments), wanted)
   if out is some(path) {
     if io.is_same_file(path, source) {
       fail Refusal { message: "the picture would overwrite the catalog" }
     }
 
-    io.save(path, picture.of_job(catalog, planned, wanted))
+    io.save(path, picture.of_job(catalog, job))
   }
 
-  io.with_stdout(add => add(outline.of_job(catalog, planned)))
+  io.with_stdout(add => add(outline.of_job(catalog, job)))
 }
 
 // Reads each PART[:COUNT]. A part that's named again adds to its first mention.

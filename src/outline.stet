@@ -4,33 +4,34 @@ import ./bands { Band }
 import ./card { Card }
 import ./catalog { Catalog, Item }
 import ./job { Job }
+import ./plan { Plan }
+import ./serials { Range }
 import ./trail { Standing, Stop }
 import ./wording
 
 pub fn outline(catalog: Catalog, card: Card) -> Text {
   var text = "{described(catalog, card.part)}\n"
-  for band in card.bands {
-    text.add("\n{wording.serials_of(band.ranges)}\n")
-    if band.content.picks.is_empty() { text.add("  {wording.no_route}\n") }
-    add_list(edit text, catalog, wording.pick, band.content.picks)
-    add_stop(edit text, band.content.start, "", 1)
+  for Band { ranges, content: trail } in card.bands {
+    text.add("\n{wording.serials_of(ranges)}\n")
+    if trail.picks.is_empty() { text.add("  {wording.no_route}\n") }
+    add_list(edit text, catalog, wording.pick, trail.picks)
+    add_stop(edit text, trail.start, "", 1)
   }
 
   text
 }
 
-pub fn of_job(catalog: Catalog, bands: [Band<Job>]) -> Text {
-  plans = bands.map(band => of_job_band(catalog, band)).join("\n")
-  if wording.job_notice(bands.size) is some(notice) { "{notice}\n\n{plans}" } else { plans }
+pub fn of_job(catalog: Catalog, job: Job) -> Text {
+  plans = job.plans.map(band => of_plan(catalog, band.ranges, band.content)).join("\n")
+  if wording.job_notice(job.plans.size) is some(notice) { "{notice}\n\n{plans}" } else { plans }
 }
 
-fn of_job_band(catalog: Catalog, band: Band<Job>) -> Text {
-  Band { ranges, content: job } = band
+fn of_plan(catalog: Catalog, ranges: [Range], plan: Plan) -> Text {
   var text = "{wording.job_title(ranges)}\n"
-  add_list(edit text, catalog, wording.pick, job.picks)
-  add_list(edit text, catalog, wording.order, job.order)
-  add_list(edit text, catalog, wording.left_out, job.left_out)
-  for start in job.trails { add_stop(edit text, start, "", 1) }
+  add_list(edit text, catalog, wording.pick, plan.picks)
+  add_list(edit text, catalog, wording.order, plan.order)
+  add_list(edit text, catalog, wording.left_out, plan.left_out)
+  for start in plan.trails { add_stop(edit text, start, "", 1) }
   text
 }
 

@@ -1,15 +1,14 @@
 // A card or a job as an SVG file. A trunk runs down from a heading, with a branch for each band
-// of a card, or for each of a job's lists and its route.
+// of a card, or for each of a plan's lists and its route.
 import markup
-import ./bands { Band }
 import ./card { Card }
 import ./catalog { Catalog, Item }
 import ./job { Job }
 import ./layout { Layout, Rect }
 import ./lettering { Line }
-import ./serials { Range }
+import ./plan { Plan }
 import ./shapes
-import ./trail { Stop, Trail }
+import ./trail { Stop }
 import ./wording
 
 const style: Html = embed "style.html"
@@ -37,11 +36,11 @@ pub fn picture(catalog: Catalog, card: Card) -> Text {
     layout.widen_columns(edit columns, catalog, band.content.start)
   }
 
-  var sheet = Sheet(columns, card.bands.flat_map(band => pick_chips(band)))
+  var sheet = Sheet(columns, card.bands.flat_map(band => pick_chips(band.content.picks)))
   sheet.add_heading(card.part, catalog.descriptions.get(card.part))
   for band in card.bands {
     sheet.add_tag(wording.serials_of(band.ranges))
-    sheet.add_picks(band)
+    sheet.add_picks(band.content.picks)
     sheet.add_trail(catalog, band.content.start)
     sheet.add_divider()
   }
@@ -50,48 +49,48 @@ pub fn picture(catalog: Catalog, card: Card) -> Text {
   sheet.document("Replacement trail of {card.part}")
 }
 
-data JobList { tag: Text, class: Text, chips: List<Chip> }
+data PlanList { tag: Text, class: Text, chips: List<Chip> }
 
-// Each band has a heading of its own, so that no plan is under serials that it doesn't suit.
-pub fn of_job(catalog: Catalog, bands: [Band<Job>], possible: Range) -> Text {
+// Each plan has a heading of its own, so that none is under serials that it doesn't suit.
+pub fn of_job(catalog: Catalog, job: Job) -> Text {
   var columns = List<Int>()
-  for band in bands {
+  for band in job.plans {
     for start in band.content.trails { layout.widen_columns(edit columns, catalog, start) }
   }
 
-  lists = bands.map(band => job_lists(catalog, band.content))
+  lists = job.plans.map(band => plan_lists(catalog, band.content))
   var sheet = Sheet(columns, lists.flat_map(own => own.flat_map(list => list.chips)))
-  if wording.job_notice(bands.size) is some(notice) { sheet.add_warning(notice) }
-  for at, band in bands {
+  if wording.job_notice(job.plans.size) is some(notice) { sheet.add_warning(notice) }
+  for at, band in job.plans {
     sheet.add_heading(wording.job_title(band.ranges), none)
-    sheet.add_job(catalog, lists[at], band.content.trails)
+    sheet.add_plan(catalog, lists[at], band.content.trails)
   }
 
   sheet.add_legend([(sample_box("chosen ordered"), "some or all on order")])
-  sheet.document(wording.job_title([possible]))
+  sheet.document(wording.job_title([job.possible]))
 }
 
-fn job_lists(catalog: Catalog, job: Job) -> List<JobList> {
+fn plan_lists(catalog: Catalog, plan: Plan) -> List<PlanList> {
   [
-    JobList {
+    PlanList {
       tag: "On the shelf",
       class: "pick",
-      chips: job_chips(catalog, wording.pick, job.picks),
+      chips: plan_chips(catalog, wording.pick, plan.picks),
     },
-    JobList {
+    PlanList {
       tag: "To order",
       class: "order",
-      chips: job_chips(catalog, wording.order, job.order),
+      chips: plan_chips(catalog, wording.order, plan.order),
     },
-    JobList {
+    PlanList {
       tag: "Left out",
       class: "no-route",
-      chips: job_chips(catalog, wording.left_out, job.left_out),
+      chips: plan_chips(catalog, wording.left_out, plan.left_out),
     },
   ]
 }
 
-fn Sheet.add_job(edit self, catalog: Catalog, lists: [JobList], trails: [Stop]) {
+fn Sheet.add_plan(edit self, catalog: Catalog, lists: [PlanList], trails: [Stop]) {
   for list in lists {
     if list.chips.is_empty() { continue }
     @add_tag(list.tag)
@@ -168,12 +167,10 @@ fn Sheet.add_tag(edit self, name: Str) {
   @trunk_end = bend
 }
 
-fn pick_chips(band: Band<Trail>) -> List<Chip> {
-  band.content.picks.map(pick => [item_line(wording.pick, pick)])
-}
+fn pick_chips(picks: [Item]) -> List<Chip> { picks.map(pick => [item_line(wording.pick, pick)]) }
 
 // These have descriptions, since a part that's left out has no box to give its own.
-fn job_chips(catalog: Catalog, verb: Str, items: [Item]) -> List<Chip> {
+fn plan_chips(catalog: Catalog, verb: Str, items: [Item]) -> List<Chip> {
   items.map(item => {
     description = catalog.descriptions.get(item.part) else return [item_line(verb, item)]
     [item_line(verb, item)] + lettering.wrap(:detail, description, layout.description_width)
@@ -186,11 +183,11 @@ fn item_line(verb: Str, item: Item) -> Line {
 
 fn chip_width(chip: Chip) -> Int { lettering.width_of(chip) + 2 * chip_padding }
 
-fn Sheet.add_picks(edit self, band: Band<Trail>) {
-  if band.content.picks.is_empty() {
+fn Sheet.add_picks(edit self, picks: [Item]) {
+  if picks.is_empty() {
     @add_chips("no-route", [[Line { font: :number, text: wording.no_route }]])
   } else {
-    @add_chips("pick", pick_chips(band))
+    @add_chips("pick", pick_chips(picks))
   }
 }
 

@@ -1,11 +1,12 @@
 import random
+import ./bands { Band }
 import ./catalog { Items }
 import ./drawing { Group, Point, Shape }
 import ./model { World }
 import ./parser
 import ./reader
-import ./serials
-import ./trail { Branch, Stop }
+import ./serials { Range }
+import ./trail { Branch, Stop, Trail }
 
 fn picture_of(text: Str) -> Text {
   parsed = parser.parse(text)
@@ -268,42 +269,42 @@ fn are_apart(one: Shape, other: Shape) -> Bool {
 }
 
 fn check_job(catalog: Catalog, wanted: Items, possible: Range) {
-  bands = job.plans(catalog, wanted, possible)
-  groups = drawing.groups_in(of_job(catalog, bands, possible))
+  job = Job(catalog, wanted, possible)
+  groups = drawing.groups_in(of_job(catalog, job))
   all = groups.flat_map(group => group.shapes)
   expect all.all(shape => all[0].holds(shape)) and all[0].class == "paper"
 
   frames = all[1..].filter(shape => shape.tag == "rect")
   for at, frame in frames { expect frames[..at].all(other => are_apart(frame, other)) }
 
-  // A band has all that's drawn from its banner down to the next.
+  // A plan has all that's drawn from its banner down to the next.
   tops = all.filter(shape => shape.class == "banner").map(banner => banner.start().y)
-  expect tops.size == bands.size
+  expect tops.size == job.plans.size
 
   // Only a notice is above the first, and its words are inside its frame.
   above = all[1..].filter(shape => shape.start().y < tops[0])
   words = above.filter(shape => shape.tag == "text")
-  expect words.map(shape => shape.text) == reader.notices_for(bands.size)
+  expect words.map(shape => shape.text) == reader.notices_for(job.plans.size)
   expect words.all(shape => above[0].holds(shape)) and frames[0].start().y == 0
 
-  for at, band in bands {
+  for at, band in job.plans {
     end = tops.get(at + 1) else Int.max_value()
     own = groups.filter(group => group.shapes.any(shape => tops[at] <= shape.start().y < end))
-    check_job_band(catalog, own, band)
+    check_plan(catalog, own, band)
   }
 }
 
-fn check_job_band(catalog: Catalog, groups: [Group], band: Band<Job>) {
-  Band { ranges, content: job } = band
+fn check_plan(catalog: Catalog, groups: [Group], band: Band<Plan>) {
+  Band { ranges, content: plan } = band
   loose = loose_shapes(groups)
   expect reader.job_ranges(loose.texts("heading").join(" ")) == ranges
   expect loose.all("heading").all(line => loose.all("banner")[0].holds(line))
-  check_list(loose, "pick", catalog, "Pick", job.picks)
-  check_list(loose, "order", catalog, "Order", job.order)
-  check_list(loose, "no-route", catalog, "Can't supply", job.left_out)
+  check_list(loose, "pick", catalog, "Pick", plan.picks)
+  check_list(loose, "order", catalog, "Order", plan.order)
+  check_list(loose, "no-route", catalog, "Can't supply", plan.left_out)
 
   var unread = Unread(catalog, groups)
-  for start in job.trails {
+  for start in plan.trails {
     corners = unread.boxes.map(group => group.all("box")[0].start())
     first = corners.find_min_by(corner => (corner.x, corner.y)) else panic("a trail is missing")
     unread.check_stop(start, first)
@@ -329,15 +330,13 @@ test "a job's heading takes several rows if its serials need them" {
   parsed = parser.parse("stock A 1\nonly A for {ranges}")
   check_job(parsed, [Item { part: "A" }], serials.every_serial)
 
-  possible = serials.every_serial
-  svg = of_job(parsed, job.plans(parsed, [Item { part: "A" }], possible), possible)
+  svg = of_job(parsed, Job(parsed, [Item { part: "A" }], serials.every_serial))
   expect svg.contains("viewBox=\"0 0 {min_width} ")
 }
 
 test "a job's legend shows how a box on order looks, and a card's doesn't" {
   parsed = parser.parse("kit A = B + C\nstock B 1")
-  possible = serials.every_serial
-  svg = of_job(parsed, job.plans(parsed, [Item { part: "A" }], possible), possible)
+  svg = of_job(parsed, Job(parsed, [Item { part: "A" }], serials.every_serial))
   expect boxes(svg, "B") == ["chosen stocked"] and boxes(svg, "C") == ["chosen ordered"]
   expect boxes(svg, "some or all on order") == ["chosen ordered"]
   expect not picture_of("kit A = B").contains("on order")
