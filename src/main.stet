@@ -100,13 +100,13 @@ fn show(catalog: Catalog, names: [Text], wanted: Range) {
   io.with_stdout(add => {
     for index, part in parts {
       if index > 0 { add("\n\n") }
-      add(outline.outline(catalog, Card(catalog, part, wanted)))
+      add(outline.of_card(catalog, Card(catalog, part, wanted)))
     }
   })
 }
 
 fn draw(catalog: Catalog, name: Str, wanted: Range) {
-  svg = picture.picture(catalog, Card(catalog, known_part(catalog, name), wanted))
+  svg = picture.of_card(catalog, Card(catalog, known_part(catalog, name), wanted))
   io.with_stdout(add => add(svg))
 }
 
@@ -125,7 +125,7 @@ fn save(catalog: Catalog, source: Path, folder: Path, wanted: Range) {
   }
 
   for part in parts {
-    svg = picture.picture(catalog, Card(catalog, part, wanted))
+    svg = picture.of_card(catalog, Card(catalog, part, wanted))
     io.save(card_path(folder, part), svg, durable: false)  // A card can always be drawn again.
   }
 

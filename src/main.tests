@@ -206,9 +206,9 @@ test "every command gives the cards of the old parts, for the serials that were 
       if saved is none { continue }
 
       expected = Card(parsed, "P{number}", wanted)
-      expect saved == picture.picture(parsed, expected)
+      expect saved == picture.of_card(parsed, expected)
       expect saved == run_command("draw world P{number}{option}").stdout
-      texts.push(outline.outline(parsed, expected))
+      texts.push(outline.of_card(parsed, expected))
     }
 
     expect run_command("show world{option}") == CommandResult { stdout: texts.join("\n\n") }

@@ -9,7 +9,7 @@ import ./serials { Range }
 import ./trail { Standing, Stop }
 import ./wording
 
-pub fn outline(catalog: Catalog, card: Card) -> Text {
+pub fn of_card(catalog: Catalog, card: Card) -> Text {
   var text = "{described(catalog, card.part)}\n"
   for Band { ranges, content: trail } in card.bands {
     text.add("\n{wording.serials_of(ranges)}\n")

@@ -68,7 +68,7 @@ test "the text reads back as the card's serials, picks and trails" (seed: u32) {
   for _ in 0..10 {
     (parsed, part) = reader.random_catalog(edit rng)
     drawn = Card(parsed, part, serials.every_serial)
-    text = outline(parsed, drawn)
+    text = of_card(parsed, drawn)
     paragraphs = text.split_text("\n\n")
     expect paragraphs.size == 1 + drawn.bands.size
     check_name(paragraphs[0], parsed, part)
@@ -79,7 +79,7 @@ test "the text reads back as the card's serials, picks and trails" (seed: u32) {
 test "a part that's lacking is marked, even if its branches above could be filled" {
   parsed =
     parser.parse("replace A -> B\nreplace A -> 5 x B + Z\nreplace B -> C\nstock C 2\nstock Z 1")
-  expect outline(parsed, Card(parsed, "A", serials.every_serial)) == """
+  expect of_card(parsed, Card(parsed, "A", serials.every_serial)) == """
     A
 
     All serials
@@ -114,7 +114,7 @@ test "wherever the text begins to fade, it shows a reason" (seed: u32) {
   var rng = random.new(seed)
   for _ in 0..10 {
     (parsed, part) = reader.random_catalog(edit rng)
-    text = outline(parsed, Card(parsed, part, serials.every_serial))
+    text = of_card(parsed, Card(parsed, part, serials.every_serial))
     lines = text.lines()
     for at, line in lines {
       if not line.trim_start().starts_with("- ") { continue }

@@ -30,7 +30,7 @@ type Sheet { svg: Html = "", columns: List<Int>, width: Int, bottom: Int = 0, tr
 // One entry of a list, such as a pick.
 type Chip = List<Line>
 
-pub fn picture(catalog: Catalog, card: Card) -> Text {
+pub fn of_card(catalog: Catalog, card: Card) -> Text {
   var columns = List<Int>()
   for band in card.bands {
     layout.widen_columns(edit columns, catalog, band.content.start)

@@ -10,7 +10,7 @@ import ./trail { Branch, Stop, Trail }
 
 fn picture_of(text: Str) -> Text {
   parsed = parser.parse(text)
-  picture(parsed, Card(parsed, "A", serials.every_serial))
+  of_card(parsed, Card(parsed, "A", serials.every_serial))
 }
 
 // Returns the class of each box that's headed by `title`.
@@ -205,7 +205,7 @@ fn check_band(groups: [Group], catalog: Catalog, band: Band<Trail>) {
 
 fn check_picture(catalog: Catalog, part: Str) {
   drawn = Card(catalog, part, serials.every_serial)
-  groups = drawing.groups_in(picture(catalog, drawn))
+  groups = drawing.groups_in(of_card(catalog, drawn))
   paper = groups[0].all("paper")[0]
   for group in groups {
     expect group.shapes.filter(shape => not paper.holds(shape)) == []

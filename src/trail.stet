@@ -3,8 +3,8 @@ import big { Integer }
 import ./catalog { Catalog, Item, Kind, PartNumber, Quantity, more_than_any_stock }
 import ./demand { Decision, Demand, demands_of }
 import ./network { Group, GroupId, Network }
-import ./planner
 import ./route { Route }
+import ./routing
 import ./search { Search }
 import ./serials { Serial }
 import ./soundness { is_in_step, is_sound, is_traced, shows }
@@ -21,7 +21,7 @@ pub data Stop {
   equivalents: List<PartNumber>,
   quantity: Quantity,  // For each one of the part before it.
   need: Integer,       // On a dead end, this can outgrow an Int.
-  route_total: Int?,   // What the route or a `Plan` needs in all, if it comes here repeatedly.
+  route_total: Int?,   // What the route or a `Filling` needs in all, if it comes here repeatedly.
   stock: Int,
   on_order: List<Item>,  // In a job, `stock` includes these.
   standing: Standing,
@@ -84,7 +84,7 @@ pub fn Trail.new(
 
   parts = Network(catalog, start, serial)
   var finder = Search(parts), picks = List<Item>(), taken = Map<Size, Int>(), totals = List<Int>()
-  found = planner.plan(parts, edit finder)
+  found = routing.find_route(parts, edit finder)
   if found is some(checked) {
     picks = checked.picks.map((part, quantity) => Item { part, quantity })
     picks.sort_by(pick => pick.part[..])
@@ -94,7 +94,10 @@ pub fn Trail.new(
 
   standing: Standing = if found is none { :dead } else { :chosen }
   var tracer = Tracer { network: parts, search: finder, extent, taken, totals }
-  Trail { start: tracer.stop(Item { part: start }, Integer.from_int(1), standing, Plan {}), picks }
+  Trail {
+    start: tracer.stop(Item { part: start }, Integer.from_int(1), standing, Filling {}),
+    picks,
+  }
 }
 
 fn total_supplied(checked: Route, group: Group) -> Int {
@@ -117,12 +120,12 @@ type Tracer {
 
 // How a branch off the route would be filled. It's empty unless that takes sharing, since each stop
 // can otherwise be judged alone.
-data Plan { taken: Map<Size, Int> = Map(), totals: Map<GroupId, Int> = Map() }
+data Filling { taken: Map<Size, Int> = Map(), totals: Map<GroupId, Int> = Map() }
 
-fn Plan.new(decisions: [Decision]) -> Plan {
-  if decisions.all(decision => decision.shares.size <= 1) { return Plan {} }
+fn Filling.new(decisions: [Decision]) -> Filling {
+  if decisions.all(decision => decision.shares.size <= 1) { return Filling {} }
 
-  Plan {
+  Filling {
     taken: Map.of(
       decisions.flat_map(decision => decision.shares),
       share => (share.rule, share.times),
@@ -151,7 +154,13 @@ spec fn Tracer.are_traced(self, branches: [Branch], id: Int, standing: Standing)
   }
 }
 
-fn Tracer.stop(edit self, item: Item, times: Integer, standing: Standing, plan: Plan) -> Stop {
+fn Tracer.stop(
+  edit self,
+  item: Item,
+  times: Integer,
+  standing: Standing,
+  filling: Filling,
+) -> Stop {
   claim @has_route_of(old self)
   claim result.part == item.part and result.quantity == item.quantity
   claim result.need.value() == times.value() * item.quantity and result.standing == standing
@@ -160,7 +169,7 @@ fn Tracer.stop(edit self, item: Item, times: Integer, standing: Standing, plan: 
   id = @network.group_of(item.part)
   group = @network.groups[id]
   need = times.mul_int(item.quantity)
-  in_all: Int? = if standing is :chosen { @totals[id] } else { plan.totals.get(id) }
+  in_all: Int? = if standing is :chosen { @totals[id] } else { filling.totals.get(id) }
   total = if in_all is some(count) { Integer.from_int(count) } else { need }
 
   // allow(slow-guard): it's one pass over the branches that were just traced.
@@ -174,11 +183,17 @@ fn Tracer.stop(edit self, item: Item, times: Integer, standing: Standing, plan: 
     on_order: @network.catalog.order_of(group.members),
     standing,
     is_lacking: standing is :dead and not @can_fill([Demand { group: id, count: as_count(need) }]),
-    onward: @onward(item.part, total, standing, plan),
+    onward: @onward(item.part, total, standing, filling),
   }
 }
 
-fn Tracer.onward(edit self, part: Str, need: Integer, standing: Standing, plan: Plan) -> Onward {
+fn Tracer.onward(
+  edit self,
+  part: Str,
+  need: Integer,
+  standing: Standing,
+  filling: Filling,
+) -> Onward {
   claim @has_route_of(old self)
   claim if result is :branches(all) { @are_traced(all, @network.group_of(part), standing) }
 
@@ -190,7 +205,7 @@ fn Tracer.onward(edit self, part: Str, need: Integer, standing: Standing, plan: 
 
   @traced[id] = standing
   @ancestors.add(id)
-  branches = @branches(id, need, standing, plan)
+  branches = @branches(id, need, standing, filling)
   @ancestors.swap_remove(id)
   :branches(branches)
 }
@@ -200,7 +215,7 @@ fn Tracer.branches(
   id: GroupId,
   need: Integer,
   standing: Standing,
-  plan: Plan,
+  filling: Filling,
 ) -> List<Branch> {
   claim @has_route_of(old self)
   claim @are_traced(result, id, standing)
@@ -210,13 +225,13 @@ fn Tracer.branches(
   times = if missing.sign() > 0 { missing } else { need }
 
   is_shared =
-    @network.groups[id].exits.count(exit => @times_used(exit.rule, standing, plan) > 0) > 1
+    @network.groups[id].exits.count(exit => @times_used(exit.rule, standing, filling) > 0) > 1
 
   var ways = List<Way>()
   for exit in @network.groups[id].exits {
     invariant every way in ways { @is_way_from(way, id, standing) }
 
-    used = @times_used(exit.rule, standing, plan)
+    used = @times_used(exit.rule, standing, filling)
     if used == 0 and @extent is :route_only { continue }
 
     rule = @network.catalog.rules[exit.rule]
@@ -231,7 +246,7 @@ fn Tracer.branches(
       items: rule.items,
       times: sets,
       is_share: is_shared and used > 0,
-      plan: if used > 0 { none } else { Plan(filled else []) },
+      filling: if used > 0 { none } else { Filling(filled else []) },
       demands,
     })
   }
@@ -239,14 +254,14 @@ fn Tracer.branches(
   var branches = List<Branch>()
   for way in arranged(ways) {
     prove @is_way_from(way, id, standing)
-    branches.push(if way.plan is some(own) { @branch(way, own) } else { @branch(way, plan) })
+    branches.push(if way.filling is some(own) { @branch(way, own) } else { @branch(way, filling) })
   }
 
   branches
 }
 
-fn Tracer.times_used(self, rule: Size, standing: Standing, plan: Plan) -> Int {
-  (if standing is :chosen { @taken.get(rule) } else { plan.taken.get(rule) }) else 0
+fn Tracer.times_used(self, rule: Size, standing: Standing, filling: Filling) -> Int {
+  (if standing is :chosen { @taken.get(rule) } else { filling.taken.get(rule) }) else 0
 }
 
 // The order doesn't depend on the catalog's lines, so that serials which behave alike get equal
@@ -277,7 +292,7 @@ data Way {
   items: List<Item>,
   times: Integer,
   is_share: Bool,
-  plan: Plan?,  // This is none if it's used by the route or the plan that leads to it.
+  filling: Filling?,  // This is none if it's used by the route or the filling that leads to it.
   demands: List<Demand>,
 }
 
@@ -292,7 +307,7 @@ spec fn Tracer.is_way_from(self, way: Way, id: Int, standing: Standing) -> Bool 
       or (standing is :chosen and 0 < taken and taken == way.times.value()))
 }
 
-fn Tracer.branch(edit self, way: Way, plan: Plan) -> Branch {
+fn Tracer.branch(edit self, way: Way, filling: Filling) -> Branch {
   claim @has_route_of(old self)
   claim result.kind == way.kind and result.standing == way.standing
   claim result.stops.size == way.items.size
@@ -304,7 +319,7 @@ fn Tracer.branch(edit self, way: Way, plan: Plan) -> Branch {
       and is_traced(@network.catalog, @taken, next)
   }
 
-  stops = way.items.map(item => @stop(item, way.times, way.standing, plan))
+  stops = way.items.map(item => @stop(item, way.times, way.standing, filling))
   is_contested = way.standing is :dead
     and stops.size > 1
     and not stops.any(stop => stop.is_lacking)

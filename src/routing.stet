@@ -6,7 +6,7 @@ import ./route { Route, Step }
 import ./search { Search }
 
 // Returns the way to supply one of the network's start, or none if there's no route to stock.
-pub fn plan(network: Network, edit search: Search) -> Route? {
+pub fn find_route(network: Network, edit search: Search) -> Route? {
   claim if result is some(checked) {
     route.is_valid(network.catalog, network.start, network.serial, checked)
   }

@@ -6,7 +6,7 @@ fn picks_for_a(text: Str) -> List<Text>? {
   parsed = parser.parse(text)
   parts = Network(parsed, "A", 0)
   var finder = Search(parts)
-  (try plan(parts, edit finder)).picks.map((part, count) => "{count} {part}").sorted()
+  (try find_route(parts, edit finder)).picks.map((part, count) => "{count} {part}").sorted()
 }
 
 test "quantities multiply through nested kits" {
@@ -42,7 +42,7 @@ test "a route is found exactly when the model has one" (seed: u32) {
     for serial in 0..model.serial_count {
       parts = Network(parsed, "P0", serial)
       var finder = Search(parts)
-      expect (plan(parts, edit finder) is not none) == world.can_supply(0, 1, serial)
+      expect (find_route(parts, edit finder) is not none) == world.can_supply(0, 1, serial)
 
       // What the search has learned must stay true for other questions.
       for _ in 0..4 {
