@@ -1,28 +1,30 @@
 import random
+import ./bands { check_merged, contents_at, headings }
 import ./model { World }
 import ./parser
 import ./reader
 
-// Returns the serials of each of A's bands.
-fn bands_of(text: Str) -> Text {
-  Card(parser.parse(text), "A", serials.every_serial).bands
-    .map(band => band.ranges.map(range => range.in_words()).join(", "))
-    .join(" | ")
+fn split_for_a(text: Str) -> Text {
+  headings(Card(parser.parse(text), "A", serials.every_serial).bands)
 }
 
 test "serials are split by restrictions anywhere along the trail" {
-  expect bands_of("replace A -> B") == "any"
-  expect bands_of("replace A -> B for ..9\nreplace B -> C for 5..") == "up to 4 | 5 to 9 | from 10"
+  expect split_for_a("replace A -> B") == "All serials"
+  expect split_for_a("replace A -> B for ..9\nreplace B -> C for 5..")
+    == "Serials up to 4 | Serials 5 to 9 | Serials from 10"
 }
 
 test "ranges that behave alike are one band, even if they're apart" {
-  expect bands_of("replace A -> B\nonly B for 5..9") == "up to 4, from 10 | 5 to 9"
-  expect bands_of("replace A -> B for ..4\nreplace A -> C\nreplace A -> B for 5..") == "any"
+  expect split_for_a("replace A -> B\nonly B for 5..9")
+    == "Serials up to 4 and from 10 | Serials 5 to 9"
+  expect split_for_a("replace A -> B for ..4\nreplace A -> C\nreplace A -> B for 5..")
+    == "All serials"
 }
 
 test "a restriction that the trail doesn't meet splits nothing" {
-  expect bands_of("replace A -> B\nreplace Z -> A for 7") == "any"
-  expect bands_of("replace A -> B for ..9\nreplace B -> C for 20..29") == "up to 9 | from 10"
+  expect split_for_a("replace A -> B\nreplace Z -> A for 7") == "All serials"
+  expect split_for_a("replace A -> B for ..9\nreplace B -> C for 20..29")
+    == "Serials up to 9 | Serials from 10"
 }
 
 test "each serial is in one band, which shows that serial's own trail" (seed: u32) {
@@ -32,9 +34,9 @@ test "each serial is in one band, which shows that serial's own trail" (seed: u3
     parsed = parser.parse(world.written())
     bands = Card(parsed, "P0", serials.every_serial).bands
     for serial in [0, 1, 2, 3, 4, 5, serials.last_serial] {
-      holding = bands.filter(band => band.ranges.any(range => range.has(serial)))
-      expect holding.map(band => band.content) == [Trail(parsed, "P0", serial)]
-      expect holding[0].content.picks.is_empty()
+      trails = contents_at(bands, serial)
+      expect trails == [Trail(parsed, "P0", serial)]
+      expect trails[0].picks.is_empty()
         != world.can_supply(0, 1, min(serial, model.serial_count - 1))
     }
   }
@@ -45,17 +47,13 @@ test "bands and their ranges are in order, and are merged as far as they can be"
   for _ in 0..5 {
     parsed = parser.parse(World.random(edit rng).written())
     bands = Card(parsed, "P0", serials.every_serial).bands
-    expect Set.of(bands.map(band => band.content)).size == bands.size
-    expect bands.map(band => band.ranges[0].first).is_sorted()
-    for band in bands {
-      for at in 1..band.ranges.size { expect band.ranges[at - 1].last + 1 < band.ranges[at].first }
-    }
+    check_merged(bands)
 
     // Asking for one serial gives the trail that the whole card has for it.
     serial = rng.below(model.serial_count)
     only = Range { first: serial, last: serial }
-    holding = bands.filter(band => band.ranges.any(range => range.has(serial)))
-    expect Card(parsed, "P0", only).bands == holding.map(band => Band { ..band, ranges: [only] })
+    expect Card(parsed, "P0", only).bands
+      == contents_at(bands, serial).map(content => Band { ranges: [only], content })
   }
 }
 
@@ -81,8 +79,8 @@ test "a card for a range is the whole card, cut down to it" (seed: u32) {
 }
 
 test "lines that list the same parts in another order don't split the serials" {
-  expect bands_of("replace A -> B + C for ..4\nreplace A -> C + B for 5..") == "any"
-  expect bands_of("kit A = 2 x B + C for ..4\nkit A = B + C + B for 5..") == "any"
+  expect split_for_a("replace A -> B + C for ..4\nreplace A -> C + B for 5..") == "All serials"
+  expect split_for_a("kit A = 2 x B + C for ..4\nkit A = B + C + B for 5..") == "All serials"
 }
 
 test "lines that list the same parts in another order aren't a choice" {

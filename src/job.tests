@@ -1,4 +1,5 @@
 import random
+import ./bands { check_merged, contents_at, headings }
 import ./catalog { Item }
 import ./model { World }
 import ./parser
@@ -16,43 +17,38 @@ test "each serial of a range is in one band, which has the model's order and tha
     items = wanted.map(((part, quantity)) => Item { part: "P{part}", quantity })
     planned = Job(parsed, items, possible).plans
     for serial in [0, 1, 2, 3, 4, 5, serials.last_serial] {
-      holding = planned.filter(band => band.ranges.any(range => range.has(serial)))
+      holding = contents_at(planned, serial)
       if not possible.has(serial) {
         expect holding.is_empty()
         continue
       }
 
-      expect holding.map(band => band.content) == [Plan(parsed, items, serial)]
+      expect holding == [Plan(parsed, items, serial)]
       alike = min(serial, model.serial_count - 1)
-      expect world.smallest_order(world.kept_of(wanted, alike), alike)
-        == numbered(holding[0].content.order)
+      expect world.smallest_order(world.kept_of(wanted, alike), alike) == numbered(holding[0].order)
     }
 
-    // The bands are in order, and are merged as far as they can be.
-    expect Set.of(planned.map(band => band.content)).size == planned.size
-    expect planned.map(band => band.ranges[0].first).is_sorted()
-    for band in planned {
-      for at in 1..band.ranges.size { expect band.ranges[at - 1].last + 1 < band.ranges[at].first }
-    }
+    check_merged(planned)
   }
 }
 
-// Returns the serials of each band of a job for one A and one B.
-fn bands_of(text: Str) -> Text {
-  Job(parser.parse(text), [Item { part: "A" }, Item { part: "B" }], serials.every_serial).plans
-    .map(band => band.ranges.map(range => range.in_words()).join(", "))
-    .join(" | ")
+fn split_for_a_and_b(text: Str) -> Text {
+  wanted: Items = [Item { part: "A" }, Item { part: "B" }]
+  headings(Job(parser.parse(text), wanted, serials.every_serial).plans)
 }
 
 test "a job is split by a restriction on any of its parts, or on its route" {
-  expect bands_of("stock A 1\nstock B 1\nonly B for 5..9") == "up to 4, from 10 | 5 to 9"
-  expect bands_of("replace A -> C for 3..\nreplace B -> D\nonly D for ..7")
-    == "up to 2 | 3 to 7 | from 8"
+  expect split_for_a_and_b("stock A 1\nstock B 1\nonly B for 5..9")
+    == "Serials up to 4 and from 10 | Serials 5 to 9"
+  expect split_for_a_and_b("replace A -> C for 3..\nreplace B -> D\nonly D for ..7")
+    == "Serials up to 2 | Serials 3 to 7 | Serials from 8"
 }
 
 test "a job isn't split by a restriction that's off its route" {
-  expect bands_of("replace A -> C\nreplace A -> D for 5..\nstock B 1\nstock C 1") == "any"
-  expect bands_of("replace A -> C for ..4\nreplace A -> C for 5..\nstock B 1") == "any"
+  expect split_for_a_and_b("replace A -> C\nreplace A -> D for 5..\nstock B 1\nstock C 1")
+    == "All serials"
+  expect split_for_a_and_b("replace A -> C for ..4\nreplace A -> C for 5..\nstock B 1")
+    == "All serials"
 }
 
 test "a range is refused if the order is too large at any of its serials" {

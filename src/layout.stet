@@ -35,7 +35,6 @@ pub data PlacedBranch {
 pub type Layout {
   pub readonly stops: List<PlacedStop> = [],
   pub readonly branches: List<PlacedBranch> = [],
-  pub readonly right: Int = 0,
   pub readonly bottom: Int = 0,
 }
 
@@ -84,7 +83,6 @@ fn Layout.place(
     next_top = @bottom + branch_gap
   }
 
-  @right = max(@right, area.right())
   @bottom = max(@bottom, area.bottom())
   area
 }

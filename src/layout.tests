@@ -23,11 +23,12 @@ test "every stop has a box that holds its text, and touches no other" (seed: u32
     var widths = List<Int>()
     widen_columns(edit widths, parsed, start)
     layout = Layout(parsed, start, widths, 0, 0)
+    right = widths.sum() + column_gap * (widths.size - 1)
 
     expect layout.stops.size == count_stops(start)
     for index, placed in layout.stops {
       expect lettering.width_of(placed.lines) < placed.area.width
-      expect placed.area.right() <= layout.right and placed.area.bottom() <= layout.bottom
+      expect placed.area.right() <= right and placed.area.bottom() <= layout.bottom
       expect not layout.stops[..index].any(earlier => earlier.area.touches(placed.area))
     }
   }

@@ -35,15 +35,6 @@ pub fn Restriction.overlaps(self, other: Restriction) -> Bool {
 
 pub fn Range.has(self, serial: Int) -> Bool { @first <= serial <= @last }
 
-pub fn Range.in_words(self) -> Text {
-  if self == every_serial { return "any" }
-  if @first == @last { return "{@first}" }
-  if @first == 0 { return "up to {@last}" }
-  if @last == last_serial { return "from {@first}" }
-
-  "{@first} to {@last}"
-}
-
 // Whether `range` holds either all of `piece` or none of it.
 pub spec fn is_uncut(piece: Range, range: Range) -> Bool {
   range.last < piece.first

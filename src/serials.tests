@@ -24,9 +24,3 @@ test "the lowest and highest serials can have pieces of their own" {
   expect split(every_serial, [highest, range(0, 0)])
     == [range(0, 0), range(1, last_serial - 1), highest]
 }
-
-test "a range in words" {
-  expect [every_serial, range(7, 7), range(0, 7), range(7, last_serial), range(7, 9)].map(
-    each => each.in_words()
-  ) == ["any", "7", "up to 7", "from 7", "7 to 9"]
-}

@@ -57,7 +57,7 @@ fn cuts_turn(edit cutting: Tableau, limit: Int) -> Turn<List<Int>?> {
 
 // Returns the unknowns' rows, with those that move the limits most first. Once the kits are whole,
 // the screws tend to be whole too, or are easily rounded.
-fn branching_order(start: Tableau, switches: Size = 0) -> List<Size> {
+fn branching_order(start: Tableau, switches: Size) -> List<Size> {
   weights = start.weights()
   List
     .filled_by(weights.size, unknown => Size(unknown))

@@ -50,7 +50,7 @@ fn Method.least(self, count: Size, goals: [Sum], limits: [Sum]) -> List<Int>? {
   match self {
     :both => least(count, goals, limits)
     :cuts => if start.cut_until(Int.max_value()) is :solved { start.answer() } else { none }
-    :branching => branching.least(start, branching_order(start), _ => {})?.answer()
+    :branching => branching.least(start, branching_order(start, 0), _ => {})?.answer()
   }
 }
 

@@ -23,7 +23,16 @@ pub fn serials_of(ranges: [Range]) -> Text {
   if ranges == [serials.every_serial] { return "All serials" }
   if ranges is [only] and only.first == only.last { return "Serial {only.first}" }
 
-  "Serials {ranges.map(range => range.in_words()).join(" and ")}"
+  "Serials {ranges.map(in_words).join(" and ")}"
+}
+
+fn in_words(range: Range) -> Text {
+  Range { first, last } = range
+  if first == last { return "{first}" }
+  if first == 0 { return "up to {last}" }
+  if last == serials.last_serial { return "from {first}" }
+
+  "{first} to {last}"
 }
 
 // Names the branch at `index` among those that leave one stop.
