@@ -2,7 +2,7 @@ import random
 import ./bands { check_merged, contents_at, headings }
 import ./model { World }
 import ./parser
-import ./reader
+import ./samples
 
 fn split_for_a(text: Str) -> Text {
   headings(Card(parser.parse(text), "A", serials.every_serial).bands)
@@ -61,7 +61,7 @@ test "a card for a range is the whole card, cut down to it" (seed: u32) {
   var rng = random.new(seed)
   for _ in 0..5 {
     parsed = parser.parse(World.random(edit rng).written())
-    wanted = reader.random_serials(edit rng)
+    wanted = samples.random_serials(edit rng)
     cut = Card(parsed, "P0", serials.every_serial).bands.map(band => {
       inside = band.ranges
         .filter(range => range.first <= wanted.last and wanted.first <= range.last)

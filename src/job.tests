@@ -3,8 +3,8 @@ import ./bands { check_merged, contents_at, headings }
 import ./catalog { Item }
 import ./model { World }
 import ./parser
-import ./plan { TooLarge, numbered }
-import ./reader
+import ./plan { TooLarge }
+import ./samples { named, numbered }
 
 test "each serial of a range is in one band, which has the model's order and that serial's plan" (
   seed: u32,
@@ -12,9 +12,9 @@ test "each serial of a range is in one band, which has the model's order and tha
   var rng = random.new(seed)
   for _ in 0..5 {
     world = World.random(edit rng)
-    (possible, wanted) = (reader.random_serials(edit rng), model.random_job(edit rng))
+    (possible, wanted) = (samples.random_serials(edit rng), model.random_job(edit rng))
     parsed = parser.parse(world.written())
-    items = wanted.map(((part, quantity)) => Item { part: "P{part}", quantity })
+    items = named(wanted)
     planned = Job(parsed, items, possible).plans
     for serial in [0, 1, 2, 3, 4, 5, serials.last_serial] {
       holding = contents_at(planned, serial)

@@ -3,6 +3,7 @@ import random
 import server/scenarios { CommandResult, read_file, run_command, start_command, write_file }
 import ./model { World }
 import ./reader
+import ./samples
 
 const washer: [u8] = embed "../examples/washer.txt"
 
@@ -1261,7 +1262,7 @@ test "a job's picture names its serials as its text does" with scenarios {
 test "a job for a range prints for each of its serials what that serial gets alone" (seed: u32)
     with scenarios {
   var rng = random.new(seed)
-  (world, possible) = (World.random(edit rng), reader.random_serials(edit rng))
+  (world, possible) = (World.random(edit rng), samples.random_serials(edit rng))
   parts = model.random_job(edit rng).map(((part, count)) => "P{part}:{count}").join(" ")
   with_tool(() => {
     // A job's parts have to be in the catalog.

@@ -1,6 +1,7 @@
 import random
-import ./model { World, number_of }
+import ./model { World }
 import ./parser
+import ./samples { named, numbered }
 
 // Returns the order for `count` of A.
 fn order_for_a(text: Str, count: Int = 1) -> Text? {
@@ -48,7 +49,7 @@ test "the parts that are kept, and their order, are the model's" (seed: u32) {
   for _ in 0..20 {
     world = World.random(edit rng)
     (serial, wanted) = (rng.below(model.serial_count), model.random_job(edit rng))
-    items = wanted.map(((part, count)) => Item { part: "P{part}", quantity: count })
+    items = named(wanted)
     parsed = parser.parse("{world.written()}kit ALL = {items.map(item => item.part).join(" + ")}")
     parts = Network(parsed, "ALL", serial)
 
@@ -57,10 +58,6 @@ test "the parts that are kept, and their order, are the model's" (seed: u32) {
     expect smallest(parts, kept).map(order => numbered(order))
       == world.smallest_order(numbered(kept), serial)
   }
-}
-
-fn numbered(items: [Item]) -> List<(Int, Int)> {
-  items.map(item => (number_of(item.part), Int(item.quantity)))
 }
 
 // Each part's lines, which only lead to later parts. An item is a part and its quantity.

@@ -1,6 +1,7 @@
 import random
 import ./parser
 import ./reader
+import ./samples
 import ./serials { Range }
 import ./trail { Trail }
 
@@ -66,7 +67,7 @@ test "the text reads back as the card's serials, picks and trails" (seed: u32) {
   set_time_limit(120s)
   var rng = random.new(seed)
   for _ in 0..10 {
-    (parsed, part) = reader.random_catalog(edit rng)
+    (parsed, part) = samples.random_catalog(edit rng)
     drawn = Card(parsed, part, serials.every_serial)
     text = of_card(parsed, drawn)
     paragraphs = text.split_text("\n\n")
@@ -113,7 +114,7 @@ test "wherever the text begins to fade, it shows a reason" (seed: u32) {
   set_time_limit(120s)
   var rng = random.new(seed)
   for _ in 0..10 {
-    (parsed, part) = reader.random_catalog(edit rng)
+    (parsed, part) = samples.random_catalog(edit rng)
     text = of_card(parsed, Card(parsed, part, serials.every_serial))
     lines = text.lines()
     for at, line in lines {

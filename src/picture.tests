@@ -5,6 +5,7 @@ import ./drawing { Group, Point, Shape }
 import ./model { World }
 import ./parser
 import ./reader
+import ./samples { named }
 import ./serials { Range }
 import ./trail { Branch, Stop, Trail }
 
@@ -230,7 +231,7 @@ fn check_picture(catalog: Catalog, part: Str) {
 test "a picture's lines, boxes and words read back as the card" (seed: u32) {
   var rng = random.new(seed)
   for _ in 0..6 {
-    (parsed, part) = reader.random_catalog(edit rng)
+    (parsed, part) = samples.random_catalog(edit rng)
     check_picture(parsed, part)
   }
 }
@@ -316,12 +317,11 @@ fn check_plan(catalog: Catalog, groups: [Group], band: Band<Plan>) {
 test "a job's picture reads back as its lists and its route" (seed: u32) {
   var rng = random.new(seed)
   for _ in 0..6 {
-    parsed = parser.parse(reader.descriptions + World.random(edit rng).written())
-    wanted =
-      model.random_job(edit rng).map(((part, quantity)) => Item { part: "P{part}", quantity })
+    parsed = parser.parse(samples.descriptions + World.random(edit rng).written())
+    wanted = named(model.random_job(edit rng))
     serial = rng.below(model.serial_count)
     check_job(parsed, wanted, Range { first: serial, last: serial })
-    check_job(parsed, wanted, reader.random_serials(edit rng))
+    check_job(parsed, wanted, samples.random_serials(edit rng))
   }
 }
 

@@ -1,6 +1,7 @@
 import random
-import ./model { World, number_of }
+import ./model { World }
 import ./parser
+import ./samples { named, numbered }
 import ./trail { Branch }
 
 // Returns a card's stop as a plan with this order should have it.
@@ -11,10 +12,6 @@ fn Stop.in_plan(self, order: [Item]) -> Stop {
     .filter(branch => branch.standing is :chosen)
     .map(branch => Branch { ..branch, stops: branch.stops.map(next => next.in_plan(order)) })
   Stop { ..self, on_order, onward: :branches(chosen) }
-}
-
-pub fn numbered(items: [Item]) -> List<(Int, Int)> {
-  items.map(item => (number_of(item.part), Int(item.quantity)))
 }
 
 fn count_of(items: [Item], part: Str) -> Int {
@@ -29,8 +26,7 @@ test "a plan has the model's order, and the route of a kit that has that order i
     world = World.random(edit rng)
     (serial, wanted) = (rng.below(model.serial_count), model.random_job(edit rng))
     parsed = parser.parse(world.written())
-    plan =
-      Plan(parsed, wanted.map(((part, quantity)) => Item { part: "P{part}", quantity }), serial)
+    plan = Plan(parsed, named(wanted), serial)
 
     kept = world.kept_of(wanted, serial)
     expect numbered(plan.left_out) == wanted.filter(item => not kept.has(item))
