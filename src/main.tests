@@ -883,31 +883,10 @@ test "a job shares millions of pieces if that makes its order smaller" with scen
   expect_job(text, "RACK:3000 --serial 1", expected)
 }
 
+const six_parts: [u8] = embed "../test/catalogs/six_parts.txt"
+const two_parts: [u8] = embed "../test/catalogs/two_parts.txt"
+
 test "six parts that compete for six kinds of hardware get the smallest order" with scenarios {
-  text = """
-    replace P0 -> N0A + 8 x BOLT + 8 x NUT
-    replace P0 -> N0B + 4 x BOLT + 16 x SEAL
-    replace P0 -> N0C + 12 x NUT
-    replace P2 -> N2A + 10 x SCREW + 24 x SEAL
-    replace P2 -> N2B + 16 x SCREW
-    replace P2 -> N2C + 6 x SEAL + 24 x CLAMP
-    stock N2C 6
-    replace P3 -> N3A + 2 x NUT + 24 x SCREW
-    replace P3 -> N3B + 12 x NUT + 1 x SEAL
-    replace P4 -> N4A + 6 x BOLT + 1 x CLIP
-    replace P4 -> N4B + 10 x NUT + 1 x SEAL
-    stock N4B 1
-    replace P5 -> N5A + 2 x SEAL + 10 x CLIP
-    replace P6 -> N6A + 8 x CLAMP
-    replace P6 -> N6B + 4 x NUT + 12 x BOLT
-    stock SCREW 22
-    stock CLIP 11
-    replace CLIP -> 2 x CLIP0 + 2 x CLAMP
-    stock CLAMP 45
-    stock SEAL 21
-    stock BOLT 20
-    stock NUT 39
-    """
   expected = """
     Job for serial 1
       Pick 20 x BOLT
@@ -972,23 +951,10 @@ test "six parts that compete for six kinds of hardware get the smallest order" w
           * 8 x CLAMP: need 8 (54 in all), 45 in stock + 9 to order
 
     """
-  expect_job(text, "P0:2 P2:2 P3 P4:3 P5:2 P6 --serial 1", expected)
+  expect_job(six_parts.utf8_lossy(), "P0:2 P2:2 P3 P4:3 P5:2 P6 --serial 1", expected)
 }
 
 test "two parts in large counts get the smallest order" with scenarios {
-  text = """
-    replace P0 -> 100 x P2 + 1 x P8
-    replace P0 -> 100 x P6
-    replace P6 -> 100 x P7 + 1 x P8
-    replace P0 -> 4 x P6 + 1 x P8 + 100 x P5
-    kit P1 = 1 x P5
-    replace P1 -> 24 x P3
-    replace P7 -> 24 x P8
-    replace P2 -> 250 x P3
-    replace P5 -> 1 x P7 + 50 x P8
-    stock P3 42482
-    stock P6 44204
-    """
   expected = """
     Job for serial 1
       Pick 42482 x P3
@@ -1013,7 +979,7 @@ test "two parts in large counts get the smallest order" with scenarios {
         * replaced by 24 x P3: need 24168 (49168 in all), 42482 in stock + 6686 to order
 
     """
-  expect_job(text, "P0:2934 P1:1007 --serial 1", expected)
+  expect_job(two_parts.utf8_lossy(), "P0:2934 P1:1007 --serial 1", expected)
 }
 
 test "a box can be picked from, ordered and replaced at once" with scenarios {

@@ -1,12 +1,10 @@
 import random
 import ./model { World }
-import ./parser
+import ./search { with_search }
 
 fn picks_for_a(text: Str) -> List<Text>? {
-  parsed = parser.parse(text)
-  parts = Network(parsed, "A", 0)
-  var finder = Search(parts)
-  (try find_route(parts, edit finder)).picks.map((part, count) => "{count} {part}").sorted()
+  found = try with_search(text, "A", 0, (parts, edit finder) => find_route(parts, edit finder))
+  found.picks.map((part, count) => "{count} {part}").sorted()
 }
 
 test "quantities multiply through nested kits" {
@@ -38,20 +36,19 @@ test "a route is found exactly when the model has one" (seed: u32) {
   var rng = random.new(seed)
   for _ in 0..20 {
     world = World.random(edit rng)
-    parsed = parser.parse(world.written())
     for serial in 0..model.serial_count {
-      parts = Network(parsed, "P0", serial)
-      var finder = Search(parts)
-      expect (find_route(parts, edit finder) is not none) == world.can_supply(0, 1, serial)
+      with_search(world.written(), "P0", serial, (parts, edit finder) => {
+        expect (find_route(parts, edit finder) is not none) == world.can_supply(0, 1, serial)
 
-      // What the search has learned must stay true for other questions.
-      for _ in 0..4 {
-        group = rng.below(parts.groups.size)
-        part = model.number_of(parts.groups[group].members[0])
-        count = 1 + rng.below(6)
-        expect (finder.fill([Demand { group, count }], Set()) is not none)
-          == world.can_supply(part, count, serial)
-      }
+        // What the search has learned must stay true for other questions.
+        for _ in 0..4 {
+          group = rng.below(parts.groups.size)
+          part = model.number_of(parts.groups[group].members[0])
+          count = 1 + rng.below(6)
+          expect (finder.fill([Demand { group, count }], Set()) is not none)
+            == world.can_supply(part, count, serial)
+        }
+      })
     }
   }
 }

@@ -1,16 +1,32 @@
 import random
 import ./parser
 
-// Returns the lines of the exits that supply one A, in rising order, or none if nothing does.
-fn lines_taken(text: Str) -> List<Int>? {
+// Calls `act` with all that `start` leads to in a catalog, and a new search of that.
+pub fn with_search<T: Owned>(
+  text: Str,
+  start: Str,
+  serial: Int,
+  act: fn(Network, edit Search) -> T,
+) -> T {
   parsed = parser.parse(text)
-  parts = Network(parsed, "A", 0)
+  parts = Network(parsed, start, serial)
   var search = Search(parts)
-  decisions = try search.fill([Demand { group: parts.group_of("A"), count: 1 }], Set())
-  decisions
-    .flat_map(decision => decision.shares.map(share => parsed.rules[share.rule].line))
-    .sorted()
+  act(parts, edit search)
 }
+
+// Returns the line of each exit that supplies one A and how often it's taken, in the lines' order.
+pub fn exits_for_a(text: Str) -> List<(Int, Int)>? {
+  with_search(text, "A", 0, (parts, edit search) => {
+    demand = Demand { group: parts.group_of("A"), count: 1 }
+    decisions = search.fill([demand], Set()) else return none
+    decisions
+      .flat_map(decision => decision.shares)
+      .map(share => (parts.catalog.rules[share.rule].line, share.times))
+      .sorted()
+  })
+}
+
+fn lines_taken(text: Str) -> List<Int>? { (try exits_for_a(text)).map(((line, _)) => line) }
 
 test "a part's own stock comes first, and then the first line that can be filled" {
   forks = "replace A -> B\nreplace A -> C\nreplace A -> D\nstock C 1\nstock D 1"
@@ -83,11 +99,10 @@ test "a tangle of loops with no stock in it isn't explored" {
 
 // Whether one search can meet `count` of `part`, without using the `avoided` parts.
 fn can_fill(text: Str, part: Int, count: Int, avoided: [Int]) -> Bool {
-  parsed = parser.parse(text)
-  parts = Network(parsed, "P0", 0)
-  var search = Search(parts)
-  demand = Demand { group: parts.group_of("P{part}"), count }
-  search.fill([demand], Set.of(avoided.map(each => parts.group_of("P{each}")))) is not none
+  with_search(text, "P0", 0, (parts, edit search) => {
+    demand = Demand { group: parts.group_of("P{part}"), count }
+    search.fill([demand], Set.of(avoided.map(each => parts.group_of("P{each}")))) is not none
+  })
 }
 
 // These tangles have far too many paths to try them all within a test's limit.
@@ -172,29 +187,20 @@ fn competing_kit(edit rng: random.Rng) -> Text {
 test "without loops, the search and the solver choose the same line at every fork" (seed: u32) {
   var rng = random.new(seed)
   for _ in 0..5 {
-    parsed = parser.parse(competing_kit(edit rng))
-    parts = Network(parsed, "A", 0)
-    var search = Search(parts)
-    demands = [Demand { group: parts.group_of("A"), count: 1 }]
-    :finished(searched) =
-      search.backtrack(demands, Set(), Int.max_value()) else panic("a turn that long never ends")
-    expect unshared.fill(parts, demands, Set(), _ => {})?.sorted_by(decision => decision.group)
-      == searched?.sorted_by(decision => decision.group)
+    with_search(competing_kit(edit rng), "A", 0, (parts, edit search) => {
+      demands = [Demand { group: parts.group_of("A"), count: 1 }]
+      :finished(searched) =
+        search.backtrack(demands, Set(), Int.max_value()) else panic("a turn that long never ends")
+      expect unshared.fill(parts, demands, Set(), _ => {})?.sorted_by(decision => decision.group)
+        == searched?.sorted_by(decision => decision.group)
+    })
   }
 }
 
-// Returns a kit A of 36 parts, which need at least 302 pieces of six kinds of hardware.
-fn hardware_kit(stock: Int) -> Text {
-  var text = "kit A = {List.filled_by(36, part => "P{part}").join(" + ")}\n"
-  for i in 0..36 {
-    for j in 0..3 {
-      (a, b) = ((i + j) % 6, (i + j + 1 + (i * i + j) % 5) % 6)
-      (x, y) = (2 + (3 * i + 5 * j) % 7 * 2, 2 + (5 * i + 2 * j) % 4 * 2)
-      text.add("replace P{i} -> {x} x H{a} + {y} x H{b}\n")
-    }
-  }
+const hardware_lines: [u8] = embed "../test/catalogs/hardware.txt"
 
-  text + List.filled_by(6, kind => "stock H{kind} {stock}\n").join("")
+fn hardware_kit(stock: Int) -> Text {
+  hardware_lines.utf8_lossy() + List.filled_by(6, kind => "stock H{kind} {stock}\n").join("")
 }
 
 test "hardware that's a little short is added up, and not tried in every combination" {
@@ -205,7 +211,9 @@ test "hardware that's a little short is added up, and not tried in every combina
 test "with just enough hardware, each fork takes one line" {
   set_time_limit(120s)
   lines = lines_taken(hardware_kit(54)) else []
-  expect lines.map(line => (line + 1) / 3) == List.filled_by(37, fork => fork)
+
+  // A is on line 3, and each of its parts has the next three lines in turn.
+  expect lines.map(line => (line - 1) / 3) == List.filled_by(37, fork => fork)
 }
 
 const solver_ends_first: [u8] = embed "../test/catalogs/solver_ends_first.txt"

@@ -1,18 +1,12 @@
 import random
 import ./demand { demands_of }
 import ./model { View, World, number_of }
-import ./parser
-import ./search { Search }
+import ./search { Search, exits_for_a, with_search }
 import ./unshared
 
 // Returns the shares that supply one A, each as its number of times and its line.
 fn shares_for_a(text: Str) -> Text? {
-  parsed = parser.parse(text)
-  parts = Network(parsed, "A", 0)
-  var finder = Search(parts)
-  decisions = try finder.fill([Demand { group: parts.group_of("A"), count: 1 }], Set())
-  shares = decisions.flat_map(decision => decision.shares).sorted_by(share => share.rule)
-  shares.map(share => "{share.times}:{parsed.rules[share.rule].line}").join(" ")
+  (try exits_for_a(text)).map(((line, times)) => "{times}:{line}").join(" ")
 }
 
 const rollers = "replace R -> R1\nreplace R -> R2\nstock R1 3\nstock R2 2\n"
@@ -56,11 +50,11 @@ test "a line isn't counted on once the rest of the kit has used up what it needs
     stock CLIP 2
     stock NUT 2
     """
-  parsed = parser.parse(text)
-  parts = Network(parsed, "A", 0)
-  var finder = Search(parts)
-  contents = demands_of(parts.groups[parts.group_of("A")].exits[0], 1)
-  expect finder.fill(contents, Set()) is not none
+  with_search(text, "A", 0, (parts, edit finder) => {
+    contents = demands_of(parts.groups[parts.group_of("A")].exits[0], 1)
+    expect finder.fill(contents, Set()) is not none
+  })
+
   expect shares_for_a(text) == "1:1 3:3 2:4"
 }
 
@@ -113,6 +107,18 @@ test "a loop isn't gone round once for each piece" {
     stock X 1000000000000
     """
   expect shares_for_a(looped) == "1:1 599999999:2 600000000:4 400000001:5"
+}
+
+// Calls `act` on 20 random catalogs, each at one serial, with the model's view and a new search.
+fn for_random_worlds(seed: u32, act: fn(View, Network, edit Search, edit random.Rng)) {
+  var rng = random.new(seed)
+  for _ in 0..20 {
+    world = World.random(edit rng)
+    serial = rng.below(model.serial_count)
+    with_search(world.written(), "P0", serial, (parts, edit finder) => {
+      act(world.at(serial), parts, edit finder, edit rng)
+    })
+  }
 }
 
 // The decisions of one search, in the model's terms.
@@ -181,12 +187,7 @@ fn Outcome.check_fork(self, fork: Decision) {
 }
 
 test "shares add up, are only used if they must be, and are as large as they can be" (seed: u32) {
-  var rng = random.new(seed)
-  for _ in 0..20 {
-    world = World.random(edit rng)
-    (parsed, serial) = (parser.parse(world.written()), rng.below(model.serial_count))
-    (parts, view) = (Network(parsed, "P0", serial), world.at(serial))
-    var finder = Search(parts)
+  for_random_worlds(seed, (view, parts, edit finder, edit _rng) => {
     for count in 1..8 {
       start = Demand { group: parts.group_of("P0"), count }
       decisions = finder.fill([start], Set()) else {
@@ -206,17 +207,13 @@ test "shares add up, are only used if they must be, and are as large as they can
       expect decisions.all(decision => decision.shares.size <= 1)
         == view.can_supply_unshared([(0, count)], [])
     }
-  }
+  })
 }
 
 test "with one exit for each group, the solver finds a route just when the model has one" (
   seed: u32,
 ) {
-  var rng = random.new(seed)
-  for _ in 0..20 {
-    world = World.random(edit rng)
-    (parsed, serial) = (parser.parse(world.written()), rng.below(model.serial_count))
-    (parts, view) = (Network(parsed, "P0", serial), world.at(serial))
+  for_random_worlds(seed, (view, parts, edit _finder, edit rng) => {
     avoided = List.filled_by(rng.below(2), _ => GroupId(rng.below(parts.groups.size)))
     for count in 1..8 {
       start = Demand { group: parts.group_of("P0"), count }
@@ -230,15 +227,11 @@ test "with one exit for each group, the solver finds a route just when the model
           == min(decision.count, view.pooled(outcome.part(decision.group)))
       }
     }
-  }
+  })
 }
 
 test "what a sharer remembers of one search doesn't change its answer to the next" (seed: u32) {
-  var rng = random.new(seed)
-  for _ in 0..20 {
-    world = World.random(edit rng)
-    (parsed, serial) = (parser.parse(world.written()), rng.below(model.serial_count))
-    (parts, view) = (Network(parsed, "P0", serial), world.at(serial))
+  for_random_worlds(seed, (view, parts, edit _finder, edit rng) => {
     var sharer = Sharer(parts)
     for _ in 0..8 {
       avoided = List.filled_by(rng.below(2), _ => GroupId(rng.below(parts.groups.size)))
@@ -248,5 +241,5 @@ test "what a sharer remembers of one search doesn't change its answer to the nex
         avoided.map(id => number_of(parts.groups[id].members[0])),
       )
     }
-  }
+  })
 }

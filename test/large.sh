@@ -1,10 +1,7 @@
 #!/bin/sh
 # Runs each command of the built program, $PROGRAM, on catalogs that are larger than real ones.
 set -eu
-
-expect_equal() {
-  [ "$2" = "$3" ] || { echo "$1: expected $3, but got $2"; exit 1; }
-}
+. "$(dirname "$0")/helpers.sh"
 
 # 2,000 parts have each been replaced five times, and have a kit for later serials.
 awk 'BEGIN {
