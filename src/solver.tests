@@ -54,7 +54,25 @@ fn Method.least(self, count: Size, goals: [Sum], limits: [Sum]) -> List<Int>? {
   }
 }
 
-fn check_random_problems(method: Method, seed: u32) {
+// The limits have to keep each of the three unknowns below 8.
+fn check_against_every_number(method: Method, goals: [Sum], limits: [Sum]) {
+  best = List
+    .filled_by(8 * 8 * 8, n => List.filled_by(3, digit => n / 8.pow(digit) % 8))
+    .filter(values => limits.all(limit => limit.at(values) >= 0))
+    .sorted_by(values => (goals.map(goal => goal.at(values)), values.sum(), values))
+    .first()
+  expect method.least(3, goals + tie_breaks, limits) == best
+
+  // Without those, any of the answers that tie will do.
+  found = method.least(3, goals, limits)
+  expect found.map(values => goals.map(goal => goal.at(values)))
+    == best.map(values => goals.map(goal => goal.at(values)))
+  if found is some(values) {
+    expect values.all(value => value >= 0) and limits.all(limit => limit.at(values) >= 0)
+  }
+}
+
+test "the answer is the one that trying every number finds" (seed: u32) {
   var rng = random.new(seed)
   for _ in 0..10 {
     var limits = List.filled_by(1 + rng.below(4), _ => Sum {
@@ -68,29 +86,20 @@ fn check_random_problems(method: Method, seed: u32) {
       Sum { terms: [(1, rng.below(5) - 2)] },
     ]
 
-    best = List
-      .filled_by(8 * 8 * 8, n => List.filled_by(3, digit => n / 8.pow(digit) % 8))
-      .filter(values => limits.all(limit => limit.at(values) >= 0))
-      .sorted_by(values => (goals.map(goal => goal.at(values)), values.sum(), values))
-      .first()
-    expect method.least(3, goals + tie_breaks, limits) == best
-
-    // Without those, any of the answers that tie will do.
-    found = method.least(3, goals, limits)
-    expect found.map(values => goals.map(goal => goal.at(values)))
-      == best.map(values => goals.map(goal => goal.at(values)))
-    if found is some(values) {
-      expect values.all(value => value >= 0) and limits.all(limit => limit.at(values) >= 0)
-    }
+    for method in Method.all { check_against_every_number(method, goals, limits) }
   }
 }
 
-test "the answer is the one that trying every number finds" (seed: u32) {
-  for method in Method.all { check_random_problems(method, seed) }
-}
-
 test "a problem that never ends if cuts round down is solved" {
-  check_random_problems(each(Method.all), 176397895)
+  goals: List<Sum> = [Sum { terms: [(1, 3), (2, 1)] }, Sum { terms: [(1, 1)] }]
+  limits: List<Sum> = [
+    Sum { constant: -7, terms: [(0, -3), (1, 10), (2, -2)] },
+    Sum { constant: -4, terms: [(0, 5)] },
+    Sum { constant: -5, terms: [(0, -2), (2, 5)] },
+    Sum { constant: 8, terms: [(2, 1)] },
+    Sum { constant: 7, terms: [(0, -1), (1, -1), (2, -1)] },
+  ]
+  check_against_every_number(each(Method.all), goals, limits)
 }
 
 test "unknowns that only make up a limit get their least values, even in a loop" {
