@@ -86,46 +86,6 @@ test "a need is exact even if it's too large for an Int" {
     == "~1A!(~4294967296B!(~18446744073709551616C!))"
 }
 
-// Checks that whatever isn't faded ends in stock, and adds up the stock that the highlight ends in.
-fn check_stop(stop: Stop, world: World, serial: Int, edit picked: Map<PartNumber, Int>) {
-  part = number_of(stop.part)
-  need = stop.route_total else as_count(stop.need)
-  if stop.standing is not :dead {
-    expect world.can_supply(part, need, serial)
-    expect need <= stop.stock
-      or stop.onward is :shown_above
-      or stop.branches()[0].standing == stop.standing
-  }
-
-  if stop.standing is :chosen {
-    for member in stop.equivalents + [stop.part] { _ = picked.get_or_insert(member, 0) }
-    picked[min_member(stop)] = min(need, stop.stock)
-  }
-
-  for branch in stop.branches() {
-    for next in branch.stops { check_stop(next, world, serial, edit picked) }
-  }
-}
-
-fn min_member(stop: Stop) -> PartNumber { (stop.equivalents + [stop.part]).sorted()[0] }
-
-test "the highlight agrees with the picks, and the model can supply all that isn't faded" (
-  seed: u32,
-) {
-  var rng = random.new(seed)
-  for _ in 0..20 {
-    world = World.random(edit rng)
-    serial = rng.below(model.serial_count)
-    trail = Trail(parser.parse(world.written()), "P0", serial)
-    expect (trail.start.standing is :chosen) == world.can_supply(0, 1, serial)
-
-    var picked = Map<PartNumber, Int>()
-    check_stop(trail.start, world, serial, edit picked)
-    expect trail.picks.all(pick => picked.has(pick.part))
-    expect trail.picks.sum(pick => pick.quantity) == picked.values().sum()
-  }
-}
-
 table line_kind(kind: Kind) -> LineKind {
   :replacement  => :replace
   :interchange  => :pair
@@ -157,6 +117,15 @@ fn Judge.stop(edit self, stop: Stop, need: Int) {
   expect stop.route_total is none
     or stop.standing is :chosen
     or (stop.standing is :open and @is_in_shared_branch)
+
+  // Whatever isn't faded can be supplied in full, and its first branch carries on toward stock.
+  if stop.standing is not :dead {
+    total = stop.route_total else need
+    expect @view.can_supply([(part, total)], [])
+    expect total <= stop.stock
+      or stop.onward is :shown_above
+      or stop.branches()[0].standing == stop.standing
+  }
 
   exits = @view.exits(part)
   is_drawn =
@@ -218,7 +187,7 @@ test "a branch is faded, and a part marked as lacking, exactly when the model ca
   seed: u32,
 ) {
   var rng = random.new(seed)
-  for _ in 0..20 {
+  for _ in 0..40 {
     world = World.random(edit rng)
     (start, serial) = (rng.below(2) * rng.below(model.part_count), rng.below(model.serial_count))
     trail = Trail(parser.parse(world.written()), "P{start}", serial)
