@@ -1,63 +1,153 @@
 # Replacement Part Trails
 
-`trails` shows how a discontinued appliance part was replaced by newer parts and kits. It groups
-true equivalents, splits the serial numbers into ranges that behave alike, and finds a route to
-stock for each. It draws an SVG card for each old part, with the route highlighted, forks for
-choices, brackets for kits and dead ends faded. It can also plan a whole repair from one stock, and
-say what to order.
+The part number in an old service manual may have been replaced five times. `trails` reads a
+*catalog* of replacements and stock, and tells you what to take from the shelf in place of an old
+part, for your appliance's serial number. It gives the answer as a *card*, in text or as an SVG
+picture. It can also plan a whole repair, and say what to order.
 
-If no one replacement has enough, a shortfall is shared among several. Each share needs only its own
-quantity, and those after the first begin with "and". The picture numbers them, and says that all
-are needed.
+## A first card
 
-## Running it
+The sample catalog, examples/washer.txt, has three replacements for the timer 661600:
 
-    stet build                                                  # writes tmp/main
-    tmp/main save examples/washer.txt --out tmp/cards           # a card for each old part
-    tmp/main draw examples/washer.txt 3363394 > tmp/pump.svg    # one card
-    tmp/main show examples/washer.txt 3363394 --serial 50000    # the same as text, for one serial
-    tmp/main show examples/washer.txt 661600 --serial 40000..69999    # or for a range
-    tmp/main job examples/washer.txt 3363394 HOSE-22:11 --serial 50000 --out tmp/job.svg
+    replace 661600 -> 661649
+    replace 661600 -> W1024397 + KNOB-D
+    replace 661600 -> W1024398 + KNOB-D + 4 x SCREW-8
+    only W1024397 for 30000..59999
 
-`--serial` works with every command, and `show` covers all the old parts if none is named. In text,
-`*` marks the route, `o` another branch that could be filled, and `-` a dead end. The exit code is 1
-if the catalog has mistakes, which are listed by line, and 2 for a wrong argument or a file that
-can't be read or written. A part with no route to stock isn't an error.
+Build the program with `stet build`, which writes it to tmp/main. Then ask for the timer's card:
 
-If a serial can't all be read, give `--serial` one range, written as in the catalog: `40000..49999`,
-`..49999`, `40000..`, or `..` for all serials. Both ends are included. A card then has just those
-serials, with each heading cut down to them. A range that ends before it begins is a wrong argument.
+    $ tmp/main show examples/washer.txt 661600 --serial 40000..69999
+    661600  Timer, mechanical
 
-`save` also redraws the card of any other part in the catalog whose file is already in the folder. It
-never removes a file, so the card of a part that has left the catalog stays as it was.
+    Serials 40000 to 59999
+      Pick 1 x KNOB-D  Knob for a D shaft
+      Pick 1 x W1024397  Control board
+      * 661600: need 1
+        * replaced by all of
+          * W1024397: need 1, 2 in stock
+          * KNOB-D: need 1, 11 in stock
+        o or replaced by all of
+          o W1024398: need 1, 5 in stock
+          o KNOB-D: need 1, 11 in stock
+          o 4 x SCREW-8: need 4, 250 in stock
+        - or replaced by 661649: need 1, none in stock
 
-## A job
+    Serials 60000 to 69999
+      Pick 1 x KNOB-D  Knob for a D shaft
+      Pick 4 x SCREW-8  Screw, #8 x 12 mm
+      Pick 1 x W1024398  Control board, universal
+      * 661600: need 1
+        * replaced by all of
+          * W1024398: need 1, 5 in stock
+          * KNOB-D: need 1, 11 in stock
+          * 4 x SCREW-8: need 4, 250 in stock
+        - or replaced by 661649: need 1, none in stock
+        - or replaced by all of
+          - W1024397: doesn't fit these serials
+          - KNOB-D: need 1, 11 in stock
 
-    trails job CATALOG PART[:COUNT]... --serial N [--out FILE]
-    trails job CATALOG PART[:COUNT]... --serial FIRST..LAST [--out FILE]
+Up to serial 59999, you pick a control board and a knob. That board doesn't fit later machines, so
+they get the universal board and four screws. To get the same card as a picture, or to save a picture
+for every old part, run one of these:
 
-A job is filled as a kit of its parts would be, in the order that they're named. A count is 1 if it's
-left off, and a part that's named again adds to its first mention. The job lists what to pick, what
-to order and what it can't supply, and then has the highlighted lines of each kept part's trail.
+    tmp/main draw examples/washer.txt 661600 --serial 40000..69999 > tmp/timer.svg
+    tmp/main save examples/washer.txt --out tmp/cards
 
+## Reading a card
+
+- A *band* is one section of a card, for serials that behave alike. It lists the parts to pick, and
+  then shows their trail.
+- A *trail* is all that the old part leads to. A replacement is never followed backward.
+- A *box* is one part on a trail, with how many are needed and how many are in stock. It's a line in
+  the text, and a rectangle in the picture.
+- *Equivalents* are parts that can each be fitted in place of the other. They're in one box, as in
+  `W1013091 = AP601512`, and their stock is pooled.
+- A *branch* is one way to supply a box's part. A *fork* is a box with several branches.
+- A *kit* is some parts that are needed together. The text says "all of", and the picture has a
+  bracket. A kit is only available if all of its parts are.
+- The *route* is the branches that lead to the parts that you pick. It's marked `*` in the text, and
+  highlighted in the picture. Another branch that could be filled is marked `o`.
+- A *dead end* is a branch that can't be filled. It's marked `-`, or faded.
+- A *share* is one of several branches that cover a shortfall between them, when no one of them has
+  enough. Each needs only its own quantity, and those after the first begin with "and". The picture
+  numbers them, and says that all are needed.
+
+**A part that doesn't fit a serial is a dead end there, even if it has a replacement for that
+serial.** With `only A for ..999` and `replace A -> B for 1000..`, A's card says "No route to stock"
+from serial 1000 on.
+
+## The commands
+
+    tmp/main show CATALOG [PART]...
+    tmp/main draw CATALOG PART
+    tmp/main save CATALOG --out FOLDER
+    tmp/main job CATALOG PART[:COUNT]... --serial SERIALS [--out FILE]
+
+`show` prints cards as text, and covers all the old parts if none is named. `draw` prints one card as
+SVG. `save` writes each old part's card to PART.svg in the folder, and also redraws the card of any
+other part in the catalog whose file is already there. `job` plans a repair, as the next section says.
+
+**`save` replaces files by name without warning, and removes none.** It uses the same names with
+`--serial`, so that replaces full cards with cut-down ones. The card of a part that has left the
+catalog stays as it was.
+
+Every command takes `--serial`, with one serial number. If a serial can't all be read, give one range
+instead: `40000..49999`, `..49999`, `40000..`, or `..` for all serials. Both ends are included. A card
+then has just those serials, with each heading cut down to them. A range that ends before it begins is
+a wrong argument.
+
+**A long search prints nothing, and never gives up.** Nearly every answer takes well under a second,
+but one may take minutes if many parts compete for scarce stock, and one slow card holds up `save`.
+[Size and speed](#size-and-speed) has the measured times.
+
+The exit code is 1 if the catalog has mistakes, which are listed by line. It's 2 for a wrong argument,
+or a file that can't be read or written. It's 0 even if a part has no route to stock, or a job has to
+order something or leave it out.
+
+## Planning a repair
+
+A *job* is several parts for one machine, which share one stock. This job is for a timer and eleven
+hoses:
+
+    $ tmp/main job examples/washer.txt 661600 HOSE-22:11 --serial 50000
+    Job for serial 50000
+      Pick 20 x CLAMP-S  Spring clamp
+      Pick 9 x HOSE-19  Adapter hose, 19 mm
+      Pick 1 x HOSE-22  Adapter hose, 22 mm
+      Pick 1 x KNOB-D  Knob for a D shaft
+      Pick 1 x W1024397  Control board
+      Order 1 x HOSE-19  Adapter hose, 19 mm
+      * 661600: need 1
+        * replaced by all of
+          * W1024397: need 1, 2 in stock
+          * KNOB-D: need 1, 11 in stock
+      * 11 x HOSE-22: need 11, only 1 in stock
+        * replaced by all of
+          * HOSE-19: need 10, 9 in stock + 1 to order
+          * 2 x CLAMP-S: need 20, 40 in stock
+
+That answer is a *plan*. It lists what to pick, what to order and what it can't supply, and then shows
+the route for each part. `--out` also saves the job as one picture, with what's on order in amber. It
+never overwrites the catalog.
+
+**A part with a `replace` line for any serial is never ordered,** even for a serial that the line
+doesn't cover. Nor is a kit's own number, or a part that doesn't fit the serial. Any other part can be.
+
+- A job is filled as a kit of its parts would be, in the order that they're named. A count is 1 if it's
+  left off, and a part that's named again adds to its first mention.
 - If stock can't fill the job, it gives the order with the fewest pieces that would, even if that
-  takes a later line or sharing. The route is the one that it will have once the order is in, and a
-  box says "9 in stock + 1 to order".
-- A part can be ordered if it fits the serial, isn't a kit's own number, and has no `replace` line
-  for any serial.
+  takes a later line of the catalog or shares a shortfall. The route is the one that it will have once
+  the order is in.
 - Of equally small orders, it takes the one with most of the part that the `replace`, `pair` and
   `kit` lines name first, then of the next, and so on.
 - Each part is kept if its whole count can be filled along with those kept before it, by ordering if
   need be. Any other is left out whole, and uses no stock.
 
-A job names its serials in a card's words, as in "Job for serials 40000 to 49999". If the serials of
-a range need different plans, each plan is given under its own serials. They're alternatives, which
-each have the whole stock, so the text and the picture then begin with a line such as this:
+If the serials of a range need different plans, each plan is given under its own serials, as in "Job
+for serials 40000 to 49999". The plans are alternatives, which each have the whole stock, so the text
+and the picture then begin with a line such as this:
 
     2 plans for different serials. Pick and order for just one of them.
-
-`--out` also saves every plan's lists and route as one picture, with what's on order in amber. It
-never overwrites the catalog. The exit code is 0 even if something is ordered or left out.
 
 ## The catalog
 
@@ -88,13 +178,19 @@ taken for a new part, and may be ordered.**
 
 ## What's proved, and what's tested
 
+The program checks each route against the catalog on every run, and stops if one fails. It's proved
+that a route which passes suits your serial, and that its picks are exact and in stock. It's only
+tested that a route is found whenever there is one, and that a job's order is the smallest. The rest
+of this section has the details.
+
 The proofs begin with the catalog as it was read, and end with the card or the job before it's
 written as text or SVG. So it's only tested that each line is read with the right direction, serials
 and counts, that a good catalog is accepted, and that `--serial` and a job's arguments are read
 rightly.
 
-A *band* is one section of a card: some serial ranges, with their trail and their picks. A *rule* is
-a `replace` or `kit` line, or one direction of a `pair`.
+### Cards
+
+A *rule* is a `replace` or `kit` line, or one direction of a `pair`.
 
 **Checked on every run.** The search for a route isn't proved. Each route that it finds is followed
 against the catalog, and the program stops if the route fails that check. These are proved of any
@@ -143,7 +239,8 @@ Other random tests check that:
 - A card for a range is the whole card, cut down.
 - Loops of 24 parts are searched in good time when no branches compete.
 - A hard search gets the same answer whichever of its methods ends first. Each is tried alone, against
-  the slow model or against every number. Only where forks loop may they take different routes.
+  the slow model or against every number. Only where forks lead back to each other may they take
+  different routes, and two examples check that the same method always ends first there.
 - Kits of up to 60 parts with just enough hardware get a route, and with one piece fewer get none,
   within 10 seconds.
 - A catalog means the same with any mixture of line ends, and just the right words are refused as a
@@ -151,8 +248,8 @@ Other random tests check that:
 - The commands give the right cards, and `save` leaves no stale card of a part in the catalog.
 - The text and the SVG say what the card does, when they're read back.
 
-Reading the catalog is tested by all of those and by examples. No test renders the SVG, so the widths
-of its text are estimates.
+Reading the catalog is tested by all of those and by examples, and this page's two outputs are
+compared with the program's. No test renders the SVG, so the widths of its text are estimates.
 
 ### Jobs
 
@@ -186,7 +283,7 @@ Jobs whose lines take many pieces of scarce hardware are compared with every way
 timed with random stock and counts. The line about several plans is read back from random jobs' text
 and pictures. The rest of a job's text only has examples.
 
-## Size
+## Size and speed
 
 A catalog of 100,000 lines gives its 63,000 cards in about 8 seconds. A trail can be 20,000
 replacements long, but one of 100,000 runs out of stack.
@@ -198,9 +295,8 @@ A job for a range is planned again wherever a restriction along its trails begin
 catalog of 100,000 lines, 21 plans for 20 parts take 0.8 seconds. A part with 2,000 lines for
 different serials gives its 2,001 plans in 8 seconds.
 
-Where branches compete for the same stock, finding a route or the smallest order is a hard problem.
-The program never guesses or gives up, and prints nothing while it works. One slow card holds up
-`save`. These are quick:
+Where branches compete for the same stock, finding a route or the smallest order is a hard problem,
+and the program never guesses. These shapes are quick:
 
 | Shape | Time |
 |-|-|

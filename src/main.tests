@@ -89,3 +89,20 @@ test "every command gives the cards of the old parts, for the serials that were 
     expect run_command("show world{option}") == CommandResult { stdout: texts.join("\n\n") }
   })
 }
+
+const readme: [u8] = embed "../README.md"
+
+test "the examples in README.md print what it shows" with scenarios {
+  examples = readme.utf8_lossy().split_text("\n    $ tmp/main ").map(rest => Text(rest))[1..]
+  expect examples.size == 2
+  with_tool(() => {
+    write_file("examples/washer.txt", washer)
+    for example in examples {
+      // An example goes on until the next line of prose.
+      lines = example.lines()
+      shown = lines[1..].split_where(line => not line.is_empty() and not line.starts_with(" "))[0]
+      stdout = shown.map(line => line.trim_prefix("    ")).join("\n")
+      expect run_command(lines[0]) == CommandResult { stdout }
+    }
+  })
+}
