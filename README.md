@@ -330,4 +330,5 @@ A job has a card's limits, and these too:
 | 2 parts in a catalog of ten lines, with billions of pieces on a line | usually 0.01 s, but 1 in 10,000 took over 20 s |
 | Two of the kit of 36 parts above, with 105 of each kind of hardware | 8 s |
 | 100 parts that all compete for the same 99 single spares | 15 s |
+| 300 parts with two lines each, which take one or two of just 360 screws | 1 s, and over a minute for 1,000 |
 | One kit of 10,000 shared forks | 7 s |
